@@ -1,0 +1,3 @@
+# translit
+
+A Stet package that converts between alphabets by your table, and back again.
