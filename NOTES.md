@@ -3,7 +3,7 @@
 ## Open questions about the spec
 - **Can a letter of the source be several characters?** "Which may be several letters long" is
   taken to describe the replacements. A letter is one Unicode character.
-- **What is the capital of a replacement that has none,** such as ь → ʹ? Writing ʹ for Ь too would
+- **What is the capital of a replacement that has none,** such as ь → '? Writing ' for Ь too would
   lose the capital, so Ь is reported as missing until the table gives it a row.
 - **Are spaces, digits and punctuation "missing from the table"?** Yes, unless the table lists them.
   One that passed through unchecked could be read back as part of a replacement.

@@ -1,0 +1,38 @@
+// The ways in which a table or a text can be refused.
+
+// The table gives this letter two different replacements.
+pub data RepeatedLetter { letter: Char }
+
+pub RepeatedLetter is Shown {
+  fn text(self) -> Text {
+    "the table has two different replacements for {describe(@letter)}"
+  }
+}
+
+// A position counts characters, and not bytes, from 0.
+pub data MissingCharacter { character: Char, position: Size }
+
+// Every character of a text that the table doesn't have, in order.
+pub data Missing { characters: List<MissingCharacter> }
+
+pub Missing is Shown {
+  fn text(self) -> Text {
+    places = @characters.map(missing => "{describe(missing.character)} at {missing.position}")
+    "missing from the table: {places.join(", ")}"
+  }
+}
+
+pub fn check_known(text: [Char], is_known: pure fn(Char) -> Bool) fails Missing {
+  var characters = List<MissingCharacter>()
+  for position, character in text {
+    if not is_known(character) { characters.push(MissingCharacter { character, position }) }
+  }
+
+  if not characters.is_empty() { fail Missing { characters } }
+}
+
+// Includes the code point, since letters of different alphabets often look the same.
+fn describe(character: Char) -> Text {
+  code_point = "U+{Int(character).hex(4).upper_ascii()}"
+  if character.is_unsafe_to_print() { code_point } else { "\"{character}\" ({code_point})" }
+}
