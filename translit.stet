@@ -13,6 +13,7 @@ pub type MissingCharacter = problems.MissingCharacter
 pub type Table { alphabet: Alphabet }
 
 // Each row is a letter and its replacement, and each character of `keep` stands for itself.
+// A small letter's row covers its capital too, if its replacement can be capitalized.
 pub fn Table.new(rows: [(Char, Str)], keep: Str = "") -> Table fails RepeatedLetter {
   Table { alphabet: Alphabet.new(rows, keep) }
 }

@@ -1,5 +1,6 @@
 // How each letter is spelled in the other alphabet.
 
+import ./capitals
 import ./problems { RepeatedLetter }
 
 pub type Alphabet { spellings: Map<Char, List<Char>> }
@@ -8,6 +9,7 @@ pub fn Alphabet.new(rows: [(Char, Str)], keep: Str) -> Alphabet fails RepeatedLe
   var alphabet = Alphabet { spellings: Map() }
   for (letter, replacement) in rows { alphabet.add_row(letter, replacement.char_list()) }
   for letter in keep.chars { alphabet.add_row(letter, [letter]) }
+  for (letter, replacement) in rows { alphabet.add_capital(letter, replacement.char_list()) }
   alphabet
 }
 
@@ -17,6 +19,13 @@ fn Alphabet.add_row(edit self, letter: Char, take spelling: List<Char>) fails Re
   }
 
   @spellings[letter] = spelling
+}
+
+// Adds the capital of a small letter, unless the table gave it a row of its own.
+fn Alphabet.add_capital(edit self, letter: Char, spelling: [Char]) {
+  capital = capitals.capital_of(letter) else return
+  capitalized = capitals.capitalized(spelling) else return
+  if not @covers(capital) { @spellings[capital] = capitalized }
 }
 
 pub fn Alphabet.covers(self, letter: Char) -> Bool { @spellings.has(letter) }

@@ -1,0 +1,19 @@
+// Works out the capitals of letters and of their spellings.
+
+import unicode
+
+// Returns none unless the two are each other's only pair. So Σ is the capital of σ, and not of ς.
+pub fn capital_of(letter: Char) -> Char? {
+  capital = unicode.upper_char(letter)
+  if capital != letter and unicode.lower_char(capital) == letter { capital } else { none }
+}
+
+// Turns "zh" into "Zh", and "'e" into "'E". Returns none if the spelling couldn't show a capital,
+// because it has no case or begins with a capital already.
+pub fn capitalized(spelling: [Char]) -> List<Char>? {
+  at = try spelling.find_where(c => unicode.is_upper(c) or unicode.title_char(c) != c)
+  if unicode.is_upper(spelling[at]) { return none }
+  var result = copy spelling
+  result[at] = unicode.title_char(spelling[at])
+  result
+}
