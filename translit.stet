@@ -3,9 +3,11 @@
 pub module
 
 import ./src/alphabet { Alphabet }
+import ./src/ambiguity
 import ./src/problems
 
 pub type RepeatedLetter = problems.RepeatedLetter
+pub type Ambiguity = problems.Ambiguity
 pub type Missing = problems.Missing
 pub type MissingCharacter = problems.MissingCharacter
 
@@ -23,4 +25,9 @@ pub fn Table.convert_one_way(self, text: Str) -> Text fails Missing {
   letters = text.char_list()
   problems.check_known(letters, letter => @alphabet.covers(letter))
   Text.from_chars(@alphabet.spell(letters))
+}
+
+// Returns two sources that `convert_one_way` can't tell apart, or none if there are no such two.
+pub fn Table.ambiguity(self) -> Ambiguity? {
+  ambiguity.confirm(@alphabet, try ambiguity.find_clash(@alphabet))
 }

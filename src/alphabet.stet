@@ -3,7 +3,7 @@
 import ./capitals
 import ./problems { RepeatedLetter }
 
-pub type Alphabet { spellings: Map<Char, List<Char>> }
+pub type Alphabet { pub readonly spellings: Map<Char, List<Char>> }
 
 pub fn Alphabet.new(rows: [(Char, Str)], keep: Str) -> Alphabet fails RepeatedLetter {
   var alphabet = Alphabet { spellings: Map() }

@@ -9,6 +9,13 @@ pub RepeatedLetter is Shown {
   }
 }
 
+// Two different sources that both convert to `output`.
+pub data Ambiguity { first: Text, second: Text, output: Text }
+
+pub Ambiguity is Shown {
+  fn text(self) -> Text { "\"{@first}\" and \"{@second}\" both give \"{@output}\"" }
+}
+
 // A position counts characters, and not bytes, from 0.
 pub data MissingCharacter { character: Char, position: Size }
 

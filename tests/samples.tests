@@ -1,5 +1,7 @@
 // Tables that several tests use.
 
+import translit { Table }
+
 // Russian, much as English newspapers write it, but with a different replacement for each letter.
 pub const russian: List<(Char, Str)> = [
   ('а', "a"),
@@ -36,3 +38,31 @@ pub const russian: List<(Char, Str)> = [
   ('ю', "yu"),
   ('я', "ya"),
 ]
+
+// The letters of `numbered` tables. They have no capitals.
+pub const digits = "0123456789"
+
+// Returns a table that replaces 0 with the first text, 1 with the second, and so on.
+pub fn numbered(replacements: [Str]) -> Table {
+  Table(List.filled_by(replacements.size, i => (Char(digits[i]), replacements[i])))
+}
+
+// A generated table has short replacements made of few characters, so that they often overlap.
+pub type Mark = a | b | c
+pub type Marks = List<Mark> where 1 <= it.size <= 3
+pub type Code = List<Marks> where it.size <= 5
+
+pub fn replacements_of(code: Code) -> List<Text> {
+  code.map(marks => marks.map(mark => mark.name).join(""))
+}
+
+// Returns every text of up to `max_size` of these letters, shortest first.
+pub fn texts_of(letters: Str, max_size: Int) -> List<Text> {
+  var texts: List<Text> = [""], longest: List<Text> = [""]
+  for _ in 0..max_size {
+    longest = longest.flat_map(text => letters.char_list().map(letter => "{text}{letter}"))
+    texts.extend(longest)
+  }
+
+  texts
+}

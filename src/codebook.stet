@@ -1,0 +1,30 @@
+// An alphabet turned around, to look up a letter by its spelling.
+
+import ./alphabet { Alphabet }
+
+pub type Codebook {
+  // The source text that each spelling is read as.
+  pub readonly readings: Map<List<Char>, List<Char>> = Map(),
+  // The sizes that spellings have. There are few, so a search tries each of them.
+  pub readonly sizes: List<Size> = [],
+}
+
+// Two source texts that can be spelled alike.
+pub data Clash { first: List<Char>, second: List<Char> }
+
+// Fails if a letter is spelled as another is, or as nothing, which no separator could make up for.
+pub fn Codebook.of(alphabet: Alphabet) -> Codebook fails Clash {
+  var book = Codebook {}
+  for letter, spelling in alphabet.spellings {
+    if spelling.is_empty() { fail Clash { first: [letter], second: [] } }
+    if book.readings.get(spelling) is some(other) { fail Clash { first: other, second: [letter] } }
+    book.add(spelling, [letter])
+  }
+
+  book
+}
+
+fn Codebook.add(edit self, spelling: [Char], take reading: List<Char>) {
+  @readings[spelling] = reading
+  @sizes.push_unique(spelling.size)
+}
