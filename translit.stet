@@ -4,15 +4,22 @@ pub module
 
 import ./src/alphabet { Alphabet }
 import ./src/ambiguity
+import ./src/codebook { Codebook }
 import ./src/problems
+import ./src/reading
+import ./src/sardinas_patterson
 
 pub type RepeatedLetter = problems.RepeatedLetter
 pub type Ambiguity = problems.Ambiguity
 pub type Missing = problems.Missing
 pub type MissingCharacter = problems.MissingCharacter
+pub type Unreadable = problems.Unreadable
 
 // A table of letters and their replacements, which may or may not be reversible.
 pub type Table { alphabet: Alphabet }
+
+// A table that has been accepted as reversible. Only `Table.reversible` makes one.
+pub type Reversible { alphabet: Alphabet, book: Codebook }
 
 // Each row is a letter and its replacement, and each character of `keep` stands for itself.
 // A small letter's row covers its capital too, if its replacement can be capitalized.
@@ -30,4 +37,25 @@ pub fn Table.convert_one_way(self, text: Str) -> Text fails Missing {
 // Returns two sources that `convert_one_way` can't tell apart, or none if there are no such two.
 pub fn Table.ambiguity(self) -> Ambiguity? {
   ambiguity.confirm(@alphabet, try ambiguity.find_clash(@alphabet))
+}
+
+// Accepts the table as reversible, or fails with two sources that it couldn't tell apart.
+pub fn Table.reversible(self) -> Reversible fails Ambiguity {
+  book = Codebook.of(@alphabet) catch clash { fail ambiguity.confirm(@alphabet, clash) }
+  if sardinas_patterson.find_clash(book) is some(clash) { fail ambiguity.confirm(@alphabet, clash) }
+  Reversible { alphabet: @alphabet, book }
+}
+
+// Converts a text, so that `restore` can give it back.
+pub fn Reversible.convert(self, text: Str) -> Text fails Missing {
+  letters = text.char_list()
+  problems.check_known(letters, letter => @alphabet.covers(letter))
+  Text.from_chars(@alphabet.spell(letters))
+}
+
+// Converts a text back to its original.
+pub fn Reversible.restore(self, text: Str) -> Text fails Missing | Unreadable {
+  characters = text.char_list()
+  problems.check_known(characters, character => @book.has_character(character))
+  Text.from_chars(reading.read_back(@book, characters))
 }

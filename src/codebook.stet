@@ -7,6 +7,7 @@ pub type Codebook {
   pub readonly readings: Map<List<Char>, List<Char>> = Map(),
   // The sizes that spellings have. There are few, so a search tries each of them.
   pub readonly sizes: List<Size> = [],
+  characters: Set<Char> = Set(),
 }
 
 // Two source texts that can be spelled alike.
@@ -27,4 +28,13 @@ pub fn Codebook.of(alphabet: Alphabet) -> Codebook fails Clash {
 fn Codebook.add(edit self, spelling: [Char], take reading: List<Char>) {
   @readings[spelling] = reading
   @sizes.push_unique(spelling.size)
+  @characters.extend(spelling)
+}
+
+// Returns true if some spelling has this character in it.
+pub fn Codebook.has_character(self, character: Char) -> Bool { @characters.has(character) }
+
+// Returns true if the `size` characters from `at` on are a spelling.
+pub fn Codebook.has_spelling(self, text: [Char], at: Size, size: Size) -> Bool {
+  size <= text.size - at and @readings.has(text[at..at + size])
 }

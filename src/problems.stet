@@ -29,6 +29,16 @@ pub Missing is Shown {
   }
 }
 
+// The table has all of the text's characters, but no source gives them in this order. No reading
+// gets past `position`.
+pub data Unreadable { position: Size }
+
+pub Unreadable is Shown {
+  fn text(self) -> Text {
+    "no replacement in the table matches the text at {@position}"
+  }
+}
+
 pub fn check_known(text: [Char], is_known: pure fn(Char) -> Bool) fails Missing {
   var characters = List<MissingCharacter>()
   for position, character in text {

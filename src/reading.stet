@@ -1,0 +1,61 @@
+// Reads converted text back.
+//
+// A spelling that matches may still be a dead end. With "0", "01" and "11", the text "011" begins
+// with "0" and not with "01". So the reader first works backward to find where a reading can go on.
+
+import ./codebook { Codebook }
+import ./problems { Unreadable }
+
+// Where there's a choice, this takes the longest spelling that leaves the rest readable.
+pub fn read_back(book: Codebook, text: [Char]) -> List<Char> fails Unreadable {
+  sizes = first_sizes(book, text)
+  if not can_go_on(sizes, 0) { fail Unreadable { position: furthest_reading(book, text) } }
+
+  var source = List<Char>(), at: Size = 0
+  while at < text.size {
+    source.extend(book.readings[text[at..at + sizes[at]]])
+    at += sizes[at]
+  }
+
+  source
+}
+
+// For each position, returns the size of the longest spelling there that leaves the rest of the
+// text readable, or 0 if there isn't one.
+fn first_sizes(book: Codebook, text: [Char]) -> List<Size> {
+  var sizes = List.filled(text.size, Size(0))
+  for at in reverse 0..text.size {
+    var longest: Size = 0
+    for size in book.sizes {
+      if size > longest and book.has_spelling(text, at, size) and can_go_on(sizes, at + size) {
+        longest = size
+      }
+    }
+
+    sizes[at] = longest
+  }
+
+  sizes
+}
+
+fn can_go_on(first_sizes: [Size], at: Size) -> Bool {
+  at == first_sizes.size or first_sizes[at] > 0
+}
+
+// For each position, and for the end, returns whether the text before it is readable.
+fn readable_prefixes(book: Codebook, text: [Char]) -> List<Bool> {
+  var is_reached = List.filled(text.size + 1, false)
+  is_reached[0] = true
+  for end in 1..=text.size {
+    is_reached[end] = book.sizes.any(size => {
+      size <= end and is_reached[end - size] and book.has_spelling(text, end - size, size)
+    })
+  }
+
+  is_reached
+}
+
+fn furthest_reading(book: Codebook, text: [Char]) -> Size {
+  readable_prefixes(book, text).find_last_where(is_reached => is_reached)
+    else panic("the empty text is readable")
+}
