@@ -8,9 +8,11 @@ import ./src/codebook { Codebook }
 import ./src/problems
 import ./src/reading
 import ./src/sardinas_patterson
+import ./src/separators
 
 pub type RepeatedLetter = problems.RepeatedLetter
 pub type Ambiguity = problems.Ambiguity
+pub type SeparatorInUse = problems.SeparatorInUse
 pub type Missing = problems.Missing
 pub type MissingCharacter = problems.MissingCharacter
 pub type Unreadable = problems.Unreadable
@@ -19,7 +21,7 @@ pub type Unreadable = problems.Unreadable
 pub type Table { alphabet: Alphabet }
 
 // A table that has been accepted as reversible. Only `Table.reversible` makes one.
-pub type Reversible { alphabet: Alphabet, book: Codebook }
+pub type Reversible { alphabet: Alphabet, book: Codebook, separator: Char? }
 
 // Each row is a letter and its replacement, and each character of `keep` stands for itself.
 // A small letter's row covers its capital too, if its replacement can be capitalized.
@@ -39,18 +41,29 @@ pub fn Table.ambiguity(self) -> Ambiguity? {
   ambiguity.confirm(@alphabet, try ambiguity.find_clash(@alphabet))
 }
 
-// Accepts the table as reversible, or fails with two sources that it couldn't tell apart.
-pub fn Table.reversible(self) -> Reversible fails Ambiguity {
-  book = Codebook.of(@alphabet) catch clash { fail ambiguity.confirm(@alphabet, clash) }
-  if sardinas_patterson.find_clash(book) is some(clash) { fail ambiguity.confirm(@alphabet, clash) }
-  Reversible { alphabet: @alphabet, book }
+// Accepts the table as reversible, or fails with two sources that it couldn't tell apart. With a
+// separator, it's enough that each letter has a replacement of its own, which isn't empty.
+pub fn Table.reversible(self, separator: Char? = none) -> Reversible
+    fails Ambiguity | SeparatorInUse {
+  var book = Codebook.of(@alphabet) catch clash { fail ambiguity.confirm(@alphabet, clash) }
+  if separator is some(chosen) {
+    book.add_separator(chosen)
+  } else if sardinas_patterson.find_clash(book) is some(clash) {
+    fail ambiguity.confirm(@alphabet, clash)
+  }
+
+  Reversible { alphabet: @alphabet, book, separator }
 }
 
-// Converts a text, so that `restore` can give it back.
+// Converts a text so that `restore` can give it back, with the separator, if there is one, between
+// letters that would run together.
 pub fn Reversible.convert(self, text: Str) -> Text fails Missing {
   letters = text.char_list()
   problems.check_known(letters, letter => @alphabet.covers(letter))
-  Text.from_chars(@alphabet.spell(letters))
+  Text.from_chars(match @separator {
+    some(separator) => separators.join(@book, @alphabet.spell_each(letters), separator)
+    none => @alphabet.spell(letters)
+  })
 }
 
 // Converts a text back to its original.

@@ -30,7 +30,11 @@ fn Alphabet.add_capital(edit self, letter: Char, spelling: [Char]) {
 
 pub fn Alphabet.covers(self, letter: Char) -> Bool { @spellings.has(letter) }
 
-// The letters have to be covered.
+// Returns each letter's spelling. The letters have to be covered.
+pub fn Alphabet.spell_each(self, letters: [Char]) -> List<[Char]> {
+  List.filled_by(letters.size, at => @spellings[letters[at]][..])
+}
+
 pub fn Alphabet.spell(self, letters: [Char]) -> List<Char> {
-  letters.flat_map(letter => @spellings[letter])
+  @spell_each(letters).flat_map(spelling => spelling)
 }

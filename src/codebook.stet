@@ -1,6 +1,7 @@
 // An alphabet turned around, to look up a letter by its spelling.
 
 import ./alphabet { Alphabet }
+import ./problems { SeparatorInUse }
 
 pub type Codebook {
   // The source text that each spelling is read as.
@@ -23,6 +24,18 @@ pub fn Codebook.of(alphabet: Alphabet) -> Codebook fails Clash {
   }
 
   book
+}
+
+// Adds the separator as a spelling that's read as nothing. It can't be part of another spelling,
+// or it could itself run together with the letters beside it.
+pub fn Codebook.add_separator(edit self, separator: Char) fails SeparatorInUse {
+  for spelling, _ in @readings {
+    if spelling.has(separator) {
+      fail SeparatorInUse { separator, replacement: Text.from_chars(spelling) }
+    }
+  }
+
+  @add([separator], [])
 }
 
 fn Codebook.add(edit self, spelling: [Char], take reading: List<Char>) {

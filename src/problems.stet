@@ -16,6 +16,15 @@ pub Ambiguity is Shown {
   fn text(self) -> Text { "\"{@first}\" and \"{@second}\" both give \"{@output}\"" }
 }
 
+// The separator is part of this replacement, so it can't mark where one ends.
+pub data SeparatorInUse { separator: Char, replacement: Text }
+
+pub SeparatorInUse is Shown {
+  fn text(self) -> Text {
+    "the separator {describe(@separator)} is part of the replacement \"{@replacement}\""
+  }
+}
+
 // A position counts characters, and not bytes, from 0.
 pub data MissingCharacter { character: Char, position: Size }
 

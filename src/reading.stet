@@ -22,7 +22,7 @@ pub fn read_back(book: Codebook, text: [Char]) -> List<Char> fails Unreadable {
 
 // For each position, returns the size of the longest spelling there that leaves the rest of the
 // text readable, or 0 if there isn't one.
-fn first_sizes(book: Codebook, text: [Char]) -> List<Size> {
+pub fn first_sizes(book: Codebook, text: [Char]) -> List<Size> {
   var sizes = List.filled(text.size, Size(0))
   for at in reverse 0..text.size {
     var longest: Size = 0
@@ -43,7 +43,7 @@ fn can_go_on(first_sizes: [Size], at: Size) -> Bool {
 }
 
 // For each position, and for the end, returns whether the text before it is readable.
-fn readable_prefixes(book: Codebook, text: [Char]) -> List<Bool> {
+pub fn readable_prefixes(book: Codebook, text: [Char]) -> List<Bool> {
   var is_reached = List.filled(text.size + 1, false)
   is_reached[0] = true
   for end in 1..=text.size {

@@ -1,0 +1,105 @@
+import translit { Ambiguity, Missing, SeparatorInUse, Table, Unreadable }
+import ./samples { Code, digits, numbered, replacements_of, russian, texts_of }
+
+test "letters that would run together are separated" {
+  (source, output) = each(
+    ("сходство", "s·hodstvo"),
+    ("детство", "det·stvo"),
+    ("Веснушчатый", "Vesnush·chatyj"),
+    ("Сход", "S·hod"),
+    ("выучка", "vy·uchka"),
+  )
+
+  converter = Table(russian).reversible(separator: '·')
+  expect converter.convert(source) == output
+  expect converter.restore(output) == source
+}
+
+test "a long replacement is read whole" {
+  converter = Table(russian, keep: " ").reversible(separator: '·')
+  expect converter.convert("Щукин шьёт цепь") == "Shchukin sh'yot tsep'"
+  expect converter.restore("Shchukin sh'yot tsep'") == "Щукин шьёт цепь"
+}
+
+test "replacements that overlap are separated either way round" {
+  converter = Table(russian).reversible(separator: '·')
+  expect converter.convert("тш") == "t·sh"
+  expect converter.convert("цх") == "ts·h"
+}
+
+test "a match that leads nowhere needs no separator" {
+  // In "tsh", "ts" would leave an "h", which this table can't read.
+  converter = Table([('т', "t"), ('с', "s"), ('ц', "ts"), ('ш', "sh")]).reversible(separator: '·')
+  expect converter.convert("тш") == "tsh"
+  expect converter.convert("тс") == "t·s"
+}
+
+test "a separator can't make up for a shared or an empty replacement" {
+  expect Table([('е', "e"), ('э', "e")]).reversible(separator: '·') fails Ambiguity {
+    first: "е",
+    second: "э",
+    output: "e",
+  }
+
+  expect Table([('ь', "")]).reversible(separator: '·') fails Ambiguity {
+    first: "ь",
+    second: "",
+    output: "",
+  }
+}
+
+test "a separator can't be part of a replacement" {
+  (separator, replacement) = each(('\'', "'"), ('c', "ch"), ('-', "-"), ('Z', "Zh"))
+  expect Table(russian, keep: "-").reversible(separator) fails SeparatorInUse(found)
+    and found == SeparatorInUse { separator, replacement }
+}
+
+test "a separator in the source is an ordinary letter, which needs a row" {
+  expect Table(russian).reversible(separator: '·').convert("с·х") fails Missing { .. }
+
+  converter = Table(russian + [('·', "*")]).reversible(separator: '·')
+  expect converter.restore(converter.convert("с·сх")) == "с·сх"
+}
+
+test "a needless separator is skipped, but not one inside a replacement" {
+  converter = Table(russian).reversible(separator: '·')
+  expect converter.restore("·d··a·") == "да"
+  expect converter.restore("dac·ha") fails Unreadable { position: 2 }
+}
+
+// Returns every way to cut `text[from..]` into replacements, each as the positions where one
+// starts.
+fn all_cuts(replacements: [Text], text: Str, from: Int) -> List<List<Int>> {
+  if from == text.size { return [[]] }
+  var cuts = List<List<Int>>()
+  for replacement in replacements {
+    if not text[from..].starts_with(replacement) { continue }
+    for rest in all_cuts(replacements, text, from + replacement.size) { cuts.push([from] + rest) }
+  }
+
+  cuts
+}
+
+// A boundary is separated unless every reading of the text agrees that it's there.
+fn convert_slowly(replacements: [Text], source: Str) -> Text {
+  pieces = source.bytes.map(digit => replacements[digit - '0'])
+  cuts = all_cuts(replacements, pieces.join(""), 0)
+  var output = "", at = 0
+  for piece in pieces {
+    if not cuts.all(cut => cut.has(at)) { output.add("-") }
+    output.add(piece)
+    at += piece.size
+  }
+
+  output
+}
+
+test "separators go just where some reading runs across, and the text reads back" (code: Code) {
+  replacements = Set.of(replacements_of(code)).keys()
+  converter = numbered(replacements.map(text => text[..])).reversible(separator: '-')
+  for source in texts_of(digits[..replacements.size], 3) {
+    output = converter.convert(source)
+    expect output == convert_slowly(replacements, source)
+    expect converter.restore(output) == source
+  }
+}
