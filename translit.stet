@@ -26,7 +26,9 @@ pub type Reversible { alphabet: Alphabet, book: Codebook, separator: Char? }
 // Each row is a letter and its replacement, and each character of `keep` stands for itself.
 // A small letter's row covers its capital too, if its replacement can be capitalized.
 pub fn Table.new(rows: [(Char, Str)], keep: Str = "") -> Table fails RepeatedLetter {
-  Table { alphabet: Alphabet.new(rows, keep) }
+  var alphabet = Alphabet.new(rows, keep)
+  ambiguity.rule_out_false_clash(edit alphabet)
+  Table { alphabet }
 }
 
 // Replaces each letter, whether or not the result could be read back.

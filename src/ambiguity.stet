@@ -10,6 +10,16 @@ pub fn find_clash(alphabet: Alphabet) -> Clash? {
   sardinas_patterson.find_clash(book)
 }
 
+// A clash may use "ZH" where the letters around it call for "Zh", or the other way round. Its
+// sources then don't convert alike, yet the reader couldn't be trusted with that table. So such a
+// table does without all-caps spellings. Each letter is left with one, and any clash is real.
+pub fn rule_out_false_clash(edit alphabet: Alphabet) {
+  if alphabet.all_caps.is_empty() { return }
+  if find_clash(alphabet) is some(clash) and not is_real(alphabet, clash) {
+    alphabet.drop_all_caps()
+  }
+}
+
 pub fn confirm(alphabet: Alphabet, clash: Clash) -> Ambiguity {
   if not is_real(alphabet, clash) { panic("the two sources of an ambiguity don't convert alike") }
   Ambiguity {

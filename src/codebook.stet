@@ -17,13 +17,15 @@ pub data Clash { first: List<Char>, second: List<Char> }
 // Fails if a letter is spelled as another is, or as nothing, which no separator could make up for.
 pub fn Codebook.of(alphabet: Alphabet) -> Codebook fails Clash {
   var book = Codebook {}
-  for letter, spelling in alphabet.spellings {
-    if spelling.is_empty() { fail Clash { first: [letter], second: [] } }
-    if book.readings.get(spelling) is some(other) { fail Clash { first: other, second: [letter] } }
-    book.add(spelling, [letter])
-  }
-
+  for letter, spelling in alphabet.spellings { book.add_letter(letter, spelling) }
+  for letter, spelling in alphabet.all_caps { book.add_letter(letter, spelling) }
   book
+}
+
+fn Codebook.add_letter(edit self, letter: Char, spelling: [Char]) fails Clash {
+  if spelling.is_empty() { fail Clash { first: [letter], second: [] } }
+  if @readings.get(spelling) is some(other) { fail Clash { first: other, second: [letter] } }
+  @add(spelling, [letter])
 }
 
 // Adds the separator as a spelling that's read as nothing. It can't be part of another spelling,

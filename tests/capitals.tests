@@ -1,5 +1,6 @@
-import translit { Missing, MissingCharacter, Table }
-import ./samples { russian }
+import translit { Ambiguity, Missing, MissingCharacter, Table }
+import unicode
+import ./samples { Code, replacements_of, russian, texts_of }
 
 test "a capital's replacement begins with a capital" {
   expect Table(russian, keep: " .").convert_one_way("Ю. Щукин") == "Yu. Shchukin"
@@ -26,4 +27,84 @@ test "a final sigma doesn't decide the capital" {
 
 test "keeping a small letter doesn't keep its capital" {
   expect Table([], keep: "x").convert_one_way("X") fails Missing { .. }
+}
+
+test "a word of capitals stays in capitals" {
+  (source, output) = each(
+    ("ЩУКА", "SHCHUKA"),
+    ("БОРЩ, ЁЖ", "BORSHCH, YOZH"),
+    ("СХОД", "S·HOD"),
+    ("Ю. Я. ЧЕХОВ", "Yu. Ya. CHEHOV"),
+    ("ДеЖу АЖур", "DeZhu AZhur"),
+  )
+
+  converter = Table(russian, keep: " ,.").reversible(separator: '·')
+  expect converter.convert(source) == output
+  expect converter.restore(output) == source
+}
+
+test "either spelling of a capital is read anywhere" {
+  expect Table(russian).reversible(separator: '·').restore("ShchUKA·SHCHuka") == "ЩУКАЩука"
+}
+
+test "a row lets a letter without case appear in a word of capitals" {
+  converter = Table(russian + [('Ь', "^")]).reversible(separator: '·')
+  expect converter.convert("МЫШЬ") == "MYSH^"
+  expect converter.restore("MYSH^") == "МЫШЬ"
+}
+
+test "a table that lists its capitals first works like one that leaves them out" {
+  table = Table([('Ш', "Sh"), ('С', "S"), ('Х', "H"), ('ш', "sh"), ('с', "s"), ('х', "h")])
+  expect table.convert_one_way("ШШ") == "SHSH"
+  expect table.ambiguity() is some(found) and (found.first, found.second) == ("ш", "сх")
+}
+
+test "an all-caps spelling can be part of an ambiguity" {
+  expect Table([('ш', "sh"), ('а', "a"), ('§', "SHA")]).ambiguity()
+    == Ambiguity { first: "§", second: "ША", output: "SHA" }
+}
+
+test "a table does without all caps if they clash only where they'd never be written" {
+  rows: List<(Char, Str)> = [('ш', "sh"), ('а', "a"), ('§', each("SH", "SHa"))]
+  converter = Table(rows).reversible()
+  expect converter.convert("АШ") == "ASh"
+  expect converter.restore(converter.convert("Ш§ША")) == "Ш§ША"
+}
+
+// Gives the replacements to the first few of these letters.
+fn lettered(letters: Str, replacements: [Text]) -> Table {
+  Table(List.filled_by(replacements.size, i => (letters.char_list()[i], replacements[i][..])))
+}
+
+test "a table of small letters keeps the case of whole words" (code: Code) {
+  table = lettered("vwxyz", replacements_of(code))
+  for word in texts_of("vwxyz"[..code.size], 2) {
+    if word.size < 2 { continue }
+    output = table.convert_one_way(word)
+    expect output == unicode.lower(output)
+    expect table.convert_one_way(unicode.upper(word)) == unicode.upper(output)
+    expect table.convert_one_way(unicode.upper(word[..1]) + word[1..])
+      == unicode.upper(output[..1]) + output[1..]
+  }
+}
+
+type Mixed = a | b | big_a | big_b | tick
+type MixedMarks = List<Mixed> where 1 <= it.size <= 3
+type MixedCode = List<MixedMarks> where it.size <= 4
+
+test "with any mix of cases, a table reads back or has a real ambiguity" (code: MixedCode) {
+  table =
+    lettered("xyzZ", code.map(marks => marks.map(mark => "{Char("abAB'"[Int(mark)])}").join("")))
+  converter = table.reversible(separator: each(none, some('-'))) catch Ambiguity(found) {
+    expect found.first != found.second
+    expect table.convert_one_way(found.first) == found.output
+    expect table.convert_one_way(found.second) == found.output
+    return
+  }
+
+  for source in texts_of("xyzXYZ", 3) {
+    output = converter.convert(source) catch _ { continue }
+    expect converter.restore(output) == source
+    expect output.replace("-", "") == table.convert_one_way(source)
+  }
 }
