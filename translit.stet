@@ -33,6 +33,11 @@ pub fn Table.new(rows: [(Char, Str)], keep: Str = "") -> Table fails RepeatedLet
 
 // Replaces each letter, whether or not the result could be read back.
 pub fn Table.convert_one_way(self, text: Str) -> Text fails Missing {
+  claim succeeds == every letter in text.char_list() { @alphabet.covers(letter) }
+  claim if fails missing {
+    missing.is_exact(text.char_list(), letter => @alphabet.covers(letter))
+  }
+
   letters = text.char_list()
   problems.check_known(letters, letter => @alphabet.covers(letter))
   Text.from_chars(@alphabet.spell(letters))
@@ -40,6 +45,12 @@ pub fn Table.convert_one_way(self, text: Str) -> Text fails Missing {
 
 // Returns two sources that `convert_one_way` can't tell apart, or none if there are no such two.
 pub fn Table.ambiguity(self) -> Ambiguity? {
+  claim if result is some(found) {
+    found.first != found.second
+      and @convert_one_way(found.first) == found.output
+      and @convert_one_way(found.second) == found.output
+  }
+
   ambiguity.confirm(@alphabet, try ambiguity.find_clash(@alphabet))
 }
 
@@ -47,6 +58,12 @@ pub fn Table.ambiguity(self) -> Ambiguity? {
 // separator, it's enough that each letter has a replacement of its own, which isn't empty.
 pub fn Table.reversible(self, separator: Char? = none) -> Reversible
     fails Ambiguity | SeparatorInUse {
+  claim if fails Ambiguity(found) {
+    found.first != found.second
+      and @convert_one_way(found.first) == found.output
+      and @convert_one_way(found.second) == found.output
+  }
+
   var book = Codebook.of(@alphabet) catch clash { fail ambiguity.confirm(@alphabet, clash) }
   if separator is some(chosen) {
     book.add_separator(chosen)
@@ -60,6 +77,11 @@ pub fn Table.reversible(self, separator: Char? = none) -> Reversible
 // Converts a text so that `restore` can give it back, with the separator, if there is one, between
 // letters that would run together.
 pub fn Reversible.convert(self, text: Str) -> Text fails Missing {
+  claim succeeds == every letter in text.char_list() { @alphabet.covers(letter) }
+  claim if fails missing {
+    missing.is_exact(text.char_list(), letter => @alphabet.covers(letter))
+  }
+
   letters = text.char_list()
   problems.check_known(letters, letter => @alphabet.covers(letter))
   Text.from_chars(match @separator {

@@ -10,6 +10,7 @@ pub type Alphabet {
   // The capitals that are spelled differently in a word of capitals, as "ZH" in place of "Zh".
   pub readonly all_caps: Map<Char, List<Char>> = Map(),
 }
+  claim every capital, _ in @all_caps { @spellings.has(capital) }
 
 type Row { letter: Char, spelling: List<Char> }
 
@@ -46,6 +47,8 @@ pub fn Alphabet.covers(self, letter: Char) -> Bool { @spellings.has(letter) }
 
 // Returns each letter's spelling. The letters have to be covered.
 pub fn Alphabet.spell_each(self, letters: [Char]) -> List<[Char]> {
+  claim every letter in letters { @covers(letter) }
+
   List.filled_by(letters.size, at => @spelling_at(letters, at))
 }
 

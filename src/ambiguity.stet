@@ -21,6 +21,10 @@ pub fn rule_out_false_clash(edit alphabet: Alphabet) {
 }
 
 pub fn confirm(alphabet: Alphabet, clash: Clash) -> Ambiguity {
+  claim result.first.char_list() == clash.first and result.second.char_list() == clash.second
+  claim result.output == Text.from_chars(alphabet.spell(clash.first))
+  claim is_real(alphabet, clash)
+
   if not is_real(alphabet, clash) { panic("the two sources of an ambiguity don't convert alike") }
   Ambiguity {
     first: Text.from_chars(clash.first),
