@@ -10,6 +10,10 @@ pub type Codebook {
   pub readonly sizes: List<Size> = [],
   characters: Set<Char> = Set(),
 }
+  claim every spelling, _ in @readings { spelling.size > 0 and @sizes.has(spelling.size) }
+  claim every spelling, _ in @readings {
+    every character in spelling { @characters.has(character) }
+  }
 
 // Two source texts that can be spelled alike.
 pub data Clash { first: List<Char>, second: List<Char> }
@@ -41,6 +45,8 @@ pub fn Codebook.add_separator(edit self, separator: Char) fails SeparatorInUse {
 }
 
 fn Codebook.add(edit self, spelling: [Char], take reading: List<Char>) {
+  proved require spelling.size > 0
+
   @readings[spelling] = reading
   @sizes.push_unique(spelling.size)
   @characters.extend(spelling)

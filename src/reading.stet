@@ -4,15 +4,25 @@
 // with "0" and not with "01". So the reader first works backward to find where a reading can go on.
 
 import ./codebook { Codebook }
+import ./meaning { can_start, first_size, is_readable, source_of }
 import ./problems { Unreadable }
 
 // Where there's a choice, this takes the longest spelling that leaves the rest readable.
 pub fn read_back(book: Codebook, text: [Char]) -> List<Char> fails Unreadable {
+  claim succeeds == is_readable(book, text)
+  claim if succeeds { result == source_of(book, text) }
+
   sizes = first_sizes(book, text)
   if not can_go_on(sizes, 0) { fail Unreadable { position: furthest_reading(book, text) } }
 
   var source = List<Char>(), at: Size = 0
   while at < text.size {
+    invariant at <= text.size and is_readable(book, text[at..])
+    invariant source + source_of(book, text[at..]) == source_of(book, text)
+
+    prove sizes[at] == first_size(book, text[at..])
+    prove text[at..][..sizes[at]] == text[at..at + sizes[at]]
+    prove text[at..][sizes[at]..] == text[at + sizes[at]..]
     source.extend(book.readings[text[at..at + sizes[at]]])
     at += sizes[at]
   }
@@ -23,15 +33,31 @@ pub fn read_back(book: Codebook, text: [Char]) -> List<Char> fails Unreadable {
 // For each position, returns the size of the longest spelling there that leaves the rest of the
 // text readable, or 0 if there isn't one.
 pub fn first_sizes(book: Codebook, text: [Char]) -> List<Size> {
+  claim result.size == text.size
+  claim every at in 0..text.size { result[at] == first_size(book, text[at..]) }
+
   var sizes = List.filled(text.size, Size(0))
   for at in reverse 0..text.size {
+    invariant sizes.size == text.size
+    invariant every later in at..text.size { sizes[later] == first_size(book, text[later..]) }
+
     var longest: Size = 0
-    for size in book.sizes {
+    for tried, size in book.sizes {
+      invariant longest == 0 or can_start(book, text[at..], longest)
+      invariant every i in 0..tried {
+        if can_start(book, text[at..], book.sizes[i]) { book.sizes[i] <= longest }
+      }
+
+      prove if size <= text.size - at {
+        text[at..][..size] == text[at..at + size] and text[at..][size..] == text[at + size..]
+      }
+
       if size > longest and book.has_spelling(text, at, size) and can_go_on(sizes, at + size) {
         longest = size
       }
     }
 
+    prove longest == first_size(book, text[at..])
     sizes[at] = longest
   }
 
