@@ -45,3 +45,15 @@ pub spec fn source_of(book: Codebook, text: [Char]) -> [Char] {
   size = first_size(book, text)
   if size == 0 { [] } else { book.readings[text[..size]] + source_of(book, text[size..]) }
 }
+
+// A text of any size, for a claim about all of them.
+pub spec data AnyText { characters: List<Char> }
+
+// No text has readings that begin with different spellings, so no text has two readings.
+pub spec fn is_unambiguous(book: Codebook) -> Bool {
+  every text: AnyText { has_one_start(book, text.characters) }
+}
+
+pub spec fn has_one_start(book: Codebook, text: [Char]) -> Bool {
+  every size in 1..first_size(book, text) { not can_start(book, text, size) }
+}

@@ -1,0 +1,87 @@
+// Why a search that runs out of dangling suffixes shows that no text has two readings.
+
+part of sardinas_patterson
+
+spec fn only_grew(before: Suffixes, after: Suffixes) -> Bool {
+  before.size <= after.size
+    and (every i in 0..before.size { after.key_at(i) == before.key_at(i) })
+    and every suffix, _ in before { after.has(suffix) }
+}
+
+spec fn is_started(book: Codebook, found: Suffixes, spelling: [Char]) -> Bool {
+  every size in 1..spelling.size {
+    if book.readings.has(spelling[..size]) { found.has(spelling[size..]) }
+  }
+}
+
+// If one of the two begins with the other, what's left over has been found.
+spec fn has_leftover(found: Suffixes, suffix: [Char], spelling: [Char]) -> Bool {
+  if spelling.size < suffix.size {
+    suffix[..spelling.size] != spelling or found.has(suffix[spelling.size..])
+  } else if suffix.size < spelling.size {
+    spelling[..suffix.size] != suffix or found.has(spelling[suffix.size..])
+  } else {
+    true
+  }
+}
+
+spec fn is_followed(book: Codebook, found: Suffixes, suffix: [Char]) -> Bool {
+  not book.readings.has(suffix)
+    and every spelling, _ in book.readings { has_leftover(found, suffix, spelling) }
+}
+
+// A reading that's behind by a suffix that was found never catches up.
+proof fn never_catches_up(book: Codebook, found: Suffixes, text: [Char], lead: Int) {
+  require every suffix, _ in found { is_followed(book, found, suffix) }
+  require 0 < lead <= text.size and found.has(text[..lead]) and is_readable(book, text[lead..])
+  decreases text.size
+  claim not is_readable(book, text)
+
+  prove is_followed(book, found, text[..lead])
+
+  size = first_size(book, text)
+  if size > 0 {
+    prove has_leftover(found, text[..lead], text[..size])
+    if size < lead {
+      prove text[..lead][..size] == text[..size]
+      prove text[..lead][size..] == text[size..][..lead - size]
+      prove text[size..][lead - size..] == text[lead..]
+      never_catches_up(book, found, text[size..], lead - size)
+    } else if lead < size {
+      prove text[..size][..lead] == text[..lead]
+      prove text[..size][lead..] == text[lead..][..size - lead]
+      prove text[lead..][size - lead..] == text[size..]
+      never_catches_up(book, found, text[lead..], size - lead)
+    }
+  }
+}
+
+proof fn shorter_start_is_stuck(book: Codebook, found: Suffixes, text: [Char], size: Int) {
+  require every spelling, _ in book.readings { is_started(book, found, spelling) }
+  require every suffix, _ in found { is_followed(book, found, suffix) }
+  require 1 <= size < first_size(book, text)
+  claim not can_start(book, text, size)
+
+  longest = first_size(book, text)
+  if book.readings.has(text[..size]) {
+    prove is_started(book, found, text[..longest])
+    prove text[..longest][..size] == text[..size]
+    prove text[..longest][size..] == text[size..][..longest - size]
+    prove text[size..][longest - size..] == text[longest..]
+    never_catches_up(book, found, text[size..], longest - size)
+  }
+}
+
+proof fn closed_is_unambiguous(book: Codebook, found: Suffixes) {
+  require every spelling, _ in book.readings { is_started(book, found, spelling) }
+  require every suffix, _ in found { is_followed(book, found, suffix) }
+  claim is_unambiguous(book)
+
+  prove every text: AnyText { has_one_start(book, text.characters) } by {
+    prove every size in 1..first_size(book, text.characters) {
+      not can_start(book, text.characters, size)
+    } by {
+      shorter_start_is_stuck(book, found, text.characters, size)
+    }
+  }
+}
