@@ -5,8 +5,10 @@ pub module
 import ./src/alphabet { Alphabet }
 import ./src/ambiguity
 import ./src/codebook { Codebook }
+import ./src/meaning { is_readable, is_unambiguous, source_of }
 import ./src/problems
 import ./src/reading
+import ./src/round_trip { reads_as, spells }
 import ./src/sardinas_patterson
 import ./src/separators
 
@@ -22,6 +24,8 @@ pub type Table { alphabet: Alphabet }
 
 // A table that has been accepted as reversible. Only `Table.reversible` makes one.
 pub type Reversible { alphabet: Alphabet, book: Codebook, separator: Char? }
+  claim @book.reads_all(@alphabet)
+  claim if @separator is none { is_unambiguous(@book) }
 
 // Each row is a letter and its replacement, and each character of `keep` stands for itself.
 // A small letter's row covers its capital too, if its replacement can be capitalized.
@@ -82,17 +86,28 @@ pub fn Reversible.convert(self, text: Str) -> Text fails Missing {
     missing.is_exact(text.char_list(), letter => @alphabet.covers(letter))
   }
 
+  claim if succeeds and @separator is none { reads_as(@book, result.char_list(), text.char_list()) }
+
   letters = text.char_list()
   problems.check_known(letters, letter => @alphabet.covers(letter))
+  spellings = @alphabet.spell_each(letters)
+  prove spells(@book, spellings, letters)
   Text.from_chars(match @separator {
-    some(separator) => separators.join(@book, @alphabet.spell_each(letters), separator)
-    none => @alphabet.spell(letters)
+    some(separator) => separators.join(@book, spellings, separator)
+    none => {
+      proof round_trip.joined_reads_back(@book, spellings, letters)
+      spellings.flat_map(spelling => spelling)
+    }
   })
 }
 
 // Converts a text back to its original.
 pub fn Reversible.restore(self, text: Str) -> Text fails Missing | Unreadable {
+  claim succeeds == is_readable(@book, text.char_list())
+  claim if succeeds { result.char_list() == source_of(@book, text.char_list()) }
+
   characters = text.char_list()
+  proof round_trip.readable_is_known(@book, characters)
   problems.check_known(characters, character => @book.has_character(character))
   Text.from_chars(reading.read_back(@book, characters))
 }

@@ -48,6 +48,10 @@ pub fn Alphabet.covers(self, letter: Char) -> Bool { @spellings.has(letter) }
 // Returns each letter's spelling. The letters have to be covered.
 pub fn Alphabet.spell_each(self, letters: [Char]) -> List<[Char]> {
   claim every letter in letters { @covers(letter) }
+  claim result.size == letters.size
+  claim every at in 0..letters.size {
+    @spellings.get(letters[at]) == result[at] or @all_caps.get(letters[at]) == result[at]
+  }
 
   List.filled_by(letters.size, at => @spelling_at(letters, at))
 }

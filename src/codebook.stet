@@ -15,11 +15,32 @@ pub type Codebook {
     every character in spelling { @characters.has(character) }
   }
 
+// A proof's lists can be longer than any that a Map can be asked for.
+pub spec fn Codebook.reading_of(self, spelling: [Char]) -> [Char] {
+  if spelling.size <= Size.max_items() and @readings.has(spelling) {
+    @readings[spelling]
+  } else {
+    []
+  }
+}
+
+pub spec fn Codebook.reads(self, spelling: [Char], letter: Char) -> Bool {
+  @reading_of(spelling) == [letter]
+}
+
+// Every spelling of every letter is read as that letter.
+pub spec fn Codebook.reads_all(self, alphabet: Alphabet) -> Bool {
+  (every letter, spelling in alphabet.spellings { @reads(spelling, letter) })
+    and every letter, spelling in alphabet.all_caps { @reads(spelling, letter) }
+}
+
 // Two source texts that can be spelled alike.
 pub data Clash { first: List<Char>, second: List<Char> }
 
 // Fails if a letter is spelled as another is, or as nothing, which no separator could make up for.
 pub fn Codebook.of(alphabet: Alphabet) -> Codebook fails Clash {
+  claim if succeeds { result.reads_all(alphabet) }
+
   var book = Codebook {}
   for letter, spelling in alphabet.spellings { book.add_letter(letter, spelling) }
   for letter, spelling in alphabet.all_caps { book.add_letter(letter, spelling) }

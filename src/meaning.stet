@@ -43,7 +43,11 @@ pub spec fn source_of(book: Codebook, text: [Char]) -> [Char] {
   decreases text.size
 
   size = first_size(book, text)
-  if size == 0 { [] } else { book.readings[text[..size]] + source_of(book, text[size..]) }
+  if size == 0 {
+    []
+  } else {
+    book.reading_of(text[..size]) + source_of(book, text[size..])
+  }
 }
 
 // A text of any size, for a claim about all of them.
