@@ -8,7 +8,7 @@ import ./src/codebook { Codebook }
 import ./src/meaning { is_readable, is_unambiguous, source_of }
 import ./src/problems
 import ./src/reading
-import ./src/round_trip { reads_as, spells }
+import ./src/round_trip { joined, reads_as, spells }
 import ./src/sardinas_patterson
 import ./src/separators
 
@@ -25,7 +25,11 @@ pub type Table { alphabet: Alphabet }
 // A table that has been accepted as reversible. Only `Table.reversible` makes one.
 pub type Reversible { alphabet: Alphabet, book: Codebook, separator: Char? }
   claim @book.reads_all(@alphabet)
-  claim if @separator is none { is_unambiguous(@book) }
+  claim if @separator is some(separator) {
+    @book.has_separator(separator)
+  } else {
+    is_unambiguous(@book)
+  }
 
 // Each row is a letter and its replacement, and each character of `keep` stands for itself.
 // A small letter's row covers its capital too, if its replacement can be capitalized.
@@ -86,14 +90,24 @@ pub fn Reversible.convert(self, text: Str) -> Text fails Missing {
     missing.is_exact(text.char_list(), letter => @alphabet.covers(letter))
   }
 
-  claim if succeeds and @separator is none { reads_as(@book, result.char_list(), text.char_list()) }
+  claim if succeeds { reads_as(@book, result.char_list(), text.char_list()) }
 
   letters = text.char_list()
   problems.check_known(letters, letter => @alphabet.covers(letter))
   spellings = @alphabet.spell_each(letters)
   prove spells(@book, spellings, letters)
   Text.from_chars(match @separator {
-    some(separator) => separators.join(@book, spellings, separator)
+    some(separator) => {
+      proof round_trip.separated_reads_back(
+        @book,
+        joined(spellings),
+        0,
+        spellings,
+        letters,
+        separator,
+      )
+      separators.join(@book, spellings, separator)
+    }
     none => {
       proof round_trip.joined_reads_back(@book, spellings, letters)
       spellings.flat_map(spelling => spelling)

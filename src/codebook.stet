@@ -34,6 +34,13 @@ pub spec fn Codebook.reads_all(self, alphabet: Alphabet) -> Bool {
     and every letter, spelling in alphabet.all_caps { @reads(spelling, letter) }
 }
 
+// The separator is read as nothing, and no other spelling has it.
+pub spec fn Codebook.has_separator(self, separator: Char) -> Bool {
+  @readings.has([separator])
+    and @reading_of([separator]).size == 0
+    and every spelling, _ in @readings { spelling == [separator] or not spelling.has(separator) }
+}
+
 // Two source texts that can be spelled alike.
 pub data Clash { first: List<Char>, second: List<Char> }
 
@@ -56,6 +63,8 @@ fn Codebook.add_letter(edit self, letter: Char, spelling: [Char]) fails Clash {
 // Adds the separator as a spelling that's read as nothing. It can't be part of another spelling,
 // or it could itself run together with the letters beside it.
 pub fn Codebook.add_separator(edit self, separator: Char) fails SeparatorInUse {
+  claim if succeeds { @has_separator(separator) }
+
   for spelling, _ in @readings {
     if spelling.has(separator) {
       fail SeparatorInUse { separator, replacement: Text.from_chars(spelling) }

@@ -61,3 +61,100 @@ pub spec fn is_unambiguous(book: Codebook) -> Bool {
 pub spec fn has_one_start(book: Codebook, text: [Char]) -> Bool {
   every size in 1..first_size(book, text) { not can_start(book, text, size) }
 }
+
+// Some reading of the whole text has this position in the middle of a spelling.
+pub spec fn is_crossed(book: Codebook, text: [Char], at: Int) -> Bool {
+  at <= text.size and any start in 0..at { at < end_from(book, text, start) }
+}
+
+// The furthest end of a spelling that starts here in a reading of the whole text, if there is one.
+pub spec fn end_from(book: Codebook, text: [Char], start: Int) -> Int {
+  if 0 <= start <= text.size and is_readable(book, text[..start]) {
+    start + first_size(book, text[start..])
+  } else {
+    0
+  }
+}
+
+// The spellings that make up `plain` from `at` on, with a separator wherever they run together.
+pub spec fn separated(
+  book: Codebook,
+  plain: [Char],
+  at: Int,
+  spellings: [[Char]],
+  separator: Char,
+) -> [Char] {
+  decreases spellings.size
+
+  first = spellings.first() else return []
+  rest = first + separated(book, plain, at + first.size, spellings[1..], separator)
+  if is_crossed(book, plain, at) { [separator] + rest } else { rest }
+}
+
+proof fn readable_join(book: Codebook, a: [Char], b: [Char]) {
+  require is_readable(book, a), is_readable(book, b)
+  decreases a.size
+  claim is_readable(book, a + b)
+
+  size = first_size(book, a)
+  if size > 0 {
+    readable_join(book, a[size..], b)
+    prove (a + b)[..size] == a[..size] and (a + b)[size..] == a[size..] + b
+    prove can_start(book, a + b, size)
+  } else {
+    prove a + b == b
+  }
+}
+
+pub proof fn readable_push(book: Codebook, text: [Char], spelling: [Char]) {
+  require is_readable(book, text), book.readings.has(spelling)
+  claim is_readable(book, text + spelling)
+
+  prove can_start(book, spelling, spelling.size)
+
+  readable_join(book, text, spelling)
+}
+
+// Some reading of the text ends with a spelling of this size.
+pub spec fn can_end(book: Codebook, text: [Char], size: Int) -> Bool {
+  1 <= size <= text.size
+    and book.readings.has(text[text.size - size..])
+    and is_readable(book, text[..text.size - size])
+}
+
+// The size of the last spelling in some reading of the text.
+spec fn last_size(book: Codebook, text: [Char]) -> Int {
+  decreases text.size
+
+  size = first_size(book, text)
+  if size == 0 or size == text.size { size } else { last_size(book, text[size..]) }
+}
+
+proof fn readable_can_end(book: Codebook, text: [Char]) {
+  require is_readable(book, text), text.size > 0
+  decreases text.size
+  claim can_end(book, text, last_size(book, text))
+
+  size = first_size(book, text)
+  if size < text.size {
+    readable_can_end(book, text[size..])
+    start = text.size - last_size(book, text)
+    prove text[size..][start - size..] == text[start..]
+    prove text[..start][..size] == text[..size]
+      and text[..start][size..] == text[size..][..start - size]
+    prove can_start(book, text[..start], size)
+  }
+}
+
+pub proof fn readable_by_its_end(book: Codebook, text: [Char]) {
+  require text.size > 0
+  claim is_readable(book, text) == any size in book.sizes { can_end(book, text, size) }
+
+  if is_readable(book, text) {
+    readable_can_end(book, text)
+    prove book.sizes.has(last_size(book, text))
+  } else if book.sizes.first_where(size => can_end(book, text, size)) is some(size) {
+    readable_push(book, text[..text.size - size], text[text.size - size..])
+    prove text == text[..text.size - size] + text[text.size - size..]
+  }
+}

@@ -4,7 +4,7 @@
 // with "0" and not with "01". So the reader first works backward to find where a reading can go on.
 
 import ./codebook { Codebook }
-import ./meaning { can_start, first_size, is_readable, source_of }
+import ./meaning { can_end, can_start, first_size, is_readable, source_of }
 import ./problems { Unreadable }
 
 // Where there's a choice, this takes the longest spelling that leaves the rest readable.
@@ -70,12 +70,26 @@ fn can_go_on(first_sizes: [Size], at: Size) -> Bool {
 
 // For each position, and for the end, returns whether the text before it is readable.
 pub fn readable_prefixes(book: Codebook, text: [Char]) -> List<Bool> {
-  var is_reached = List.filled(text.size + 1, false)
-  is_reached[0] = true
-  for end in 1..=text.size {
-    is_reached[end] = book.sizes.any(size => {
-      size <= end and is_reached[end - size] and book.has_spelling(text, end - size, size)
+  claim result.size == text.size + 1
+  claim every end in 0..=text.size { result[end] == is_readable(book, text[..end]) }
+
+  var is_reached: List<Bool> = [true]
+  for end in 1..text.size + 1 {
+    invariant is_reached.size == end
+    invariant every done in 0..end { is_reached[done] == is_readable(book, text[..done]) }
+
+    ends_here = book.sizes.any(size => {
+      0 < size <= end and is_reached[end - size] and book.has_spelling(text, end - size, size)
     })
+
+    prove every size in 1..=end {
+      text[..end][end - size..] == text[end - size..end]
+        and text[..end][..end - size] == text[..end - size]
+    }
+
+    prove ends_here == any size in book.sizes { can_end(book, text[..end], size) }
+    proof meaning.readable_by_its_end(book, text[..end])
+    is_reached.push(ends_here)
   }
 
   is_reached

@@ -2,7 +2,8 @@
 
 import ./codebook { Codebook }
 import ./meaning {
-  AnyText, can_start, first_size, has_one_start, is_readable, is_unambiguous, source_of,
+  AnyText, end_from, is_crossed, separated, can_start, first_size, has_one_start, is_readable,
+  is_unambiguous, source_of,
 }
 
 // Each spelling is read as the letter in the same place.
@@ -62,4 +63,110 @@ pub proof fn readable_is_known(book: Codebook, text: [Char]) {
     prove every character in text[..size] { book.has_character(character) }
     prove text == text[..size] + text[size..]
   }
+}
+
+pub proof fn separated_reads_back(
+  book: Codebook,
+  plain: [Char],
+  at: Int,
+  spellings: [[Char]],
+  letters: [Char],
+  separator: Char,
+) {
+  require book.has_separator(separator), spells(book, spellings, letters)
+  require 0 <= at <= plain.size
+    and is_readable(book, plain[..at])
+    and plain[at..] == joined(spellings)
+  decreases letters.size
+  claim reads_as(book, separated(book, plain, at, spellings, separator), letters)
+  claim stripped(separated(book, plain, at, spellings, separator), separator) == plain[at..]
+
+  if letters.size > 0 {
+    first = spellings[0]
+    next = at + first.size
+    rest = separated(book, plain, next, spellings[1..], separator)
+    prove book.reads(first, letters[0])
+    prove joined(spellings) == first + joined(spellings[1..])
+    prove plain[..next] == plain[..at] + first and plain[next..] == joined(spellings[1..])
+    meaning.readable_push(book, plain[..at], first)
+    separated_reads_back(book, plain, next, spellings[1..], letters[1..], separator)
+
+    prove not first.has(separator)
+    stripped_keeps(first, rest, separator)
+    prove if is_crossed(book, plain, next) and rest.size > 0 { rest[0] == separator }
+    longest_is_right(book, plain, at, first, rest, separator)
+    reads_first(book, first, rest)
+    prove reads_as(book, first + rest, letters)
+    separator_is_skipped(book, first + rest, separator)
+  }
+}
+
+spec fn stripped(text: [Char], separator: Char) -> [Char] { text.filter(c => c != separator) }
+
+proof fn stripped_keeps(spelling: [Char], rest: [Char], separator: Char) {
+  require not spelling.has(separator)
+  claim stripped(spelling + rest, separator) == spelling + stripped(rest, separator)
+
+  filter_join(spelling, rest, c => c != separator)
+  filter_all(spelling, c => c != separator)
+}
+
+// A longer spelling would run across the end of this one, and so there'd be a separator in its way.
+proof fn longest_is_right(
+  book: Codebook,
+  plain: [Char],
+  at: Int,
+  first: [Char],
+  rest: [Char],
+  separator: Char,
+) {
+  require book.has_separator(separator), book.readings.has(first), is_readable(book, rest)
+  require 0 <= at <= plain.size and is_readable(book, plain[..at])
+  require stripped(first + rest, separator) == plain[at..]
+  require if is_crossed(book, plain, at + first.size) and rest.size > 0 { rest[0] == separator }
+  claim first_size(book, first + rest) == first.size
+
+  text = first + rest
+  size = first_size(book, text)
+  spelling_can_start(book, first, rest)
+  if size > first.size {
+    prove not text[..size].has(separator)
+    prove text == text[..size] + text[size..]
+    stripped_keeps(text[..size], text[size..], separator)
+    stripped_is_readable(book, text[size..], separator)
+    spelling_can_start(book, text[..size], stripped(text[size..], separator))
+    prove at + size <= end_from(book, plain, at)
+    prove is_crossed(book, plain, at + first.size)
+    prove text[..size][first.size] == separator
+  }
+}
+
+proof fn stripped_is_readable(book: Codebook, text: [Char], separator: Char) {
+  require book.has_separator(separator), is_readable(book, text)
+  decreases text.size
+  claim is_readable(book, stripped(text, separator))
+
+  size = first_size(book, text)
+  if size > 0 {
+    stripped_is_readable(book, text[size..], separator)
+    prove text == text[..size] + text[size..]
+    if text[..size] == [separator] {
+      separator_is_skipped(book, text[size..], separator)
+    } else {
+      stripped_keeps(text[..size], text[size..], separator)
+      spelling_can_start(book, text[..size], stripped(text[size..], separator))
+    }
+  }
+}
+
+proof fn separator_is_skipped(book: Codebook, text: [Char], separator: Char) {
+  require book.has_separator(separator), is_readable(book, text)
+  claim reads_as(book, [separator] + text, source_of(book, text))
+  claim stripped([separator] + text, separator) == stripped(text, separator)
+
+  whole = [separator] + text
+  spelling_can_start(book, [separator], text)
+  prove whole[..first_size(book, whole)][0] == separator
+  prove first_size(book, whole) == 1
+  reads_first(book, [separator], text)
 }

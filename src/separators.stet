@@ -5,13 +5,23 @@
 // spelling into shorter ones, and the reader rules that out by taking the longest.
 
 import ./codebook { Codebook }
+import ./meaning { end_from, is_crossed, separated }
 import ./reading
+import ./round_trip { joined }
 
 pub fn join(book: Codebook, spellings: [[Char]], separator: Char) -> List<Char> {
-  is_crossed = crossed_positions(book, spellings.flat_map(spelling => spelling))
+  spec plain = joined(spellings)
+
+  claim result == separated(book, plain, 0, spellings, separator)
+
+  crossed = crossed_positions(book, spellings.flat_map(spelling => spelling))
   var text = List<Char>(), at: Size = 0
-  for spelling in spellings {
-    if is_crossed[at] { text.push(separator) }
+  for done, spelling in spellings {
+    invariant text + separated(book, plain, at, spellings[done..], separator)
+      == separated(book, plain, 0, spellings, separator)
+
+    prove spellings[done..][1..] == spellings[done + 1..]
+    if crossed[at] { text.push(separator) }
     text.extend(spelling)
     at += spelling.size
   }
@@ -21,13 +31,23 @@ pub fn join(book: Codebook, spellings: [[Char]], separator: Char) -> List<Char> 
 
 // For each position, returns whether some reading of the text has it in the middle of a spelling.
 fn crossed_positions(book: Codebook, text: [Char]) -> List<Bool> {
+  claim result.size == text.size
+  claim every at in 0..text.size { result[at] == is_crossed(book, text, at) }
+
   is_reached = reading.readable_prefixes(book, text)
   sizes = reading.first_sizes(book, text)
-  var is_crossed = List<Bool>(), furthest_end: Size = 0
+  var crossed = List<Bool>(), furthest_end: Size = 0
   for at in 0..text.size {
-    is_crossed.push(at < furthest_end)
+    invariant crossed.size == at
+      and every done in 0..at { crossed[done] == is_crossed(book, text, done) }
+    invariant every start in 0..at { end_from(book, text, start) <= furthest_end }
+    invariant furthest_end == 0
+      or any start in 0..at { end_from(book, text, start) == furthest_end }
+
+    prove end_from(book, text, at) == if is_reached[at] { at + sizes[at] } else { 0 }
+    crossed.push(at < furthest_end)
     if is_reached[at] { furthest_end = max(furthest_end, at + sizes[at]) }
   }
 
-  is_crossed
+  crossed
 }
