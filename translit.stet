@@ -2,6 +2,9 @@
 
 pub module
 
+// The round trip's proof is about calls that return, so no index or lookup may fail either.
+must only panic explicitly
+
 import ./src/alphabet { Alphabet }
 import ./src/ambiguity
 import ./src/codebook { Codebook }
@@ -119,6 +122,10 @@ pub fn Reversible.convert(self, text: Str) -> Text fails Missing {
 pub fn Reversible.restore(self, text: Str) -> Text fails Missing | Unreadable {
   claim succeeds == is_readable(@book, text.char_list())
   claim if succeeds { result.char_list() == source_of(@book, text.char_list()) }
+  claim (fails Missing) == any character in text.char_list() { not @book.has_character(character) }
+  claim if fails Missing(missing) {
+    missing.is_exact(text.char_list(), character => @book.has_character(character))
+  }
 
   characters = text.char_list()
   proof round_trip.readable_is_known(@book, characters)

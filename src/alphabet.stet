@@ -45,9 +45,10 @@ pub fn Alphabet.drop_all_caps(edit self) { @all_caps.clear() }
 
 pub fn Alphabet.covers(self, letter: Char) -> Bool { @spellings.has(letter) }
 
-// Returns each letter's spelling. The letters have to be covered.
+pub fn Alphabet.covers_all(self, letters: [Char]) -> Bool { letters.all(letter => @covers(letter)) }
+
 pub fn Alphabet.spell_each(self, letters: [Char]) -> List<[Char]> {
-  claim every letter in letters { @covers(letter) }
+  proved require @covers_all(letters)
   claim result.size == letters.size
   claim every at in 0..letters.size {
     @spellings.get(letters[at]) == result[at] or @all_caps.get(letters[at]) == result[at]
@@ -57,10 +58,14 @@ pub fn Alphabet.spell_each(self, letters: [Char]) -> List<[Char]> {
 }
 
 pub fn Alphabet.spell(self, letters: [Char]) -> List<Char> {
+  proved require @covers_all(letters)
+
   @spell_each(letters).flat_map(spelling => spelling)
 }
 
-fn Alphabet.spelling_at(self, letters: [Char], at: Int) -> [Char] {
+fn Alphabet.spelling_at(self, letters: [Char], at: Size) -> [Char] {
+  proved require at < letters.size and @covers(letters[at])
+
   if @all_caps.get(letters[at]) is some(spelling) and capitals.is_among_capitals(letters, at) {
     return spelling
   }

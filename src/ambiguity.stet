@@ -21,9 +21,9 @@ pub fn rule_out_false_clash(edit alphabet: Alphabet) {
 }
 
 pub fn confirm(alphabet: Alphabet, clash: Clash) -> Ambiguity {
+  claim is_real(alphabet, clash)
   claim result.first.char_list() == clash.first and result.second.char_list() == clash.second
   claim result.output == Text.from_chars(alphabet.spell(clash.first))
-  claim is_real(alphabet, clash)
 
   if not is_real(alphabet, clash) { panic("the two sources of an ambiguity don't convert alike") }
   Ambiguity {
@@ -34,5 +34,8 @@ pub fn confirm(alphabet: Alphabet, clash: Clash) -> Ambiguity {
 }
 
 fn is_real(alphabet: Alphabet, clash: Clash) -> Bool {
-  clash.first != clash.second and alphabet.spell(clash.first) == alphabet.spell(clash.second)
+  clash.first != clash.second
+    and alphabet.covers_all(clash.first)
+    and alphabet.covers_all(clash.second)
+    and alphabet.spell(clash.first) == alphabet.spell(clash.second)
 }

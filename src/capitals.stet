@@ -20,7 +20,7 @@ pub fn capitalized(spelling: [Char]) -> List<Char>? {
 
 // Returns true if the capital at this position is part of a word of capitals. One that stands
 // alone, such as an initial, isn't.
-pub fn is_among_capitals(letters: [Char], at: Int) -> Bool {
+pub fn is_among_capitals(letters: [Char], at: Size) -> Bool {
   if letters.get(at + 1) is some(next) {
     if unicode.is_upper(next) { return true }
     if unicode.is_lower(next) { return false }

@@ -65,6 +65,8 @@ pub fn first_sizes(book: Codebook, text: [Char]) -> List<Size> {
 }
 
 fn can_go_on(first_sizes: [Size], at: Size) -> Bool {
+  require at <= first_sizes.size
+
   at == first_sizes.size or first_sizes[at] > 0
 }
 

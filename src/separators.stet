@@ -12,15 +12,18 @@ import ./round_trip { joined }
 pub fn join(book: Codebook, spellings: [[Char]], separator: Char) -> List<Char> {
   spec plain = joined(spellings)
 
+  proved require every spelling in spellings { spelling.size > 0 }
   claim result == separated(book, plain, 0, spellings, separator)
 
   crossed = crossed_positions(book, spellings.flat_map(spelling => spelling))
   var text = List<Char>(), at: Size = 0
   for done, spelling in spellings {
+    invariant at + joined(spellings[done..]).size == plain.size
     invariant text + separated(book, plain, at, spellings[done..], separator)
       == separated(book, plain, 0, spellings, separator)
 
     prove spellings[done..][1..] == spellings[done + 1..]
+    prove joined(spellings[done..]) == spelling + joined(spellings[done + 1..])
     if crossed[at] { text.push(separator) }
     text.extend(spelling)
     at += spelling.size
