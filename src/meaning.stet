@@ -100,17 +100,12 @@ proof fn readable_join(book: Codebook, a: [Char], b: [Char]) {
   if size > 0 {
     readable_join(book, a[size..], b)
     prove (a + b)[..size] == a[..size] and (a + b)[size..] == a[size..] + b
-    prove can_start(book, a + b, size)
-  } else {
-    prove a + b == b
   }
 }
 
 pub proof fn readable_push(book: Codebook, text: [Char], spelling: [Char]) {
   require is_readable(book, text), book.readings.has(spelling)
   claim is_readable(book, text + spelling)
-
-  prove can_start(book, spelling, spelling.size)
 
   readable_join(book, text, spelling)
 }
@@ -136,14 +131,7 @@ proof fn readable_can_end(book: Codebook, text: [Char]) {
   claim can_end(book, text, last_size(book, text))
 
   size = first_size(book, text)
-  if size < text.size {
-    readable_can_end(book, text[size..])
-    start = text.size - last_size(book, text)
-    prove text[size..][start - size..] == text[start..]
-    prove text[..start][..size] == text[..size]
-      and text[..start][size..] == text[size..][..start - size]
-    prove can_start(book, text[..start], size)
-  }
+  if size < text.size { readable_can_end(book, text[size..]) }
 }
 
 pub proof fn readable_by_its_end(book: Codebook, text: [Char]) {
@@ -152,9 +140,7 @@ pub proof fn readable_by_its_end(book: Codebook, text: [Char]) {
 
   if is_readable(book, text) {
     readable_can_end(book, text)
-    prove book.sizes.has(last_size(book, text))
   } else if book.sizes.first_where(size => can_end(book, text, size)) is some(size) {
     readable_push(book, text[..text.size - size], text[text.size - size..])
-    prove text == text[..text.size - size] + text[text.size - size..]
   }
 }

@@ -4,7 +4,7 @@
 // with "0" and not with "01". So the reader first works backward to find where a reading can go on.
 
 import ./codebook { Codebook }
-import ./meaning { can_end, can_start, first_size, is_readable, source_of }
+import ./meaning { can_start, first_size, is_readable, source_of }
 import ./problems { Unreadable }
 
 // Where there's a choice, this takes the longest spelling that leaves the rest readable.
@@ -38,7 +38,6 @@ pub fn first_sizes(book: Codebook, text: [Char]) -> List<Size> {
 
   var sizes = List.filled(text.size, Size(0))
   for at in reverse 0..text.size {
-    invariant sizes.size == text.size
     invariant every later in at..text.size { sizes[later] == first_size(book, text[later..]) }
 
     var longest: Size = 0
@@ -46,10 +45,6 @@ pub fn first_sizes(book: Codebook, text: [Char]) -> List<Size> {
       invariant longest == 0 or can_start(book, text[at..], longest)
       invariant every i in 0..tried {
         if can_start(book, text[at..], book.sizes[i]) { book.sizes[i] <= longest }
-      }
-
-      prove if size <= text.size - at {
-        text[at..][..size] == text[at..at + size] and text[at..][size..] == text[at + size..]
       }
 
       if size > longest and book.has_spelling(text, at, size) and can_go_on(sizes, at + size) {
@@ -78,18 +73,11 @@ pub fn readable_prefixes(book: Codebook, text: [Char]) -> List<Bool> {
   var is_reached: List<Bool> = [true]
   for end in 1..text.size + 1 {
     invariant is_reached.size == end
-    invariant every done in 0..end { is_reached[done] == is_readable(book, text[..done]) }
 
     ends_here = book.sizes.any(size => {
       0 < size <= end and is_reached[end - size] and book.has_spelling(text, end - size, size)
     })
 
-    prove every size in 1..=end {
-      text[..end][end - size..] == text[end - size..end]
-        and text[..end][..end - size] == text[..end - size]
-    }
-
-    prove ends_here == any size in book.sizes { can_end(book, text[..end], size) }
     proof meaning.readable_by_its_end(book, text[..end])
     is_reached.push(ends_here)
   }

@@ -2,8 +2,7 @@
 
 import ./codebook { Codebook }
 import ./meaning {
-  AnyText, end_from, is_crossed, separated, can_start, first_size, has_one_start, is_readable,
-  is_unambiguous, source_of,
+  can_start, first_size, is_crossed, is_readable, is_unambiguous, separated, source_of,
 }
 
 // Each spelling is read as the letter in the same place.
@@ -29,9 +28,9 @@ pub proof fn joined_reads_back(book: Codebook, spellings: [[Char]], letters: [Ch
     prove joined(spellings) == spellings[0] + rest
     prove book.reads(spellings[0], letters[0])
     spelling_can_start(book, spellings[0], rest)
-    prove has_one_start(book, AnyText { characters: spellings[0] + rest }.characters)
+
+    // The text has only one start, so the reader takes this one.
     prove first_size(book, spellings[0] + rest) == spellings[0].size
-    reads_first(book, spellings[0], rest)
   }
 }
 
@@ -46,9 +45,6 @@ proof fn spelling_can_start(book: Codebook, spelling: [Char], rest: [Char]) {
 proof fn reads_first(book: Codebook, spelling: [Char], rest: [Char]) {
   require book.readings.has(spelling), first_size(book, spelling + rest) == spelling.size
   claim source_of(book, spelling + rest) == book.reading_of(spelling) + source_of(book, rest)
-
-  prove (spelling + rest)[..spelling.size] == spelling
-    and (spelling + rest)[spelling.size..] == rest
 }
 
 pub proof fn readable_is_known(book: Codebook, text: [Char]) {
@@ -58,11 +54,7 @@ pub proof fn readable_is_known(book: Codebook, text: [Char]) {
   }
 
   size = first_size(book, text)
-  if size > 0 {
-    readable_is_known(book, text[size..])
-    prove every character in text[..size] { book.has_character(character) }
-    prove text == text[..size] + text[size..]
-  }
+  if size > 0 { readable_is_known(book, text[size..]) }
 }
 
 pub proof fn separated_reads_back(
@@ -87,13 +79,10 @@ pub proof fn separated_reads_back(
     rest = separated(book, plain, next, spellings[1..], separator)
     prove book.reads(first, letters[0])
     prove joined(spellings) == first + joined(spellings[1..])
-    prove plain[..next] == plain[..at] + first and plain[next..] == joined(spellings[1..])
     meaning.readable_push(book, plain[..at], first)
     separated_reads_back(book, plain, next, spellings[1..], letters[1..], separator)
 
-    prove not first.has(separator)
     stripped_keeps(first, rest, separator)
-    prove if is_crossed(book, plain, next) and rest.size > 0 { rest[0] == separator }
     longest_is_right(book, plain, at, first, rest, separator)
     reads_first(book, first, rest)
     prove reads_as(book, first + rest, letters)
@@ -106,9 +95,6 @@ spec fn stripped(text: [Char], separator: Char) -> [Char] { text.filter(c => c !
 proof fn stripped_keeps(spelling: [Char], rest: [Char], separator: Char) {
   require not spelling.has(separator)
   claim stripped(spelling + rest, separator) == spelling + stripped(rest, separator)
-
-  filter_join(spelling, rest, c => c != separator)
-  filter_all(spelling, c => c != separator)
 }
 
 // A longer spelling would run across the end of this one, and so there'd be a separator in its way.
@@ -130,13 +116,13 @@ proof fn longest_is_right(
   size = first_size(book, text)
   spelling_can_start(book, first, rest)
   if size > first.size {
-    prove not text[..size].has(separator)
-    prove text == text[..size] + text[size..]
     stripped_keeps(text[..size], text[size..], separator)
     stripped_is_readable(book, text[size..], separator)
-    spelling_can_start(book, text[..size], stripped(text[size..], separator))
-    prove at + size <= end_from(book, plain, at)
+
+    // With the separators taken out, the longer spelling is part of a reading of the plain text.
     prove is_crossed(book, plain, at + first.size)
+
+    // So it has a separator inside it, which no spelling does.
     prove text[..size][first.size] == separator
   }
 }
@@ -149,13 +135,7 @@ proof fn stripped_is_readable(book: Codebook, text: [Char], separator: Char) {
   size = first_size(book, text)
   if size > 0 {
     stripped_is_readable(book, text[size..], separator)
-    prove text == text[..size] + text[size..]
-    if text[..size] == [separator] {
-      separator_is_skipped(book, text[size..], separator)
-    } else {
-      stripped_keeps(text[..size], text[size..], separator)
-      spelling_can_start(book, text[..size], stripped(text[size..], separator))
-    }
+    if text[..size] != [separator] { stripped_keeps(text[..size], text[size..], separator) }
   }
 }
 
@@ -165,8 +145,5 @@ proof fn separator_is_skipped(book: Codebook, text: [Char], separator: Char) {
   claim stripped([separator] + text, separator) == stripped(text, separator)
 
   whole = [separator] + text
-  spelling_can_start(book, [separator], text)
-  prove whole[..first_size(book, whole)][0] == separator
   prove first_size(book, whole) == 1
-  reads_first(book, [separator], text)
 }

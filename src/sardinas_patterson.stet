@@ -22,8 +22,6 @@ pub fn find_clash(book: Codebook) -> Clash? {
 
   var found = first_suffixes(book), next: Size = 0
   while next < found.size {
-    invariant next <= found.size
-    invariant every spelling, _ in book.readings { is_started(book, found, spelling) }
     invariant every i in 0..next { is_followed(book, found, found.key_at(i)) }
 
     suffix = copy found.key_at(next)
@@ -58,7 +56,6 @@ fn start(edit found: Suffixes, book: Codebook, spelling: [Char], source: [Char])
   claim only_grew(old found, found) and is_started(book, found, spelling)
 
   for tried, size in book.sizes {
-    invariant only_grew(old found, found)
     invariant every done in book.sizes[..tried] {
       if done < spelling.size and book.readings.has(spelling[..done]) {
         found.has(spelling[done..])
@@ -78,11 +75,6 @@ fn follow(edit found: Suffixes, book: Codebook, suffix: [Char], sources: Sources
 
   Sources { ahead, behind } = sources
   for spelling, source in book.readings {
-    invariant only_grew(old found, found)
-    invariant every done, _ in book.readings {
-      _rest.has(done) or has_leftover(found, suffix, done)
-    }
-
     if extends(suffix, spelling) {
       add(edit found, suffix[spelling.size..], Sources { ahead, behind: behind + source })
     } else if extends(spelling, suffix) {

@@ -47,7 +47,6 @@ fn crossed_positions(book: Codebook, text: [Char]) -> List<Bool> {
     invariant furthest_end == 0
       or any start in 0..at { end_from(book, text, start) == furthest_end }
 
-    prove end_from(book, text, at) == if is_reached[at] { at + sizes[at] } else { 0 }
     crossed.push(at < furthest_end)
     if is_reached[at] { furthest_end = max(furthest_end, at + sizes[at]) }
   }

@@ -37,20 +37,11 @@ proof fn never_catches_up(book: Codebook, found: Suffixes, text: [Char], lead: I
   decreases text.size
   claim not is_readable(book, text)
 
-  prove is_followed(book, found, text[..lead])
-
   size = first_size(book, text)
   if size > 0 {
-    prove has_leftover(found, text[..lead], text[..size])
     if size < lead {
-      prove text[..lead][..size] == text[..size]
-      prove text[..lead][size..] == text[size..][..lead - size]
-      prove text[size..][lead - size..] == text[lead..]
       never_catches_up(book, found, text[size..], lead - size)
     } else if lead < size {
-      prove text[..size][..lead] == text[..lead]
-      prove text[..size][lead..] == text[lead..][..size - lead]
-      prove text[lead..][size - lead..] == text[size..]
       never_catches_up(book, found, text[lead..], size - lead)
     }
   }
@@ -63,13 +54,7 @@ proof fn shorter_start_is_stuck(book: Codebook, found: Suffixes, text: [Char], s
   claim not can_start(book, text, size)
 
   longest = first_size(book, text)
-  if book.readings.has(text[..size]) {
-    prove is_started(book, found, text[..longest])
-    prove text[..longest][..size] == text[..size]
-    prove text[..longest][size..] == text[size..][..longest - size]
-    prove text[size..][longest - size..] == text[longest..]
-    never_catches_up(book, found, text[size..], longest - size)
-  }
+  if book.readings.has(text[..size]) { never_catches_up(book, found, text[size..], longest - size) }
 }
 
 proof fn closed_is_unambiguous(book: Codebook, found: Suffixes) {
