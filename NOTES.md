@@ -14,3 +14,19 @@
 3. No character is dropped or passed through silently. I'm told every missing one, and where it is.
 4. My capitals stay capitals, and my small letters stay small.
 5. A separator goes wherever letters would run together, and nowhere else.
+
+## Other rules that a user would notice
+- Text isn't normalized. A letter followed by a combining accent is two characters, each with a row.
+- The separator is one character. It may also be a letter of the source, if it has a row.
+- A row may be repeated if it has the same replacement each time.
+- A capital is written in all caps if the next character is a capital, or if the previous one is and
+  the next isn't a small letter. So an initial is "Yu." even in a line of capitals.
+- A capital whose own row differs from what its small letter would give is always written as that
+  row says.
+- A capital isn't derived from a kept character, from a replacement that begins with a capital, or
+  from a small letter that isn't the capital's own pair, such as ς.
+- If the clash that the test finds needs "ZH" where "Zh" would be written, or the other way round,
+  the whole table does without all caps, and writes ЖУК as ZhUK. Its ambiguities are then those of
+  that way of writing. This takes an unusual table, such as one with § → SH beside ш → sh.
+- `restore` accepts a needless separator, and either "Zh" or "ZH" anywhere. Where text that was
+  written by hand has several readings, it takes the longest replacement first.

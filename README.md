@@ -45,3 +45,26 @@ fn main() {
   replacement can't show a capital, as with ь → ', that capital is missing until you give it a row.
 - **Separators.** One goes between two letters if some other reading of the text would run across
   them. A long replacement is always read whole, so "sh" is ш and "s·h" is сх.
+
+## What's proved
+- **The round trip.** For every table that's accepted as reversible, with or without a separator,
+  `convert` succeeds on any covered text, and `restore` then gives the original (proved.stet).
+- **Missing characters.** Converting fails exactly when the text has a character that isn't covered,
+  and the failure lists each such character once, in order, with its position. Which characters
+  your rows cover, and which ones `restore` counts as known, is only tested.
+- **Separators.** The function that adds them puts one between two letters exactly where some
+  reading of the unseparated text has a replacement lying across the boundary.
+- No index, lookup or sum in the package's own code can fail.
+
+## What's checked on every call
+Before an ambiguity is reported, its two sources are converted and compared, so one that's false is
+never shown. It would be a panic, and tests on generated tables have found none.
+
+## What's only tested
+- That each letter gets the replacement in its row, and how capitals are written.
+- That `ambiguity()` is none for just the tables that `reversible()` accepts.
+- Which tables are refused with `RepeatedLetter` or `SeparatorInUse`, the position in `Unreadable`,
+  and that every call comes to an end.
+
+Converting and restoring take time in proportion to the text. The ambiguity test can be quadratic in
+the table, and has taken about a second for 20,000 rows.
