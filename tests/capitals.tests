@@ -108,3 +108,50 @@ test "with any mix of cases, a table reads back or has a real ambiguity" (code: 
     expect output.replace("-", "") == table.convert_one_way(source)
   }
 }
+
+test "keeping Latin capitals costs a table its all caps only if they clash" {
+  rows: List<(Char, Str)> = [('ш', "sh"), ('а', "a")]
+  (keep, output) = each(("S", "SHA"), ("H", "SHA"), ("SH", "ShA"))
+  expect Table(rows, keep).reversible().convert("ША") == output
+}
+
+// Every character of Unicode that has another case.
+const cased: List<Char> = cased_characters()
+
+fn cased_characters() -> List<Char> {
+  var found = List<Char>()
+  for code_point in 0..0x1f000 {
+    c = Char.of(u32(code_point)) else continue
+    if unicode.upper_char(c) != c or unicode.lower_char(c) != c { found.push(c) }
+  }
+
+  found
+}
+
+test "in every script, a row covers its own capital and never another small letter" {
+  for letter in cased {
+    table = Table([(letter, "zh")])
+    expect table.convert_one_way("{letter}{letter}") == "zhzh"
+    for other in [
+      unicode.upper_char(letter),
+      unicode.lower_char(letter),
+      unicode.title_char(letter),
+    ] {
+      if other == letter { continue }
+      output = table.convert_one_way("{other}") catch _ { continue }
+      expect output == "Zh" and not unicode.is_lower(other) and unicode.lower_char(other) == letter
+    }
+  }
+}
+
+test "in every script, a capital's replacement differs from the small letter's only in case" {
+  for c in cased {
+    table = Table([('ж', "{c}{c}")])
+    for source in ["Ж", "ЖЖ"] {
+      output = table.convert_one_way(source) catch _ { continue }
+      small = table.convert_one_way(unicode.lower(source))
+      expect output != small and not unicode.is_lower(output.char_list()[0])
+      expect unicode.upper(output) == unicode.upper(small)
+    }
+  }
+}
