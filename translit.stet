@@ -12,6 +12,7 @@ import ./src/meaning { is_readable, is_unambiguous, source_of }
 import ./src/problems
 import ./src/reading
 import ./src/round_trip { joined, reads_as, spells }
+import ./src/rules { is_repeated }
 import ./src/sardinas_patterson
 import ./src/separators
 
@@ -37,6 +38,13 @@ pub type Reversible { alphabet: Alphabet, book: Codebook, separator: Char? }
 // Each row is a letter and its replacement, and each character of `keep` stands for itself.
 // A small letter's row covers its capital too, if its replacement can be capitalized.
 pub fn Table.new(rows: [(Char, Str)], keep: Str = "") -> Table fails RepeatedLetter {
+  claim fails == any letter: Char { is_repeated(rows, keep, letter) }
+  claim if fails repeated { is_repeated(rows, keep, repeated.letter) }
+  claim if succeeds { result.alphabet.has_usual_spellings(rows, keep) }
+  claim if succeeds {
+    result.alphabet.has_all_caps_spellings(rows, keep) or result.alphabet.all_caps.is_empty()
+  }
+
   var alphabet = Alphabet.new(rows, keep)
   ambiguity.rule_out_false_clash(edit alphabet)
   Table { alphabet }

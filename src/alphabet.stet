@@ -3,6 +3,10 @@
 import unicode
 import ./capitals
 import ./problems { RepeatedLetter }
+import ./rules {
+  characters_of, in_all_caps, is_capital_of, is_repeated, listed, lists, replacement_in,
+  small_spelling, usual,
+}
 
 pub type Alphabet {
   // Small letters come first, so that an ambiguity is shown in those where it can be.
@@ -14,20 +18,113 @@ pub type Alphabet {
 
 type Row { letter: Char, spelling: List<Char> }
 
-pub fn Alphabet.new(rows: [(Char, Str)], keep: Str) -> Alphabet fails RepeatedLetter {
-  given = rows.map(((letter, replacement)) => Row { letter, spelling: replacement.char_list() })
-  kept = keep.char_list().map(letter => Row { letter, spelling: [letter] })
+// The alphabet covers just the letters that the rows do, and spells each as they say.
+pub spec fn Alphabet.has_usual_spellings(self, rows: [(Char, Str)], keep: Str) -> Bool {
+  every letter: Char { @spellings.get(letter) == usual(rows, keep, letter) }
+}
 
-  var alphabet = Alphabet {}
-  for row in (given + kept).sorted_by(row => unicode.is_upper(row.letter)) { alphabet.add_row(row) }
-  for row in given { alphabet.add_capital(row) }
+pub spec fn Alphabet.has_all_caps_spellings(self, rows: [(Char, Str)], keep: Str) -> Bool {
+  every letter: Char { @all_caps.get(letter) == in_all_caps(rows, keep, letter) }
+}
+
+pub fn Alphabet.new(rows: [(Char, Str)], keep: Str) -> Alphabet fails RepeatedLetter {
+  claim fails == any letter: Char { is_repeated(rows, keep, letter) }
+  claim if fails repeated { is_repeated(rows, keep, repeated.letter) }
+  claim if succeeds {
+    result.has_usual_spellings(rows, keep) and result.has_all_caps_spellings(rows, keep)
+  }
+
+  var alphabet = Alphabet { spellings: listed_spellings(rows, keep) }
+  for done, (letter, replacement) in rows {
+    invariant every other: Char {
+      alphabet.spellings.get(other)
+        == if has_small_row(rows[..done], other) {
+          usual(rows, keep, other)
+        } else {
+          listed(rows, keep, other)
+        }
+    }
+
+    invariant every other: Char {
+      alphabet.all_caps.get(other)
+        == if has_small_row(rows[..done], other) { in_all_caps(rows, keep, other) } else { none }
+    }
+
+    prove replacement_in(rows, letter) == characters_of(replacement)
+    prove every other: Char {
+      has_small_row(rows[..done + 1], other)
+        == (has_small_row(rows[..done], other) or is_capital_of(other, letter))
+    }
+
+    prove every other: Char {
+      if is_capital_of(other, letter) { small_spelling(rows, other) == characters_of(replacement) }
+    }
+
+    alphabet.add_capital(Row { letter, spelling: replacement.char_list() })
+  }
+
+  prove every other: Char {
+    has_small_row(rows, other) or small_spelling(rows, other) is none
+  }
+
   alphabet
 }
 
-fn Alphabet.add_row(edit self, row: Row) fails RepeatedLetter {
-  if @spellings.get_or_insert(row.letter, row.spelling) != row.spelling {
-    fail RepeatedLetter { letter: row.letter }
+spec fn has_small_row(rows: [(Char, Str)], capital: Char) -> Bool {
+  any row in rows { is_capital_of(capital, row.0) }
+}
+
+// Returns the spelling of each letter that has a row or is kept.
+fn listed_spellings(rows: [(Char, Str)], keep: Str) -> Map<Char, List<Char>> fails RepeatedLetter {
+  claim if fails repeated { is_repeated(rows, keep, repeated.letter) }
+  claim if succeeds {
+    every letter: Char { not is_repeated(rows, keep, letter) }
   }
+
+  claim if succeeds {
+    every letter: Char { result.get(letter) == listed(rows, keep, letter) }
+  }
+
+  all = all_rows(rows, keep)
+  var spellings = Map<Char, List<Char>>()
+  for done, row in all {
+    invariant every letter, spelling in spellings { lists(rows, keep, letter, spelling) }
+    invariant every i in 0..done { spellings.get(all[i].letter) == all[i].spelling }
+
+    if spellings.get_or_insert(row.letter, row.spelling) != row.spelling {
+      proof rules.two_spellings_are_repeated(
+        rows,
+        keep,
+        row.letter,
+        spellings[row.letter],
+        row.spelling,
+      )
+      fail RepeatedLetter { letter: row.letter }
+    }
+  }
+
+  prove every row in rows { spellings.get(row.0) == characters_of(row.1) }
+  prove every letter in characters_of(keep) { spellings.get(letter) == [letter] }
+  prove every letter: Char { spellings.get(letter) == listed(rows, keep, letter) }
+  spellings
+}
+
+// Returns the rows, and one for each kept character, with the capitals last.
+fn all_rows(rows: [(Char, Str)], keep: Str) -> List<Row> {
+  claim every row in result { lists(rows, keep, row.letter, row.spelling) }
+  claim every given in rows {
+    any row in result {
+      row.letter == given.0 and row.spelling == characters_of(given.1)
+    }
+  }
+
+  claim every letter in characters_of(keep) {
+    any row in result { row.letter == letter and row.spelling == [letter] }
+  }
+
+  given = rows.map(((letter, replacement)) => Row { letter, spelling: replacement.char_list() })
+  kept = keep.char_list().map(letter => Row { letter, spelling: [letter] })
+  (given + kept).sorted_by(row => unicode.is_upper(row.letter))
 }
 
 // Adds the capital of a small letter, unless a row of its own spells it some other way.

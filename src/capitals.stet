@@ -1,9 +1,12 @@
 // Works out the capitals of letters and of their spellings.
 
 import unicode
+import ./rules { is_capital_of, is_in_word_of_capitals, with_capital }
 
 // Returns none unless the two are each other's only pair. So Σ is the capital of σ, and not of ς.
 pub fn capital_of(letter: Char) -> Char? {
+  claim every other: Char { (result == other) == is_capital_of(other, letter) }
+
   capital = unicode.upper_char(letter)
   if capital != letter and unicode.lower_char(capital) == letter { capital } else { none }
 }
@@ -11,6 +14,8 @@ pub fn capital_of(letter: Char) -> Char? {
 // Turns "zh" into "Zh", and "'e" into "'E". Returns none if the spelling couldn't show a capital,
 // because it has no case or begins with a capital already.
 pub fn capitalized(spelling: [Char]) -> List<Char>? {
+  claim result == with_capital(spelling)
+
   at = try spelling.find_where(c => unicode.is_upper(c) or unicode.title_char(c) != c)
   if unicode.is_upper(spelling[at]) { return none }
   var result = copy spelling
@@ -21,6 +26,8 @@ pub fn capitalized(spelling: [Char]) -> List<Char>? {
 // Returns true if the capital at this position is part of a word of capitals. One that stands
 // alone, such as an initial, isn't.
 pub fn is_among_capitals(letters: [Char], at: Size) -> Bool {
+  claim result == is_in_word_of_capitals(letters, at)
+
   if letters.get(at + 1) is some(next) {
     if unicode.is_upper(next) { return true }
     if unicode.is_lower(next) { return false }

@@ -1,0 +1,81 @@
+// What a user's rows mean, for claims to use. None of this runs, and it calls none of the package's
+// code, so that a slip there can't change it too.
+
+import unicode
+
+pub spec fn characters_of(text: Str) -> [Char] { text.chars.remaining() }
+
+// A row gives the letter this replacement, or else the letter is kept and this is itself.
+pub spec fn lists(rows: [(Char, Str)], keep: Str, letter: Char, spelling: [Char]) -> Bool {
+  (any row in rows { row.0 == letter and characters_of(row.1) == spelling })
+    or (characters_of(keep).has(letter) and spelling == [letter])
+}
+
+// The letter is given two different replacements.
+pub spec fn is_repeated(rows: [(Char, Str)], keep: Str, letter: Char) -> Bool {
+  any row in rows {
+    row.0 == letter and listed(rows, keep, letter) != characters_of(row.1)
+  }
+}
+
+pub spec fn replacement_in(rows: [(Char, Str)], letter: Char) -> [Char]? {
+  at = try rows.find_where(row => row.0 == letter)
+  characters_of(rows[at].1)
+}
+
+// What the table itself says of a letter.
+pub spec fn listed(rows: [(Char, Str)], keep: Str, letter: Char) -> [Char]? {
+  if characters_of(keep).has(letter) { [letter] } else { replacement_in(rows, letter) }
+}
+
+// The two are each other's only pair.
+pub spec fn is_capital_of(capital: Char, small: Char) -> Bool {
+  capital != small and unicode.upper_char(small) == capital and unicode.lower_char(capital) == small
+}
+
+// The spelling with a capital on its first character that has case, unless that's one already.
+pub spec fn with_capital(spelling: [Char]) -> [Char]? {
+  at = try spelling.find_where(c => unicode.is_upper(c) or unicode.title_char(c) != c)
+  if unicode.is_upper(spelling[at]) { return none }
+  spelling.with_item_at(at, unicode.title_char(spelling[at]))
+}
+
+// The replacement in the row of this capital's small letter.
+pub spec fn small_spelling(rows: [(Char, Str)], capital: Char) -> [Char]? {
+  small = unicode.lower_char(capital)
+  if is_capital_of(capital, small) { replacement_in(rows, small) } else { none }
+}
+
+// How a letter is spelled outside a word of capitals, or none if the table doesn't cover it.
+pub spec fn usual(rows: [(Char, Str)], keep: Str, letter: Char) -> [Char]? {
+  if listed(rows, keep, letter) is some(own) { return own }
+  with_capital(try small_spelling(rows, letter))
+}
+
+// How a capital is spelled in a word of capitals, or none if that's as usual.
+pub spec fn in_all_caps(rows: [(Char, Str)], keep: Str, letter: Char) -> [Char]? {
+  small = try small_spelling(rows, letter)
+  capitalized = try with_capital(small)
+  all_caps = small.map(c => unicode.upper_char(c))
+  if usual(rows, keep, letter) == capitalized and all_caps != capitalized { all_caps } else { none }
+}
+
+// The next character is a capital, or else the previous one is and the next isn't a small letter.
+pub spec fn is_in_word_of_capitals(letters: [Char], at: Int) -> Bool {
+  has_next = 0 <= at + 1 < letters.size
+  (has_next and unicode.is_upper(letters[at + 1]))
+    or (0 < at <= letters.size
+      and unicode.is_upper(letters[at - 1])
+      and not (has_next and unicode.is_lower(letters[at + 1])))
+}
+
+pub proof fn two_spellings_are_repeated(
+  rows: [(Char, Str)],
+  keep: Str,
+  letter: Char,
+  a: [Char],
+  b: [Char],
+) {
+  require lists(rows, keep, letter, a), lists(rows, keep, letter, b), a != b
+  claim is_repeated(rows, keep, letter)
+}
