@@ -24,7 +24,7 @@ pub type MissingCharacter = problems.MissingCharacter
 pub type Unreadable = problems.Unreadable
 
 // A table of letters and their replacements, which may or may not be reversible.
-pub type Table { alphabet: Alphabet }
+pub type Table { internal readonly alphabet: Alphabet }
 
 // A table that has been accepted as reversible. Only `Table.reversible` makes one.
 pub type Reversible { alphabet: Alphabet, book: Codebook, separator: Char? }
@@ -42,7 +42,7 @@ pub fn Table.new(rows: [(Char, Str)], keep: Str = "") -> Table fails RepeatedLet
   claim if fails repeated { is_repeated(rows, keep, repeated.letter) }
   claim if succeeds { result.alphabet.has_usual_spellings(rows, keep) }
   claim if succeeds {
-    result.alphabet.has_all_caps_spellings(rows, keep) or result.alphabet.all_caps.is_empty()
+    result.alphabet.has_all_caps_spellings(rows, keep) or not result.has_all_caps()
   }
 
   var alphabet = Alphabet.new(rows, keep)
@@ -50,12 +50,17 @@ pub fn Table.new(rows: [(Char, Str)], keep: Str = "") -> Table fails RepeatedLet
   Table { alphabet }
 }
 
+// Some capital is spelled differently in a word of capitals, as "ZH" in place of "Zh".
+internal spec fn Table.has_all_caps(self) -> Bool { not @alphabet.all_caps.is_empty() }
+
 // Replaces each letter, whether or not the result could be read back.
 pub fn Table.convert_one_way(self, text: Str) -> Text fails Missing {
   claim succeeds == every letter in text.char_list() { @alphabet.covers(letter) }
   claim if fails missing {
     missing.is_exact(text.char_list(), letter => @alphabet.covers(letter))
   }
+
+  claim if succeeds { result.char_list() == @alphabet.written(text.char_list()) }
 
   letters = text.char_list()
   problems.check_known(letters, letter => @alphabet.covers(letter))

@@ -4,8 +4,8 @@ import unicode
 import ./capitals
 import ./problems { RepeatedLetter }
 import ./rules {
-  characters_of, in_all_caps, is_capital_of, is_repeated, listed, lists, replacement_in,
-  small_spelling, usual,
+  characters_of, in_all_caps, is_capital_of, is_in_word_of_capitals, is_repeated, listed, lists,
+  replaced, replacement_at, replacement_in, small_spelling, usual,
 }
 
 pub type Alphabet {
@@ -144,8 +144,24 @@ pub fn Alphabet.covers(self, letter: Char) -> Bool { @spellings.has(letter) }
 
 pub fn Alphabet.covers_all(self, letters: [Char]) -> Bool { letters.all(letter => @covers(letter)) }
 
+// How the letter at this position is spelled, given those beside it.
+pub spec fn Alphabet.written_at(self, letters: [Char], at: Int) -> [Char] {
+  letter = letters.get(at) else return []
+  if @all_caps.has(letter) and is_in_word_of_capitals(letters, at) { return @all_caps[letter] }
+  if @spellings.has(letter) { @spellings[letter] } else { [] }
+}
+
+pub spec fn Alphabet.written_each(self, letters: [Char]) -> [[Char]] {
+  range_list(0, letters.size).map(at => @written_at(letters, at))
+}
+
+pub spec fn Alphabet.written(self, letters: [Char]) -> [Char] {
+  @written_each(letters).flat_map(spelling => spelling)
+}
+
 pub fn Alphabet.spell_each(self, letters: [Char]) -> List<[Char]> {
   proved require @covers_all(letters)
+  claim result == @written_each(letters)
   claim result.size == letters.size
   claim every at in 0..letters.size {
     @spellings.get(letters[at]) == result[at] or @all_caps.get(letters[at]) == result[at]
@@ -156,16 +172,31 @@ pub fn Alphabet.spell_each(self, letters: [Char]) -> List<[Char]> {
 
 pub fn Alphabet.spell(self, letters: [Char]) -> List<Char> {
   proved require @covers_all(letters)
+  claim result == @written(letters)
 
   @spell_each(letters).flat_map(spelling => spelling)
 }
 
 fn Alphabet.spelling_at(self, letters: [Char], at: Size) -> [Char] {
   proved require at < letters.size and @covers(letters[at])
+  claim result == @written_at(letters, at)
 
   if @all_caps.get(letters[at]) is some(spelling) and capitals.is_among_capitals(letters, at) {
     return spelling
   }
 
   @spellings[letters[at]]
+}
+
+pub proof fn Alphabet.writes_by_the_rows(self, rows: [(Char, Str)], keep: Str, letters: [Char]) {
+  require @has_usual_spellings(rows, keep)
+  require @has_all_caps_spellings(rows, keep) or @all_caps.is_empty()
+  claim @written(letters) == replaced(rows, keep, not @all_caps.is_empty(), letters)
+
+  prove every at in 0..letters.size {
+    @written_at(letters, at) == replacement_at(rows, keep, not @all_caps.is_empty(), letters, at)
+  }
+
+  prove @written_each(letters) == range_list(0, letters.size)
+    .map(at => replacement_at(rows, keep, not @all_caps.is_empty(), letters, at))
 }

@@ -69,6 +69,35 @@ pub spec fn is_in_word_of_capitals(letters: [Char], at: Int) -> Bool {
       and not (has_next and unicode.is_lower(letters[at + 1])))
 }
 
+// What the letter at this position is replaced with.
+pub spec fn replacement_at(
+  rows: [(Char, Str)],
+  keep: Str,
+  has_all_caps: Bool,
+  letters: [Char],
+  at: Int,
+) -> [Char] {
+  letter = letters.get(at) else return []
+  if has_all_caps
+      and is_in_word_of_capitals(letters, at)
+      and in_all_caps(rows, keep, letter) is some(spelling) {
+    return spelling
+  }
+
+  usual(rows, keep, letter) else []
+}
+
+pub spec fn replaced(
+  rows: [(Char, Str)],
+  keep: Str,
+  has_all_caps: Bool,
+  letters: [Char],
+) -> [Char] {
+  range_list(0, letters.size)
+    .map(at => replacement_at(rows, keep, has_all_caps, letters, at))
+    .flat_map(spelling => spelling)
+}
+
 pub proof fn two_spellings_are_repeated(
   rows: [(Char, Str)],
   keep: Str,
