@@ -8,7 +8,7 @@ must only panic explicitly
 import ./src/alphabet { Alphabet }
 import ./src/ambiguity
 import ./src/codebook { Codebook }
-import ./src/meaning { is_readable, is_unambiguous, source_of }
+import ./src/meaning { is_readable, is_unambiguous, reads_up_to, source_of }
 import ./src/problems
 import ./src/reading
 import ./src/round_trip { joined, reads_as, spells }
@@ -28,7 +28,7 @@ pub type Table { internal readonly alphabet: Alphabet }
 
 // A table that has been accepted as reversible. Only `Table.reversible` makes one.
 pub type Reversible { alphabet: Alphabet, book: Codebook, separator: Char? }
-  claim @book.reads_all(@alphabet)
+  claim @book.reads_all(@alphabet) and @book.reads_only(@alphabet, @separator)
   claim if @separator is some(separator) {
     @book.has_separator(separator)
   } else {
@@ -88,6 +88,21 @@ pub fn Table.reversible(self, separator: Char? = none) -> Reversible
       and @convert_one_way(found.second) == found.output
   }
 
+  claim if separator is some(chosen) {
+    (fails Ambiguity) == not @alphabet.has_distinct_spellings()
+      and succeeds == (@alphabet.has_distinct_spellings() and not @alphabet.writes(chosen))
+  }
+
+  claim if fails SeparatorInUse(found) {
+    separator == found.separator
+      and found.replacement.char_list().has(found.separator)
+      and any letter: Char { @alphabet.spells(letter, found.replacement.char_list()) }
+  }
+
+  claim if succeeds {
+    identical(result.alphabet, @alphabet) and result.separator == separator
+  }
+
   var book = Codebook.of(@alphabet) catch clash { fail ambiguity.confirm(@alphabet, clash) }
   if separator is some(chosen) {
     book.add_separator(chosen)
@@ -131,15 +146,25 @@ pub fn Reversible.convert(self, text: Str) -> Text fails Missing {
   })
 }
 
+// The character is the separator, or part of some letter's replacement.
+spec fn Reversible.knows(self, character: Char) -> Bool {
+  @separator == character or @alphabet.writes(character)
+}
+
 // Converts a text back to its original.
 pub fn Reversible.restore(self, text: Str) -> Text fails Missing | Unreadable {
   claim succeeds == is_readable(@book, text.char_list())
   claim if succeeds { result.char_list() == source_of(@book, text.char_list()) }
-  claim (fails Missing) == any character in text.char_list() { not @book.has_character(character) }
+  claim (fails Missing) == any character in text.char_list() { not @knows(character) }
   claim if fails Missing(missing) {
-    missing.is_exact(text.char_list(), character => @book.has_character(character))
+    missing.is_exact(text.char_list(), character => @knows(character))
   }
 
+  claim if fails Unreadable(unreadable) {
+    reads_up_to(@book, text.char_list(), unreadable.position)
+  }
+
+  prove every character: Char { @book.has_character(character) == @knows(character) }
   characters = text.char_list()
   proof round_trip.readable_is_known(@book, characters)
   problems.check_known(characters, character => @book.has_character(character))

@@ -14,7 +14,9 @@ pub type Alphabet {
   // The capitals that are spelled differently in a word of capitals, as "ZH" in place of "Zh".
   pub readonly all_caps: Map<Char, List<Char>> = Map(),
 }
-  claim every capital, _ in @all_caps { @spellings.has(capital) }
+  claim every capital, spelling in @all_caps {
+    @spellings.get(capital) is some(other) and other != spelling and other.size == spelling.size
+  }
 
 type Row { letter: Char, spelling: List<Char> }
 
@@ -143,6 +145,27 @@ pub fn Alphabet.drop_all_caps(edit self) { @all_caps.clear() }
 pub fn Alphabet.covers(self, letter: Char) -> Bool { @spellings.has(letter) }
 
 pub fn Alphabet.covers_all(self, letters: [Char]) -> Bool { letters.all(letter => @covers(letter)) }
+
+// This is one of the letter's spellings, whatever is beside it.
+pub spec fn Alphabet.spells(self, letter: Char, spelling: [Char]) -> Bool {
+  @spellings.get(letter) == spelling or @all_caps.get(letter) == spelling
+}
+
+// No spelling is empty, or shared by two letters.
+pub spec fn Alphabet.has_distinct_spellings(self) -> Bool {
+  (every letter, spelling in @spellings { @is_own(letter, spelling) })
+    and every letter, spelling in @all_caps { @is_own(letter, spelling) }
+}
+
+pub spec fn Alphabet.is_own(self, letter: Char, spelling: [Char]) -> Bool {
+  spelling.size > 0 and every other: Char { other == letter or not @spells(other, spelling) }
+}
+
+// Some spelling has this character in it.
+pub spec fn Alphabet.writes(self, character: Char) -> Bool {
+  (any _, spelling in @spellings { spelling.has(character) })
+    or any _, spelling in @all_caps { spelling.has(character) }
+}
 
 // How the letter at this position is spelled, given those beside it.
 pub spec fn Alphabet.written_at(self, letters: [Char], at: Int) -> [Char] {

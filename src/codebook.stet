@@ -14,6 +14,9 @@ pub type Codebook {
   claim every spelling, _ in @readings {
     every character in spelling { @characters.has(character) }
   }
+  claim every character in @characters {
+    any spelling, _ in @readings { spelling.has(character) }
+  }
 
 // A proof's lists can be longer than any that a Map can be asked for.
 pub spec fn Codebook.reading_of(self, spelling: [Char]) -> [Char] {
@@ -34,6 +37,14 @@ pub spec fn Codebook.reads_all(self, alphabet: Alphabet) -> Bool {
     and every letter, spelling in alphabet.all_caps { @reads(spelling, letter) }
 }
 
+// Nothing else is read, apart from the separator.
+pub spec fn Codebook.reads_only(self, alphabet: Alphabet, separator: Char?) -> Bool {
+  every spelling, reading in @readings {
+    (separator is some(chosen) and spelling == [chosen])
+      or (reading.size == 1 and alphabet.spells(reading[0], spelling))
+  }
+}
+
 // The separator is read as nothing, and no other spelling has it.
 pub spec fn Codebook.has_separator(self, separator: Char) -> Bool {
   @readings.has([separator])
@@ -46,11 +57,32 @@ pub data Clash { first: List<Char>, second: List<Char> }
 
 // Fails if a letter is spelled as another is, or as nothing, which no separator could make up for.
 pub fn Codebook.of(alphabet: Alphabet) -> Codebook fails Clash {
-  claim if succeeds { result.reads_all(alphabet) }
+  claim succeeds == alphabet.has_distinct_spellings()
+  claim if succeeds {
+    result.reads_all(alphabet) and result.reads_only(alphabet, none)
+  }
 
   var book = Codebook {}
-  for letter, spelling in alphabet.spellings { book.add_letter(letter, spelling) }
-  for letter, spelling in alphabet.all_caps { book.add_letter(letter, spelling) }
+  for letter, spelling in alphabet.spellings {
+    invariant book.reads_only(alphabet, none)
+    invariant every _, reading in book.readings { not _rest.has(reading[0]) }
+    invariant every done, known in alphabet.spellings { _rest.has(done) or book.reads(known, done) }
+
+    book.add_letter(letter, spelling)
+  }
+
+  for letter, spelling in alphabet.all_caps {
+    invariant book.reads_only(alphabet, none)
+    invariant every known, reading in book.readings {
+      not _rest.has(reading[0]) or alphabet.spellings.get(reading[0]) == known
+    }
+
+    invariant every done, known in alphabet.spellings { book.reads(known, done) }
+    invariant every done, known in alphabet.all_caps { _rest.has(done) or book.reads(known, done) }
+
+    book.add_letter(letter, spelling)
+  }
+
   book
 }
 
@@ -64,6 +96,7 @@ fn Codebook.add_letter(edit self, letter: Char, spelling: [Char]) fails Clash {
 // or it could itself run together with the letters beside it.
 pub fn Codebook.add_separator(edit self, separator: Char) fails SeparatorInUse {
   claim if succeeds { @has_separator(separator) }
+  claim fails == (old self).has_character(separator)
 
   for spelling, _ in @readings {
     if spelling.has(separator) {

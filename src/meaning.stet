@@ -50,6 +50,13 @@ pub spec fn source_of(book: Codebook, text: [Char]) -> [Char] {
   }
 }
 
+// Some reading gets as far as this position, and none gets past it.
+pub spec fn reads_up_to(book: Codebook, text: [Char], position: Int) -> Bool {
+  0 <= position <= text.size
+    and is_readable(book, text[..position])
+    and every end in position + 1..=text.size { not is_readable(book, text[..end]) }
+}
+
 // A text of any size, for a claim about all of them.
 pub spec data AnyText { characters: List<Char> }
 

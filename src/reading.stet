@@ -4,13 +4,14 @@
 // with "0" and not with "01". So the reader first works backward to find where a reading can go on.
 
 import ./codebook { Codebook }
-import ./meaning { can_start, first_size, is_readable, source_of }
+import ./meaning { can_start, first_size, is_readable, reads_up_to, source_of }
 import ./problems { Unreadable }
 
 // Where there's a choice, this takes the longest spelling that leaves the rest readable.
 pub fn read_back(book: Codebook, text: [Char]) -> List<Char> fails Unreadable {
   claim succeeds == is_readable(book, text)
   claim if succeeds { result == source_of(book, text) }
+  claim if fails unreadable { reads_up_to(book, text, unreadable.position) }
 
   sizes = first_sizes(book, text)
   if not can_go_on(sizes, 0) { fail Unreadable { position: furthest_reading(book, text) } }
@@ -86,6 +87,8 @@ pub fn readable_prefixes(book: Codebook, text: [Char]) -> List<Bool> {
 }
 
 fn furthest_reading(book: Codebook, text: [Char]) -> Size {
+  claim reads_up_to(book, text, result)
+
   readable_prefixes(book, text).find_last_where(is_reached => is_reached)
     else panic("the empty text is readable")
 }
