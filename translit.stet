@@ -25,6 +25,7 @@ pub type Unreadable = problems.Unreadable
 
 // A table of letters and their replacements, which may or may not be reversible.
 pub type Table { internal readonly alphabet: Alphabet }
+  claim ambiguity.has_no_false_alarm(@alphabet)
 
 // A table that has been accepted as reversible. Only `Table.reversible` makes one.
 pub type Reversible { alphabet: Alphabet, book: Codebook, separator: Char? }
@@ -75,7 +76,7 @@ pub fn Table.ambiguity(self) -> Ambiguity? {
       and @convert_one_way(found.second) == found.output
   }
 
-  ambiguity.confirm(@alphabet, try ambiguity.find_clash(@alphabet))
+  ambiguity.report(@alphabet, try ambiguity.find_clash(@alphabet))
 }
 
 // Accepts the table as reversible, or fails with two sources that it couldn't tell apart. With a
@@ -103,11 +104,11 @@ pub fn Table.reversible(self, separator: Char? = none) -> Reversible
     identical(result.alphabet, @alphabet) and result.separator == separator
   }
 
-  var book = Codebook.of(@alphabet) catch clash { fail ambiguity.confirm(@alphabet, clash) }
+  var book = Codebook.of(@alphabet) catch clash { fail ambiguity.report(@alphabet, clash) }
   if separator is some(chosen) {
     book.add_separator(chosen)
   } else if sardinas_patterson.find_clash(book) is some(clash) {
-    fail ambiguity.confirm(@alphabet, clash)
+    fail ambiguity.report(@alphabet, clash)
   }
 
   Reversible { alphabet: @alphabet, book, separator }

@@ -1,41 +1,57 @@
-// Finds two sources with the same output, and tries them before they're shown to anyone.
+// Finds two sources with the same output.
 
 import ./alphabet { Alphabet }
-import ./codebook { Clash, Codebook }
+import ./clashes { Clash }
+import ./codebook { Codebook }
 import ./problems { Ambiguity }
 import ./sardinas_patterson
 
 pub fn find_clash(alphabet: Alphabet) -> Clash? {
+  claim if result is some(clash) { clash.is_possible(alphabet) }
+
   book = Codebook.of(alphabet) catch clash { return clash }
   sardinas_patterson.find_clash(book)
+}
+
+// If the search finds a clash, its sources really convert alike.
+pub spec fn has_no_false_alarm(alphabet: Alphabet) -> Bool {
+  alphabet.all_caps.is_empty()
+    or (if find_clash(alphabet) returns some(clash) { clash.is_real(alphabet) })
 }
 
 // A clash may use "ZH" where the letters around it call for "Zh", or the other way round. Its
 // sources then don't convert alike, yet the reader couldn't be trusted with that table. So such a
 // table does without all-caps spellings. Each letter is left with one, and any clash is real.
 pub fn rule_out_false_clash(edit alphabet: Alphabet) {
+  claim has_no_false_alarm(alphabet)
+
   if alphabet.all_caps.is_empty() { return }
-  if find_clash(alphabet) is some(clash) and not is_real(alphabet, clash) {
+  if find_clash(alphabet) is some(clash) and not converts_alike(alphabet, clash) {
     alphabet.drop_all_caps()
   }
 }
 
-pub fn confirm(alphabet: Alphabet, clash: Clash) -> Ambiguity {
-  claim is_real(alphabet, clash)
-  claim result.first.char_list() == clash.first and result.second.char_list() == clash.second
-  claim result.output == Text.from_chars(alphabet.spell(clash.first))
+fn converts_alike(alphabet: Alphabet, clash: Clash) -> Bool {
+  proved require clash.is_possible(alphabet)
+  claim result == clash.is_real(alphabet)
 
-  if not is_real(alphabet, clash) { panic("the two sources of an ambiguity don't convert alike") }
-  Ambiguity {
-    first: Text.from_chars(clash.first),
-    second: Text.from_chars(clash.second),
-    output: Text.from_chars(alphabet.spell(clash.first)),
-  }
+  alphabet.spell(clash.first.letters) == alphabet.spell(clash.second.letters)
 }
 
-fn is_real(alphabet: Alphabet, clash: Clash) -> Bool {
-  clash.first != clash.second
-    and alphabet.covers_all(clash.first)
-    and alphabet.covers_all(clash.second)
-    and alphabet.spell(clash.first) == alphabet.spell(clash.second)
+// Turns the clash that the search found into texts that can be shown.
+pub fn report(alphabet: Alphabet, clash: Clash) -> Ambiguity {
+  proved require clash.is_possible(alphabet)
+  proved require alphabet.all_caps.is_empty() or clash.is_real(alphabet)
+  claim result.first != result.second
+  claim result.first.char_list() == clash.first.letters
+    and result.second.char_list() == clash.second.letters
+  claim result.output == Text.from_chars(alphabet.spell(clash.first.letters))
+  claim result.output.char_list() == alphabet.written(clash.second.letters)
+
+  proof if alphabet.all_caps.is_empty() { clashes.possible_is_real(alphabet, clash) }
+  Ambiguity {
+    first: Text.from_chars(clash.first.letters),
+    second: Text.from_chars(clash.second.letters),
+    output: Text.from_chars(alphabet.spell(clash.first.letters)),
+  }
 }

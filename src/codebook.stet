@@ -1,6 +1,7 @@
 // An alphabet turned around, to look up a letter by its spelling.
 
 import ./alphabet { Alphabet }
+import ./clashes { Clash, Source }
 import ./problems { SeparatorInUse }
 
 pub type Codebook {
@@ -52,8 +53,13 @@ pub spec fn Codebook.has_separator(self, separator: Char) -> Bool {
     and every spelling, _ in @readings { spelling == [separator] or not spelling.has(separator) }
 }
 
-// Two source texts that can be spelled alike.
-pub data Clash { first: List<Char>, second: List<Char> }
+// Each spelling is read as one letter, and a letter's spellings are all of one size.
+pub spec fn Codebook.is_of_letters(self) -> Bool {
+  every spelling, reading in @readings {
+    reading.size == 1
+      and every other, same in @readings { same != reading or other.size == spelling.size }
+  }
+}
 
 // Fails if a letter is spelled as another is, or as nothing, which no separator could make up for.
 pub fn Codebook.of(alphabet: Alphabet) -> Codebook fails Clash {
@@ -61,6 +67,8 @@ pub fn Codebook.of(alphabet: Alphabet) -> Codebook fails Clash {
   claim if succeeds {
     result.reads_all(alphabet) and result.reads_only(alphabet, none)
   }
+
+  claim if fails clash { clash.is_possible(alphabet) }
 
   var book = Codebook {}
   for letter, spelling in alphabet.spellings {
@@ -87,8 +95,14 @@ pub fn Codebook.of(alphabet: Alphabet) -> Codebook fails Clash {
 }
 
 fn Codebook.add_letter(edit self, letter: Char, spelling: [Char]) fails Clash {
-  if spelling.is_empty() { fail Clash { first: [letter], second: [] } }
-  if @readings.get(spelling) is some(other) { fail Clash { first: other, second: [letter] } }
+  if spelling.is_empty() {
+    fail Clash { first: Source([letter], spelling), second: Source {} }
+  }
+
+  if @readings.get(spelling) is some(other) {
+    fail Clash { first: Source(other, spelling), second: Source([letter], spelling) }
+  }
+
   @add(spelling, [letter])
 }
 

@@ -5,29 +5,44 @@
 // next spelling. That leaves another dangling suffix, or else the two end together and the text is
 // ambiguous. Every dangling suffix is the end of some spelling, so there are only so many to try.
 
-import ./codebook { Clash, Codebook }
+import ./clashes { Clash, Source }
+import ./codebook { Codebook }
 import ./meaning { AnyText, can_start, first_size, has_one_start, is_readable, is_unambiguous }
+
+import ./round_trip { spells }
 
 part proofs/sardinas_patterson
 
 // `ahead` is spelled as `behind` is, and then as a dangling suffix.
-type Sources { ahead: List<Char>, behind: List<Char> }
+type Sources { ahead: Source, behind: Source }
 
 // The dangling suffixes in the order that they were found, each with the first sources to leave it.
 type Suffixes = Map<List<Char>, Sources>
 
+// The sources differ, and the book reads one text as either of them.
+pub spec fn is_read_both_ways(book: Codebook, clash: Clash) -> Bool {
+  Clash { first, second } = clash
+  first.letters != second.letters
+    and spells(book, first.spellings, first.letters)
+    and spells(book, second.spellings, second.letters)
+    and first.output() == second.output()
+}
+
 // The search is breadth first, so the two sources have as few letters between them as any pair.
 pub fn find_clash(book: Codebook) -> Clash? {
+  proved require book.is_of_letters()
   claim if result is none { is_unambiguous(book) }
+  claim if result is some(clash) { is_read_both_ways(book, clash) }
 
   var found = first_suffixes(book), next: Size = 0
   while next < found.size {
     invariant every i in 0..next { is_followed(book, found, found.key_at(i)) }
+    invariant are_dangling(book, found)
 
     suffix = copy found.key_at(next)
     sources = copy found.value_at(next)
     if book.readings.get(suffix) is some(last) {
-      return Clash { first: sources.ahead, second: sources.behind + last }
+      return Clash { first: sources.ahead, second: sources.behind.then(last, suffix) }
     }
 
     follow(edit found, book, suffix, sources)
@@ -40,11 +55,14 @@ pub fn find_clash(book: Codebook) -> Clash? {
 
 // Returns what's left of each spelling after each shorter one that it begins with.
 fn first_suffixes(book: Codebook) -> Suffixes {
+  proved require book.is_of_letters()
+  claim are_dangling(book, result)
   claim every spelling, _ in book.readings { is_started(book, result, spelling) }
 
   var found: Suffixes = Map()
   for spelling, source in book.readings {
     invariant every done, _ in book.readings { _rest.has(done) or is_started(book, found, done) }
+    invariant are_dangling(book, found)
 
     start(edit found, book, spelling, source)
   }
@@ -53,9 +71,13 @@ fn first_suffixes(book: Codebook) -> Suffixes {
 }
 
 fn start(edit found: Suffixes, book: Codebook, spelling: [Char], source: [Char]) {
+  proved require book.is_of_letters() and book.readings.get(spelling) == source
+  proved require are_dangling(book, found)
+  claim are_dangling(book, found)
   claim only_grew(old found, found) and is_started(book, found, spelling)
 
   for tried, size in book.sizes {
+    invariant are_dangling(book, found)
     invariant every done in book.sizes[..tried] {
       if done < spelling.size and book.readings.has(spelling[..done]) {
         found.has(spelling[done..])
@@ -63,22 +85,37 @@ fn start(edit found: Suffixes, book: Codebook, spelling: [Char], source: [Char])
     }
 
     if size < spelling.size and book.readings.get(spelling[..size]) is some(shorter) {
-      add(edit found, spelling[size..], Sources { ahead: source, behind: shorter })
+      sources = Sources {
+        ahead: Source(source, spelling),
+        behind: Source(shorter, spelling[..size]),
+      }
+
+      prove leaves(book, sources, spelling[size..])
+      add(edit found, spelling[size..], sources)
     }
   }
 }
 
 // Adds what's left dangling after each spelling that the reading that's behind could take next.
 fn follow(edit found: Suffixes, book: Codebook, suffix: [Char], sources: Sources) {
+  proved require book.is_of_letters() and leaves(book, sources, suffix)
+  proved require are_dangling(book, found)
+  claim are_dangling(book, found)
   claim only_grew(old found, found)
   claim every spelling, _ in book.readings { has_leftover(found, suffix, spelling) }
 
   Sources { ahead, behind } = sources
   for spelling, source in book.readings {
+    invariant are_dangling(book, found)
+
     if extends(suffix, spelling) {
-      add(edit found, suffix[spelling.size..], Sources { ahead, behind: behind + source })
+      next = Sources { ahead, behind: behind.then(source, spelling) }
+      prove leaves(book, next, suffix[spelling.size..])
+      add(edit found, suffix[spelling.size..], next)
     } else if extends(spelling, suffix) {
-      add(edit found, spelling[suffix.size..], Sources { ahead: behind + source, behind: ahead })
+      next = Sources { ahead: behind.then(source, spelling), behind: ahead }
+      prove leaves(book, next, spelling[suffix.size..])
+      add(edit found, spelling[suffix.size..], next)
     }
   }
 }

@@ -1,6 +1,22 @@
-// Why a search that runs out of dangling suffixes shows that no text has two readings.
+// Why a clash that the search finds is one, and why a search that runs out of dangling suffixes
+// shows that no text has two readings.
 
 part of sardinas_patterson
+
+// The sources begin with different letters, and the one that's ahead is so by this suffix.
+spec fn leaves(book: Codebook, sources: Sources, suffix: [Char]) -> Bool {
+  Sources { ahead, behind } = sources
+  ahead.letters.size > 0
+    and behind.letters.size > 0
+    and ahead.letters[0] != behind.letters[0]
+    and spells(book, ahead.spellings, ahead.letters)
+    and spells(book, behind.spellings, behind.letters)
+    and ahead.output() == behind.output() + suffix
+}
+
+spec fn are_dangling(book: Codebook, found: Suffixes) -> Bool {
+  every suffix, sources in found { leaves(book, sources, suffix) }
+}
 
 spec fn only_grew(before: Suffixes, after: Suffixes) -> Bool {
   before.size <= after.size
