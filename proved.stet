@@ -1,6 +1,7 @@
 // The package's promises that take several calls. This file is only here for their proofs, and
 // users can't import it.
 
+import ./src/meaning { AnyText, collide }
 import ./src/rules { is_repeated, replaced, usual }
 import ./translit { Reversible, Table }
 
@@ -28,4 +29,24 @@ pub fn by_the_rows(rows: [(Char, Str)], keep: Str, text: Str) -> Text {
   table = Table(rows, keep)
   proof table.alphabet.writes_by_the_rows(rows, keep, letters)
   table.convert_one_way(text)
+}
+
+// If a table has no ambiguity, two texts that differ never convert alike.
+pub fn are_told_apart(table: Table, first: Str, second: Str) -> Bool {
+  claim if succeeds { result }
+
+  if table.ambiguity() is not none or first == second { return true }
+  proof utf8_back(first, second)
+  spec a = AnyText { characters: first.char_list() }
+  spec b = AnyText { characters: second.char_list() }
+  prove not collide(table.alphabet, a.characters, b.characters)
+  table.convert_one_way(first) != table.convert_one_way(second)
+}
+
+// Without a separator, a table is accepted just if it has no ambiguity.
+pub fn is_accepted(table: Table) -> Bool {
+  claim result == (table.ambiguity() is none)
+
+  _ = table.reversible() catch _ { return false }
+  true
 }

@@ -7,8 +7,9 @@ must only panic explicitly
 
 import ./src/alphabet { Alphabet }
 import ./src/ambiguity
+import ./src/clashes { has_false_clash }
 import ./src/codebook { Codebook }
-import ./src/meaning { is_readable, is_unambiguous, reads_up_to, source_of }
+import ./src/meaning { is_one_to_one, is_readable, is_unambiguous, reads_up_to, source_of }
 import ./src/problems
 import ./src/reading
 import ./src/round_trip { joined, reads_as, spells }
@@ -43,7 +44,8 @@ pub fn Table.new(rows: [(Char, Str)], keep: Str = "") -> Table fails RepeatedLet
   claim if fails repeated { is_repeated(rows, keep, repeated.letter) }
   claim if succeeds { result.alphabet.has_usual_spellings(rows, keep) }
   claim if succeeds {
-    result.alphabet.has_all_caps_spellings(rows, keep) or not result.has_all_caps()
+    result.alphabet.has_all_caps_spellings(rows, keep)
+      or (not result.has_all_caps() and has_false_clash(Alphabet(rows, keep)))
   }
 
   var alphabet = Alphabet.new(rows, keep)
@@ -70,6 +72,7 @@ pub fn Table.convert_one_way(self, text: Str) -> Text fails Missing {
 
 // Returns two sources that `convert_one_way` can't tell apart, or none if there are no such two.
 pub fn Table.ambiguity(self) -> Ambiguity? {
+  claim (result is none) == is_one_to_one(@alphabet)
   claim if result is some(found) {
     found.first != found.second
       and @convert_one_way(found.first) == found.output
@@ -89,6 +92,7 @@ pub fn Table.reversible(self, separator: Char? = none) -> Reversible
       and @convert_one_way(found.second) == found.output
   }
 
+  claim if separator is none { succeeds == is_one_to_one(@alphabet) }
   claim if separator is some(chosen) {
     (fails Ambiguity) == not @alphabet.has_distinct_spellings()
       and succeeds == (@alphabet.has_distinct_spellings() and not @alphabet.writes(chosen))
@@ -111,6 +115,7 @@ pub fn Table.reversible(self, separator: Char? = none) -> Reversible
     fail ambiguity.report(@alphabet, clash)
   }
 
+  proof if separator is none { round_trip.unambiguous_is_one_to_one(@alphabet, book) }
   Reversible { alphabet: @alphabet, book, separator }
 }
 

@@ -1,16 +1,21 @@
 // Finds two sources with the same output.
 
 import ./alphabet { Alphabet }
-import ./clashes { Clash }
+import ./clashes { Clash, has_false_clash }
 import ./codebook { Codebook }
+import ./meaning { is_one_to_one }
 import ./problems { Ambiguity }
+import ./round_trip
 import ./sardinas_patterson
 
 pub fn find_clash(alphabet: Alphabet) -> Clash? {
   claim if result is some(clash) { clash.is_possible(alphabet) }
+  claim if result is none { is_one_to_one(alphabet) }
 
   book = Codebook.of(alphabet) catch clash { return clash }
-  sardinas_patterson.find_clash(book)
+  clash = sardinas_patterson.find_clash(book)
+  proof if clash is none { round_trip.unambiguous_is_one_to_one(alphabet, book) }
+  clash
 }
 
 // If the search finds a clash, its sources really convert alike.
@@ -24,6 +29,7 @@ pub spec fn has_no_false_alarm(alphabet: Alphabet) -> Bool {
 // table does without all-caps spellings. Each letter is left with one, and any clash is real.
 pub fn rule_out_false_clash(edit alphabet: Alphabet) {
   claim has_no_false_alarm(alphabet)
+  claim identical(alphabet, old alphabet) or has_false_clash(old alphabet)
 
   if alphabet.all_caps.is_empty() { return }
   if find_clash(alphabet) is some(clash) and not converts_alike(alphabet, clash) {
@@ -42,13 +48,14 @@ fn converts_alike(alphabet: Alphabet, clash: Clash) -> Bool {
 pub fn report(alphabet: Alphabet, clash: Clash) -> Ambiguity {
   proved require clash.is_possible(alphabet)
   proved require alphabet.all_caps.is_empty() or clash.is_real(alphabet)
-  claim result.first != result.second
+  claim result.first != result.second and not is_one_to_one(alphabet)
   claim result.first.char_list() == clash.first.letters
     and result.second.char_list() == clash.second.letters
   claim result.output == Text.from_chars(alphabet.spell(clash.first.letters))
   claim result.output.char_list() == alphabet.written(clash.second.letters)
 
   proof if alphabet.all_caps.is_empty() { clashes.possible_is_real(alphabet, clash) }
+  proof clashes.real_is_not_one_to_one(alphabet, clash)
   Ambiguity {
     first: Text.from_chars(clash.first.letters),
     second: Text.from_chars(clash.second.letters),

@@ -1,6 +1,7 @@
 // Two sources that can be spelled alike, with what a proof needs to see that they are.
 
 import ./alphabet { Alphabet }
+import ./meaning { AnyText, collide, is_one_to_one }
 
 // Some letters. Only proofs keep the spelling that was chosen for each.
 pub data Source {
@@ -40,10 +41,13 @@ pub spec fn Clash.is_possible(self, alphabet: Alphabet) -> Bool {
 
 // The sources differ, and come out alike as they're really written.
 pub spec fn Clash.is_real(self, alphabet: Alphabet) -> Bool {
-  @first.letters != @second.letters
-    and alphabet.covers_all(@first.letters)
-    and alphabet.covers_all(@second.letters)
-    and alphabet.written(@first.letters) == alphabet.written(@second.letters)
+  collide(alphabet, @first.letters, @second.letters)
+}
+
+// Two sources could be spelled alike, but only with "ZH" where "Zh" is written, or the other way
+// round.
+pub spec fn has_false_clash(alphabet: Alphabet) -> Bool {
+  any clash: Clash { clash.is_possible(alphabet) and not clash.is_real(alphabet) }
 }
 
 // With one spelling for each letter, there's only one way to write a source.
@@ -53,4 +57,13 @@ pub proof fn possible_is_real(alphabet: Alphabet, clash: Clash) {
 
   prove alphabet.written_each(clash.first.letters) == clash.first.spellings
   prove alphabet.written_each(clash.second.letters) == clash.second.spellings
+}
+
+pub proof fn real_is_not_one_to_one(alphabet: Alphabet, clash: Clash) {
+  require clash.is_real(alphabet)
+  claim not is_one_to_one(alphabet)
+
+  first = AnyText { characters: clash.first.letters }
+  second = AnyText { characters: clash.second.letters }
+  prove collide(alphabet, first.characters, second.characters)
 }

@@ -1,5 +1,6 @@
 // What converted text means, for claims to use. None of this runs.
 
+import ./alphabet { Alphabet }
 import ./codebook { Codebook }
 
 // The text is some of the book's spellings, one after another.
@@ -59,6 +60,20 @@ pub spec fn reads_up_to(book: Codebook, text: [Char], position: Int) -> Bool {
 
 // A text of any size, for a claim about all of them.
 pub spec data AnyText { characters: List<Char> }
+
+// No two sources are written alike.
+pub spec fn is_one_to_one(alphabet: Alphabet) -> Bool {
+  every first: AnyText {
+    every second: AnyText { not collide(alphabet, first.characters, second.characters) }
+  }
+}
+
+pub spec fn collide(alphabet: Alphabet, first: [Char], second: [Char]) -> Bool {
+  first != second
+    and (every letter in first { alphabet.covers(letter) })
+    and (every letter in second { alphabet.covers(letter) })
+    and alphabet.written(first) == alphabet.written(second)
+}
 
 // No text has readings that begin with different spellings, so no text has two readings.
 pub spec fn is_unambiguous(book: Codebook) -> Bool {

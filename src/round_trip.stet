@@ -1,8 +1,10 @@
 // Why converted text reads back as its original. None of this runs.
 
+import ./alphabet { Alphabet }
 import ./codebook { Codebook }
 import ./meaning {
-  can_start, first_size, is_crossed, is_readable, is_unambiguous, separated, source_of,
+  AnyText, can_start, collide, first_size, is_crossed, is_one_to_one, is_readable, is_unambiguous,
+  separated, source_of,
 }
 
 // Each spelling is read as the letter in the same place.
@@ -32,6 +34,29 @@ pub proof fn joined_reads_back(book: Codebook, spellings: [[Char]], letters: [Ch
     // The text has only one start, so the reader takes this one.
     prove first_size(book, spellings[0] + rest) == spellings[0].size
   }
+}
+
+// Two sources that were written alike would both be what that text reads as.
+pub proof fn unambiguous_is_one_to_one(alphabet: Alphabet, book: Codebook) {
+  require book.reads_all(alphabet), is_unambiguous(book)
+  claim is_one_to_one(alphabet)
+
+  prove every first: AnyText {
+    every second: AnyText { not collide(alphabet, first.characters, second.characters) }
+  } by {
+    if collide(alphabet, first.characters, second.characters) {
+      written_reads_back(alphabet, book, first.characters)
+      written_reads_back(alphabet, book, second.characters)
+    }
+  }
+}
+
+proof fn written_reads_back(alphabet: Alphabet, book: Codebook, letters: [Char]) {
+  require book.reads_all(alphabet), is_unambiguous(book)
+  require every letter in letters { alphabet.covers(letter) }
+  claim reads_as(book, alphabet.written(letters), letters)
+
+  joined_reads_back(book, alphabet.written_each(letters), letters)
 }
 
 proof fn spelling_can_start(book: Codebook, spelling: [Char], rest: [Char]) {
