@@ -9,10 +9,12 @@ import ./src/alphabet { Alphabet }
 import ./src/ambiguity
 import ./src/clashes { has_false_clash }
 import ./src/codebook { Codebook }
-import ./src/meaning { is_one_to_one, is_readable, is_unambiguous, reads_up_to, source_of }
+import ./src/meaning {
+  is_one_to_one, is_readable, is_unambiguous, reads_up_to, separated, source_of,
+}
 import ./src/problems
 import ./src/reading
-import ./src/round_trip { joined, reads_as, spells }
+import ./src/round_trip { joined, reads_as, spells, stripped }
 import ./src/rules { is_repeated }
 import ./src/sardinas_patterson
 import ./src/separators
@@ -122,12 +124,25 @@ pub fn Table.reversible(self, separator: Char? = none) -> Reversible
 // Converts a text so that `restore` can give it back, with the separator, if there is one, between
 // letters that would run together.
 pub fn Reversible.convert(self, text: Str) -> Text fails Missing {
+  spec plain = @alphabet.written(text.char_list())
+
   claim succeeds == every letter in text.char_list() { @alphabet.covers(letter) }
   claim if fails missing {
     missing.is_exact(text.char_list(), letter => @alphabet.covers(letter))
   }
 
   claim if succeeds { reads_as(@book, result.char_list(), text.char_list()) }
+
+  // Separators go just where letters run together, and the rest is what `convert_one_way` writes.
+  claim if succeeds {
+    if @separator is some(separator) {
+      result.char_list()
+          == separated(@book, plain, 0, @alphabet.written_each(text.char_list()), separator)
+        and stripped(result.char_list(), separator) == plain
+    } else {
+      result.char_list() == plain
+    }
+  }
 
   letters = text.char_list()
   problems.check_known(letters, letter => @alphabet.covers(letter))

@@ -115,7 +115,7 @@ pub proof fn separated_reads_back(
   }
 }
 
-spec fn stripped(text: [Char], separator: Char) -> [Char] { text.filter(c => c != separator) }
+pub spec fn stripped(text: [Char], separator: Char) -> [Char] { text.filter(c => c != separator) }
 
 proof fn stripped_keeps(spelling: [Char], rest: [Char], separator: Char) {
   require not spelling.has(separator)

@@ -1,8 +1,8 @@
 // Compares tables that mix cases, or keep capitals, with a slow model of the rules in NOTES.md. The
 // model only knows ASCII, and shares no code with the package.
 
-import translit { Table }
-import ./samples { texts_of }
+import translit { Ambiguity, Table }
+import ./samples { separate_slowly, texts_of }
 
 type Mark = a | b | big_a | big_b | tick
 type Marks = List<Mark> where 1 <= it.size <= 3
@@ -53,16 +53,21 @@ fn Model.letters(self) -> List<Char> {
 }
 
 fn Model.convert(self, source: Str, has_all_caps: Bool) -> Text {
+  @pieces(source, has_all_caps).join("")
+}
+
+// What each letter of the source is replaced with.
+fn Model.pieces(self, source: Str, has_all_caps: Bool) -> List<Text> {
   padded = " {source} ".char_list()
-  var output = ""
+  var pieces = List<Text>()
   for at in 1..padded.size - 1 {
     (before, letter, after) = (padded[at - 1], padded[at], padded[at + 1])
     is_shouted = after is 'A'..='Z' or (before is 'A'..='Z' and after is not 'a'..='z')
     replacement = if has_all_caps and is_shouted { @shouted(letter) } else { @usual(letter) }
-    output.add(replacement else panic("the source is covered"))
+    pieces.push(replacement else panic("the source is covered"))
   }
 
-  output
+  pieces
 }
 
 data Spelled { source: Text, output: Text }
@@ -153,18 +158,35 @@ test "a table that mixes cases covers just the letters that the model does" (dra
   }
 }
 
+fn Model.writes_all_caps(self, table: Table) -> Bool {
+  @letters().all(letter => {
+    table.convert_one_way("{letter}{letter}") == @convert("{letter}{letter}", true)
+  })
+}
+
+// All that a letter may be replaced with.
+fn Model.words(self, has_all_caps: Bool) -> List<Text> {
+  if has_all_caps { return @spelled_letters().map(letter => letter.output) }
+  @letters().filter_map(letter => @usual(letter))
+}
+
 test "a table that mixes cases is ambiguous just when the textbook test says so" (draft: Draft) {
   model = draft.model()
   table = model.table()
-  has_all_caps = model.letters().all(letter => {
-    table.convert_one_way("{letter}{letter}") == model.convert("{letter}{letter}", true)
-  })
+  expect (table.ambiguity() is none) == is_code(model.words(model.writes_all_caps(table)))
+}
 
-  words = if has_all_caps {
-    model.spelled_letters().map(letter => letter.output)
-  } else {
-    model.letters().filter_map(letter => model.usual(letter))
+test "a table that mixes cases gets separators just where some reading runs across" (draft: Draft) {
+  model = draft.model()
+  table = model.table()
+  has_all_caps = model.writes_all_caps(table)
+  words = model.words(has_all_caps)
+  converter = table.reversible(separator: '-') catch Ambiguity(_) {
+    expect Set.of(words).size < words.size
+    return
   }
 
-  expect (table.ambiguity() is none) == is_code(words)
+  for source in texts_of(Text.from_chars(model.letters()), 3) {
+    expect converter.convert(source) == separate_slowly(words, model.pieces(source, has_all_caps))
+  }
 }

@@ -1,4 +1,4 @@
-// Tables that several tests use.
+// Tables and models that several tests use.
 
 import translit { Table }
 
@@ -65,4 +65,30 @@ pub fn texts_of(letters: Str, max_size: Int) -> List<Text> {
   }
 
   texts
+}
+
+// Returns every way to cut `text[from..]` into replacements, each as the positions where one
+// starts.
+fn all_cuts(replacements: [Text], text: Str, from: Int) -> List<List<Int>> {
+  if from == text.size { return [[]] }
+  var cuts = List<List<Int>>()
+  for replacement in replacements {
+    if not text[from..].starts_with(replacement) { continue }
+    for rest in all_cuts(replacements, text, from + replacement.size) { cuts.push([from] + rest) }
+  }
+
+  cuts
+}
+
+// A boundary is separated unless every reading of the text agrees that it's there.
+pub fn separate_slowly(replacements: [Text], pieces: [Text]) -> Text {
+  cuts = all_cuts(replacements, pieces.join(""), 0)
+  var output = "", at = 0
+  for piece in pieces {
+    if not cuts.all(cut => cut.has(at)) { output.add("-") }
+    output.add(piece)
+    at += piece.size
+  }
+
+  output
 }

@@ -1,5 +1,5 @@
 import translit { Ambiguity, Missing, SeparatorInUse, Table, Unreadable }
-import ./samples { Code, digits, numbered, replacements_of, russian, texts_of }
+import ./samples { Code, digits, numbered, replacements_of, russian, separate_slowly, texts_of }
 
 test "letters that would run together are separated" {
   (source, output) = each(
@@ -67,39 +67,13 @@ test "a needless separator is skipped, but not one inside a replacement" {
   expect converter.restore("dac·ha") fails Unreadable { position: 2 }
 }
 
-// Returns every way to cut `text[from..]` into replacements, each as the positions where one
-// starts.
-fn all_cuts(replacements: [Text], text: Str, from: Int) -> List<List<Int>> {
-  if from == text.size { return [[]] }
-  var cuts = List<List<Int>>()
-  for replacement in replacements {
-    if not text[from..].starts_with(replacement) { continue }
-    for rest in all_cuts(replacements, text, from + replacement.size) { cuts.push([from] + rest) }
-  }
-
-  cuts
-}
-
-// A boundary is separated unless every reading of the text agrees that it's there.
-fn convert_slowly(replacements: [Text], source: Str) -> Text {
-  pieces = source.bytes.map(digit => replacements[digit - '0'])
-  cuts = all_cuts(replacements, pieces.join(""), 0)
-  var output = "", at = 0
-  for piece in pieces {
-    if not cuts.all(cut => cut.has(at)) { output.add("-") }
-    output.add(piece)
-    at += piece.size
-  }
-
-  output
-}
-
 test "separators go just where some reading runs across, and the text reads back" (code: Code) {
   replacements = Set.of(replacements_of(code)).keys()
   converter = numbered(replacements.map(text => text[..])).reversible(separator: '-')
   for source in texts_of(digits[..replacements.size], 3) {
     output = converter.convert(source)
-    expect output == convert_slowly(replacements, source)
+    pieces = source.bytes.map(digit => replacements[digit - '0'])
+    expect output == separate_slowly(replacements, pieces)
     expect converter.restore(output) == source
   }
 }
