@@ -2,8 +2,9 @@
 
 pub module
 
-// The round trip's proof is about calls that return, so no index or lookup may fail either.
-must only panic explicitly
+// The round trip's proof is about calls that return, so none may panic or run forever.
+must not panic
+must terminate
 
 import ./src/alphabet { Alphabet }
 import ./src/ambiguity

@@ -38,7 +38,9 @@ pub fn find_clash(book: Codebook) -> Clash? {
   while next < found.size {
     invariant every i in 0..next { is_followed(book, found, found.key_at(i)) }
     invariant are_dangling(book, found)
+    decreases all_endings(book).size - next
 
+    proof only_so_many(book, found)
     suffix = copy found.key_at(next)
     sources = copy found.value_at(next)
     if book.readings.get(suffix) is some(last) {
@@ -98,7 +100,7 @@ fn start(edit found: Suffixes, book: Codebook, spelling: [Char], source: [Char])
 
 // Adds what's left dangling after each spelling that the reading that's behind could take next.
 fn follow(edit found: Suffixes, book: Codebook, suffix: [Char], sources: Sources) {
-  proved require book.is_of_letters() and leaves(book, sources, suffix)
+  proved require book.is_of_letters() and leaves(book, sources, suffix) and is_ending(book, suffix)
   proved require are_dangling(book, found)
   claim are_dangling(book, found)
   claim only_grew(old found, found)

@@ -1,5 +1,5 @@
-// Why a clash that the search finds is one, and why a search that runs out of dangling suffixes
-// shows that no text has two readings.
+// Why a clash that the search finds is one, why the search ends, and why one that runs out of
+// dangling suffixes shows that no text has two readings.
 
 part of sardinas_patterson
 
@@ -15,7 +15,47 @@ spec fn leaves(book: Codebook, sources: Sources, suffix: [Char]) -> Bool {
 }
 
 spec fn are_dangling(book: Codebook, found: Suffixes) -> Bool {
-  every suffix, sources in found { leaves(book, sources, suffix) }
+  every suffix, sources in found { leaves(book, sources, suffix) and is_ending(book, suffix) }
+}
+
+spec fn is_ending(book: Codebook, suffix: [Char]) -> Bool {
+  any spelling, _ in book.readings {
+    suffix.size <= spelling.size and spelling[spelling.size - suffix.size..] == suffix
+  }
+}
+
+spec fn endings_of(spelling: [Char]) -> [[Char]] {
+  range_list(0, spelling.size + 1).map(from => spelling[from..])
+}
+
+spec fn all_endings(book: Codebook) -> [[Char]] {
+  book.readings.entry_list().flat_map(entry => endings_of(entry.key))
+}
+
+proof fn ending_is_listed(book: Codebook, suffix: [Char]) {
+  require is_ending(book, suffix)
+  claim all_endings(book).has(suffix)
+
+  prove every entry in book.readings.entry_list() {
+    if suffix.size <= entry.key.size and entry.key[entry.key.size - suffix.size..] == suffix {
+      all_endings(book).has(suffix)
+    }
+  } by {
+    prove endings_of(entry.key)[entry.key.size - suffix.size] == suffix
+    prove endings_of(entry.key).has(suffix)
+  }
+}
+
+// Each suffix is the end of a spelling, and is found only once.
+proof fn only_so_many(book: Codebook, found: Suffixes) {
+  require are_dangling(book, found)
+  claim found.size <= all_endings(book).size
+
+  prove every entry in found.entry_list() { all_endings(book).has(entry.key) } by {
+    ending_is_listed(book, entry.key)
+  }
+
+  pigeonhole(found.entry_list(), entry => entry.key, all_endings(book))
 }
 
 spec fn only_grew(before: Suffixes, after: Suffixes) -> Bool {
