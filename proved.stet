@@ -8,6 +8,8 @@ import ./translit { Reversible, Table }
 // Whatever a converter writes, it restores without failing, and the result is the original.
 pub fn there_and_back(converter: Reversible, text: Str) -> Text? {
   claim succeeds and (result is none or result == text)
+  claim succeeds
+    and (result is none) == any letter in text.char_list() { not converter.alphabet.covers(letter) }
 
   output = converter.convert(text) catch _ { return none }
   restored = converter.restore(output)

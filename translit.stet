@@ -32,7 +32,7 @@ pub type Table { internal readonly alphabet: Alphabet }
   claim ambiguity.has_no_false_alarm(@alphabet)
 
 // A table that has been accepted as reversible. Only `Table.reversible` makes one.
-pub type Reversible { alphabet: Alphabet, book: Codebook, separator: Char? }
+pub type Reversible { internal readonly alphabet: Alphabet, book: Codebook, separator: Char? }
   claim @book.reads_all(@alphabet) and @book.reads_only(@alphabet, @separator)
   claim if @separator is some(separator) {
     @book.has_separator(separator)
