@@ -1,7 +1,6 @@
 // The package's promises that take several calls. This file is only here for their proofs, and
 // users can't import it.
 
-import ./src/meaning { AnyText, collide }
 import ./src/rules { is_repeated, replaced, usual }
 import ./translit { Reversible, Table }
 
@@ -39,9 +38,6 @@ pub fn are_told_apart(table: Table, first: Str, second: Str) -> Bool {
 
   if table.ambiguity() is not none or first == second { return true }
   proof utf8_back(first, second)
-  spec a = AnyText { characters: first.char_list() }
-  spec b = AnyText { characters: second.char_list() }
-  prove not collide(table.alphabet, a.characters, b.characters)
   table.convert_one_way(first) != table.convert_one_way(second)
 }
 

@@ -105,9 +105,6 @@ fn listed_spellings(rows: [(Char, Str)], keep: Str) -> Map<Char, List<Char>> fai
     }
   }
 
-  prove every row in rows { spellings.get(row.0) == characters_of(row.1) }
-  prove every letter in characters_of(keep) { spellings.get(letter) == [letter] }
-  prove every letter: Char { spellings.get(letter) == listed(rows, keep, letter) }
   spellings
 }
 
@@ -215,10 +212,6 @@ pub proof fn Alphabet.writes_by_the_rows(self, rows: [(Char, Str)], keep: Str, l
   require @has_usual_spellings(rows, keep)
   require @has_all_caps_spellings(rows, keep) or @all_caps.is_empty()
   claim @written(letters) == replaced(rows, keep, not @all_caps.is_empty(), letters)
-
-  prove every at in 0..letters.size {
-    @written_at(letters, at) == replacement_at(rows, keep, not @all_caps.is_empty(), letters, at)
-  }
 
   prove @written_each(letters) == range_list(0, letters.size)
     .map(at => replacement_at(rows, keep, not @all_caps.is_empty(), letters, at))

@@ -55,7 +55,6 @@ pub fn report(alphabet: Alphabet, clash: Clash) -> Ambiguity {
   claim result.output.char_list() == alphabet.written(clash.second.letters)
 
   proof if alphabet.all_caps.is_empty() { clashes.possible_is_real(alphabet, clash) }
-  proof clashes.real_is_not_one_to_one(alphabet, clash)
   Ambiguity {
     first: Text.from_chars(clash.first.letters),
     second: Text.from_chars(clash.second.letters),

@@ -1,7 +1,7 @@
 // Two sources that can be spelled alike, with what a proof needs to see that they are.
 
 import ./alphabet { Alphabet }
-import ./meaning { AnyText, collide, is_one_to_one }
+import ./meaning { collide }
 
 // Some letters. Only proofs keep the spelling that was chosen for each.
 pub data Source {
@@ -57,13 +57,4 @@ pub proof fn possible_is_real(alphabet: Alphabet, clash: Clash) {
 
   prove alphabet.written_each(clash.first.letters) == clash.first.spellings
   prove alphabet.written_each(clash.second.letters) == clash.second.spellings
-}
-
-pub proof fn real_is_not_one_to_one(alphabet: Alphabet, clash: Clash) {
-  require clash.is_real(alphabet)
-  claim not is_one_to_one(alphabet)
-
-  first = AnyText { characters: clash.first.letters }
-  second = AnyText { characters: clash.second.letters }
-  prove collide(alphabet, first.characters, second.characters)
 }

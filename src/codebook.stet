@@ -111,6 +111,11 @@ fn Codebook.add_letter(edit self, letter: Char, spelling: [Char]) fails Clash {
 pub fn Codebook.add_separator(edit self, separator: Char) fails SeparatorInUse {
   claim if succeeds { @has_separator(separator) }
   claim fails == (old self).has_character(separator)
+  claim if fails found {
+    found.separator == separator
+      and found.replacement.char_list().has(separator)
+      and (old @readings).has(found.replacement.char_list())
+  }
 
   for spelling, _ in @readings {
     if spelling.has(separator) {

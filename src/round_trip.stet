@@ -45,6 +45,7 @@ pub proof fn unambiguous_is_one_to_one(alphabet: Alphabet, book: Codebook) {
     every second: AnyText { not collide(alphabet, first.characters, second.characters) }
   } by {
     if collide(alphabet, first.characters, second.characters) {
+      // The one text is read as the first source, and also as the second.
       written_reads_back(alphabet, book, first.characters)
       written_reads_back(alphabet, book, second.characters)
     }

@@ -42,7 +42,6 @@ proof fn ending_is_listed(book: Codebook, suffix: [Char]) {
     }
   } by {
     prove endings_of(entry.key)[entry.key.size - suffix.size] == suffix
-    prove endings_of(entry.key).has(suffix)
   }
 }
 
