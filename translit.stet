@@ -52,7 +52,14 @@ pub fn Table.new(rows: [(Char, Str)], keep: Str = "") -> Table fails RepeatedLet
   }
 
   var alphabet = Alphabet.new(rows, keep)
+  spec given = alphabet
   ambiguity.rule_out_false_clash(edit alphabet)
+
+  // This step shortens the search for the proof.
+  prove if identical(alphabet.all_caps, given.all_caps) {
+    alphabet.has_all_caps_spellings(rows, keep)
+  }
+
   Table { alphabet }
 }
 
@@ -115,6 +122,9 @@ pub fn Table.reversible(self, separator: Char? = none) -> Reversible
   if separator is some(chosen) {
     book.add_separator(chosen)
   } else if sardinas_patterson.find_clash(book) is some(clash) {
+    // These steps shorten the search for the proof, which each program that imports this repeats.
+    prove clash.is_possible(@alphabet)
+    prove @alphabet.all_caps.is_empty() or clash.is_real(@alphabet)
     fail ambiguity.report(@alphabet, clash)
   }
 

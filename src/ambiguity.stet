@@ -29,7 +29,9 @@ pub spec fn has_no_false_alarm(alphabet: Alphabet) -> Bool {
 // table does without all-caps spellings. Each letter is left with one, and any clash is real.
 pub fn rule_out_false_clash(edit alphabet: Alphabet) {
   claim has_no_false_alarm(alphabet)
-  claim identical(alphabet, old alphabet) or has_false_clash(old alphabet)
+  claim identical(alphabet.spellings, old alphabet.spellings)
+  claim identical(alphabet.all_caps, old alphabet.all_caps)
+    or (alphabet.all_caps.is_empty() and has_false_clash(old alphabet))
 
   if alphabet.all_caps.is_empty() { return }
   if find_clash(alphabet) is some(clash) and not converts_alike(alphabet, clash) {

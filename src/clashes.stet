@@ -47,6 +47,8 @@ pub spec fn Clash.is_real(self, alphabet: Alphabet) -> Bool {
 // Two sources could be spelled alike, but only with "ZH" where "Zh" is written, or the other way
 // round.
 pub spec fn has_false_clash(alphabet: Alphabet) -> Bool {
+  opaque
+
   any clash: Clash { clash.is_possible(alphabet) and not clash.is_real(alphabet) }
 }
 

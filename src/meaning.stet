@@ -63,6 +63,8 @@ pub spec data AnyText { characters: List<Char> }
 
 // No two sources are written alike.
 pub spec fn is_one_to_one(alphabet: Alphabet) -> Bool {
+  opaque
+
   every first: AnyText {
     every second: AnyText { not collide(alphabet, first.characters, second.characters) }
   }
