@@ -27,6 +27,9 @@
   from a small letter that isn't the capital's own pair, such as ς.
 - If the clash that the test finds needs "ZH" where "Zh" would be written, or the other way round,
   the whole table does without all caps, and writes ЖУК as ZhUK. Its ambiguities are then those of
-  that way of writing. This takes an unusual table, such as one with § → SH beside ш → sh.
+  that way of writing. This takes an unusual table, such as one that has ш → sh and either
+  has § → SH or keeps both S and H. It holds even if the table is then given a separator.
+- Letters count as running together if either spelling of a capital would lie across them. So СХ is
+  "S·H", though a lone Ш would be "Sh".
 - `restore` accepts a needless separator, and either "Zh" or "ZH" anywhere. Where text that was
   written by hand has several readings, it takes the longest replacement first.

@@ -49,22 +49,38 @@ fn main() {
 ## What's proved
 - **The round trip.** For every table that's accepted as reversible, with or without a separator,
   `convert` succeeds on any covered text, and `restore` then gives the original (proved.stet).
+- **Your rows.** A table covers just the letters that have a row or are kept, and the capitals that
+  those rows give. Each letter is replaced as its row says. A table is refused just if it gives
+  some letter two different replacements, and `RepeatedLetter` names such a letter.
+- **Capitals.** Which capitals a row gives, how each is spelled, and where "ZH" takes the place of
+  "Zh", all follow the rules in NOTES.md, which src/rules.stet states apart from the code. A table
+  has either all of its all-caps spellings or none. It does without them only if it has a *false
+  clash*: two texts that would collide only with "ZH" written for "Zh", or the other way round.
+- **Ambiguities.** `ambiguity()` is none just if no two texts convert alike, and `reversible()`
+  accepts just those tables. The two sources of any `Ambiguity` differ, and both give its output.
+- **Refusing a separator.** `reversible(separator)` succeeds just if no replacement is empty, shared
+  by two letters, or has the separator in it. That counts the capitals' replacements too.
+- **Separators.** `convert` puts one between two letters exactly where some reading of the
+  unseparated text has a replacement lying across the boundary. Without them, its output is that of
+  `convert_one_way`.
 - **Missing characters.** Converting fails exactly when the text has a character that isn't covered,
-  and the failure lists each such character once, in order, with its position. Which characters
-  your rows cover, and which ones `restore` counts as known, is only tested.
-- **Separators.** The function that adds them puts one between two letters exactly where some
-  reading of the unseparated text has a replacement lying across the boundary.
-- No index, lookup or sum in the package's own code can fail.
+  and the failure lists each such character once, in order, with its position. `restore` does the
+  same for characters that are neither the separator nor in any replacement.
+- **Unreadable text.** `restore` succeeds just if the text is made of replacements and separators.
+  The position in `Unreadable` is the furthest that any reading gets.
+- **No call panics, and every call ends,** unless it runs out of memory.
 
-## What's checked on every call
-Before an ambiguity is reported, its two sources are converted and compared, so one that's false is
-never shown. It would be a panic, and tests on generated tables have found none.
+The proofs take Stet's standard library as given, and its `unicode` package for which characters are
+capitals, and of what. None of them rests on a check that's made as the program runs.
 
 ## What's only tested
-- That each letter gets the replacement in its row, and how capitals are written.
-- That `ambiguity()` is none for just the tables that `reversible()` accepts.
-- Which tables are refused with `RepeatedLetter` or `SeparatorInUse`, the position in `Unreadable`,
-  and that every call comes to an end.
+- Whether a table that has a false clash keeps its all caps. Many ordinary tables have one, such as
+  Ш beside СХ in the example, and keep them since a real clash is found first. Generated tables that
+  mix cases or keep capitals are compared with a model: all caps stay if the shortest clashes are
+  all real, and go if those are all false.
+- That the rules for capitals make sense in every script. Each character of Unicode that has another
+  case is tried, as a letter and as a replacement.
+- Which pair is shown when a table has several ambiguities, and the wording of messages.
 
-Converting and restoring take time in proportion to the text. The ambiguity test can be quadratic in
-the table, and has taken about a second for 20,000 rows.
+Speed is only measured. Converting and restoring take time in proportion to the text. The ambiguity
+test can be quadratic in the table, and has taken about a second for 20,000 rows.

@@ -34,6 +34,7 @@ test "a word of capitals stays in capitals" {
     ("ЩУКА", "SHCHUKA"),
     ("БОРЩ, ЁЖ", "BORSHCH, YOZH"),
     ("СХОД", "S·HOD"),
+    ("СХ", "S·H"),
     ("Ю. Я. ЧЕХОВ", "Yu. Ya. CHEHOV"),
     ("ДеЖу АЖур", "DeZhu AZhur"),
   )
