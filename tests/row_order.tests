@@ -1,6 +1,8 @@
 // A table is its rows, in whatever order a file or a database happens to give them.
 
+import random
 import translit { Table }
+import ./samples { texts_of }
 
 test "stored text reads back after the table's rows have been reordered" {
   letters: List<(Char, Str)> = [('с', "s"), ('х', "h"), ('ш', "sh"), ('д', "d"), ('у', "u")]
@@ -14,4 +16,45 @@ test "stored text reads back after the table's rows have been reordered" {
 test "the order of the rows doesn't decide whether a table is accepted" {
   rows: List<(Char, Str)> = [('ч', "BAa"), ('ж', "BAB"), ('ш', "bbA")]
   expect Table(rows, keep: "aBC").ambiguity() == Table(rows.reversed(), keep: "aBC").ambiguity()
+}
+
+type Mark = a | b | big_a | big_b
+type Marks = List<Mark> where 1 <= it.size <= 3
+type Replacements = List<Marks> where it.size <= 5
+type Kept = List<Mark> where it.size <= 3
+
+fn characters_of(marks: [Mark]) -> List<Char> { marks.map(mark => Char("abAB"[Int(mark)])) }
+
+// All that a caller can find out about a table, as far as short texts show it.
+fn answers_of(table: Table) -> List<Text> {
+  sources = texts_of("xyXYZ12abAB", 2)
+  var answers = sources.map(source => table.convert_one_way(source) catch e { "{e}" })
+  answers.push(table.ambiguity().map(found => "{found}") else "no ambiguity")
+  for separator in [none, some('-'), some('b')] {
+    converter = table.reversible(separator) catch e {
+      answers.push("{e}")
+      continue
+    }
+
+    answers.extend(sources.map(source => converter.convert(source) catch e { "{e}" }))
+    answers.extend(texts_of("abAB", 3).map(text => converter.restore(text) catch e { "{e}" }))
+  }
+
+  answers
+}
+
+test "no answer depends on the order of the rows, or of the kept characters" (
+  replacements: Replacements,
+  kept: Kept,
+  seed: Int,
+) {
+  texts = replacements.map(marks => Text.from_chars(characters_of(marks)))
+  var rows = List.filled_by(texts.size, i => (Char("x1y2Z"[i]), texts[i][..]))
+  var keep = characters_of(kept)
+  expected = answers_of(Table(rows, Text.from_chars(keep)))
+
+  var rng = random.new(seed)
+  rng.shuffle(edit rows)
+  rng.shuffle(edit keep)
+  expect answers_of(Table(rows, Text.from_chars(keep))) == expected
 }
