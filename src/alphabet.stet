@@ -8,8 +8,9 @@ import ./rules {
   replaced, replacement_at, replacement_in, small_spelling, usual,
 }
 
+// The order of the letters decides which clash is found first, and so whether all caps are kept.
+// It mustn't depend on the order of the rows.
 pub type Alphabet {
-  // Small letters come first, so that an ambiguity is shown in those where it can be.
   pub readonly spellings: Map<Char, List<Char>> = Map(),
   // The capitals that are spelled differently in a word of capitals, as "ZH" in place of "Zh".
   pub readonly all_caps: Map<Char, List<Char>> = Map(),
@@ -69,7 +70,18 @@ pub fn Alphabet.new(rows: [(Char, Str)], keep: Str) -> Alphabet fails RepeatedLe
     has_small_row(rows, other) or small_spelling(rows, other) is none
   }
 
-  alphabet
+  Alphabet { spellings: in_order(alphabet.spellings), all_caps: in_order(alphabet.all_caps) }
+}
+
+fn in_order(spellings: Map<Char, List<Char>>) -> Map<Char, List<Char>> {
+  claim every letter: Char { result.get(letter) == spellings.get(letter) }
+
+  Map.of(spellings.keys().sorted_by(rank), letter => (letter, spellings[letter]))
+}
+
+// Small letters come first, so that an ambiguity is shown in those where it can be.
+fn rank(letter: Char) -> (Bool, Bool, Char) {
+  (unicode.is_upper(letter), not unicode.is_lower(letter), letter)
 }
 
 spec fn has_small_row(rows: [(Char, Str)], capital: Char) -> Bool {
@@ -108,7 +120,7 @@ fn listed_spellings(rows: [(Char, Str)], keep: Str) -> Map<Char, List<Char>> fai
   spellings
 }
 
-// Returns the rows, and one for each kept character, with the capitals last.
+// Returns the rows, and one for each kept character.
 fn all_rows(rows: [(Char, Str)], keep: Str) -> List<Row> {
   claim every row in result { lists(rows, keep, row.letter, row.spelling) }
   claim every given in rows {
@@ -123,7 +135,7 @@ fn all_rows(rows: [(Char, Str)], keep: Str) -> List<Row> {
 
   given = rows.map(((letter, replacement)) => Row { letter, spelling: replacement.char_list() })
   kept = keep.char_list().map(letter => Row { letter, spelling: [letter] })
-  (given + kept).sorted_by(row => unicode.is_upper(row.letter))
+  given + kept
 }
 
 // Adds the capital of a small letter, unless a row of its own spells it some other way.

@@ -2,7 +2,7 @@ import translit { Ambiguity, Table }
 import ./samples { Code, digits, numbered, replacements_of, russian, texts_of }
 
 test "letters that run together are shown" {
-  expect Table(russian).ambiguity() is some(found) and "{found}" == `"ё" and "ыо" both give "yo"`
+  expect Table(russian).ambiguity() is some(found) and "{found}" == `"ж" and "зх" both give "zh"`
 }
 
 test "two letters with one replacement are shown" {

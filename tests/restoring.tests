@@ -11,7 +11,7 @@ test "a reversible table converts both ways" {
 }
 
 test "an ambiguous table is refused, with the pair that shows it" {
-  expect Table(russian).reversible() fails Ambiguity { first: "ё", second: "ыо", output: "yo" }
+  expect Table(russian).reversible() fails Ambiguity { first: "ж", second: "зх", output: "zh" }
 }
 
 test "the first letter may depend on the far end of the text" {
