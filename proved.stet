@@ -1,7 +1,8 @@
 // The package's promises that take several calls. This file is only here for their proofs, and
 // users can't import it.
 
-import ./src/rules { is_repeated, replaced, usual }
+import ./src/alphabet { Alphabet, only_one_order }
+import ./src/rules { have_same_rows, is_repeated, replaced, usual }
 import ./translit { Reversible, Table }
 
 // Whatever a converter writes, it restores without failing, and the result is the original.
@@ -47,4 +48,28 @@ pub fn is_accepted(table: Table) -> Bool {
 
   _ = table.reversible() catch _ { return false }
   true
+}
+
+// The same rows make the very same table, whatever their order, so no call can tell the two apart.
+pub fn in_any_order(
+  rows: [(Char, Str)],
+  keep: Str,
+  others: [(Char, Str)],
+  other_keep: Str,
+) -> ProofOnly<Bool> {
+  proved require have_same_rows(rows, keep, others, other_keep)
+  claim succeeds == every letter: Char { not is_repeated(rows, keep, letter) }
+  claim if succeeds { result }
+
+  first = Table(rows, keep)
+  second = Table(others, other_keep)
+
+  // The tables begin as the same alphabet, and so keep or drop their all caps alike.
+  given = Alphabet(rows, keep)
+  other_given = Alphabet(others, other_keep)
+  proof rules.order_is_ignored(rows, keep, others, other_keep)
+  proof only_one_order(given.spellings, other_given.spellings)
+  proof only_one_order(given.all_caps, other_given.all_caps)
+  prove identical(given, other_given)
+  proof_only(identical(first, second))
 }

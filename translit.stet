@@ -51,6 +51,8 @@ pub fn Table.new(rows: [(Char, Str)], keep: Str = "") -> Table fails RepeatedLet
       or (not result.has_all_caps() and has_false_clash(Alphabet(rows, keep)))
   }
 
+  claim if succeeds { ambiguity.is_settled(result.alphabet, Alphabet(rows, keep)) }
+
   var alphabet = Alphabet.new(rows, keep)
   spec given = alphabet
   ambiguity.rule_out_false_clash(edit alphabet)

@@ -37,6 +37,10 @@ pub fn Alphabet.new(rows: [(Char, Str)], keep: Str) -> Alphabet fails RepeatedLe
     result.has_usual_spellings(rows, keep) and result.has_all_caps_spellings(rows, keep)
   }
 
+  claim if succeeds {
+    is_in_order(result.spellings) and is_in_order(result.all_caps)
+  }
+
   var alphabet = Alphabet { spellings: listed_spellings(rows, keep) }
   for done, (letter, replacement) in rows {
     invariant every other: Char {
@@ -75,6 +79,7 @@ pub fn Alphabet.new(rows: [(Char, Str)], keep: Str) -> Alphabet fails RepeatedLe
 
 fn in_order(spellings: Map<Char, List<Char>>) -> Map<Char, List<Char>> {
   claim every letter: Char { result.get(letter) == spellings.get(letter) }
+  claim is_in_order(result)
 
   Map.of(spellings.keys().sorted_by(rank), letter => (letter, spellings[letter]))
 }
@@ -82,6 +87,20 @@ fn in_order(spellings: Map<Char, List<Char>>) -> Map<Char, List<Char>> {
 // Small letters come first, so that an ambiguity is shown in those where it can be.
 fn rank(letter: Char) -> (Bool, Bool, Char) {
   (unicode.is_upper(letter), not unicode.is_lower(letter), letter)
+}
+
+pub spec fn is_in_order(spellings: Map<Char, List<Char>>) -> Bool {
+  opaque
+
+  spellings.entry_list().strictly_sorted((a, b) => rank(a.key) < rank(b.key))
+}
+
+pub proof fn only_one_order(a: Map<Char, List<Char>>, b: Map<Char, List<Char>>) {
+  require is_in_order(a), is_in_order(b), every letter: Char { a.get(letter) == b.get(letter) }
+  claim identical(a, b)
+
+  maps_go_by_entries()
+  same_members_sorted(a.entry_list(), b.entry_list(), (x, y) => rank(x.key) < rank(y.key))
 }
 
 spec fn has_small_row(rows: [(Char, Str)], capital: Char) -> Bool {

@@ -24,14 +24,24 @@ pub spec fn has_no_false_alarm(alphabet: Alphabet) -> Bool {
     or (if find_clash(alphabet) returns some(clash) { clash.is_real(alphabet) })
 }
 
+// The alphabet is the given one, less its all caps if the search finds a false clash in that.
+pub spec fn is_settled(alphabet: Alphabet, given: Alphabet) -> Bool {
+  identical(alphabet.spellings, given.spellings)
+    and if has_no_false_alarm(given) {
+      identical(alphabet.all_caps, given.all_caps)
+    } else {
+      alphabet.all_caps.is_empty()
+    }
+}
+
 // A clash may use "ZH" where the letters around it call for "Zh", or the other way round. Its
 // sources then don't convert alike, yet the reader couldn't be trusted with that table. So such a
 // table does without all-caps spellings. Each letter is left with one, and any clash is real.
 pub fn rule_out_false_clash(edit alphabet: Alphabet) {
   claim has_no_false_alarm(alphabet)
-  claim identical(alphabet.spellings, old alphabet.spellings)
   claim identical(alphabet.all_caps, old alphabet.all_caps)
     or (alphabet.all_caps.is_empty() and has_false_clash(old alphabet))
+  claim is_settled(alphabet, old alphabet)
 
   if alphabet.all_caps.is_empty() { return }
   if find_clash(alphabet) is some(clash) and not converts_alike(alphabet, clash) {
