@@ -21,6 +21,13 @@ test "a capital that its replacement couldn't show is missing, and not made smal
   } and characters == [MissingCharacter { character: 'Ь', position: 1 }]
 }
 
+test "the capital never moves past a letter that can't take it" {
+  // No single character is the capital of ǰ, ẖ or ß, and ǅ is a capital already.
+  table = Table([('џ', each("ǰw", "ẖh", "ßch", "ǅw")), ('а', "a")])
+  expect table.convert_one_way("Џа") fails Missing { characters }
+    and characters == [MissingCharacter { character: 'Џ', position: 0 }]
+}
+
 test "a final sigma doesn't decide the capital" {
   expect Table([('ς', "c"), ('σ', "s")]).convert_one_way("Σσς") == "Ssc"
 }
