@@ -8,6 +8,7 @@ test "a capital's replacement begins with a capital" {
 
 test "the capital goes on the first character that can have one" {
   expect Table([('э', "'e")]).convert_one_way("Э") == "'E"
+  expect Table([('э', "ʰe")]).convert_one_way("Э") == "ʰE"
   expect Table([('џ', "ǆ")]).convert_one_way("Џ") == "ǅ"
 }
 
@@ -123,14 +124,15 @@ test "keeping Latin capitals costs a table its all caps only if they clash" {
   expect Table(rows, keep).reversible().convert("ША") == output
 }
 
-// Every character of Unicode that has another case.
+// Every small or capital letter of Unicode, and every other character that has another case.
 const cased: List<Char> = cased_characters()
 
 fn cased_characters() -> List<Char> {
   var found = List<Char>()
   for code_point in 0..0x1f000 {
     c = Char.of(u32(code_point)) else continue
-    if unicode.upper_char(c) != c or unicode.lower_char(c) != c { found.push(c) }
+    has_pair = unicode.upper_char(c) != c or unicode.lower_char(c) != c
+    if has_pair or unicode.category(c).label is "Ll" | "Lu" | "Lt" { found.push(c) }
   }
 
   found
@@ -161,5 +163,16 @@ test "in every script, a capital's replacement differs from the small letter's o
       expect output != small and not unicode.is_lower(output.char_list()[0])
       expect unicode.upper(output) == unicode.upper(small)
     }
+  }
+}
+
+test "in every script, a capital shows on its replacement's first letter, or else is missing" {
+  for c in cased {
+    output = Table([('ж', "'{c}a")]).convert_one_way("Ж") catch _ {
+      expect unicode.is_upper(c) or unicode.title_char(c) == c
+      continue
+    }
+
+    expect output.char_list() is ['\'', first, 'a'] and first != c and not unicode.is_lower(first)
   }
 }
