@@ -12,15 +12,23 @@ pub fn capital_of(letter: Char) -> Char? {
 }
 
 // Turns "zh" into "Zh", and "'e" into "'E". Returns none if the spelling couldn't show a capital,
-// because it has no case or begins with a capital already.
+// because it has no case, or begins with a capital already or with a letter that has none, like ǰ.
 pub fn capitalized(spelling: [Char]) -> List<Char>? {
   claim result == with_capital(spelling)
 
-  at = try spelling.find_where(c => unicode.is_upper(c) or unicode.title_char(c) != c)
-  if unicode.is_upper(spelling[at]) { return none }
+  at = try spelling.find_where(has_case)
+  capital = unicode.title_char(spelling[at])
+  if unicode.is_upper(spelling[at]) or capital == spelling[at] { return none }
   var result = copy spelling
-  result[at] = unicode.title_char(spelling[at])
+  result[at] = capital
   result
+}
+
+// `unicode.is_lower` would also count marks such as ʰ, which a capital should pass over.
+fn has_case(c: Char) -> Bool {
+  unicode.is_upper(c)
+    or unicode.title_char(c) != c
+    or unicode.category(c) is :lowercase_letter | :titlecase_letter
 }
 
 // Returns true if the capital at this position is part of a word of capitals. One that stands

@@ -33,10 +33,20 @@ pub spec fn is_capital_of(capital: Char, small: Char) -> Bool {
   capital != small and unicode.upper_char(small) == capital and unicode.lower_char(capital) == small
 }
 
-// The spelling with a capital on its first character that has case, unless that's one already.
+spec fn can_be_capitalized(c: Char) -> Bool {
+  not unicode.is_upper(c) and unicode.title_char(c) != c
+}
+
+// It's a capital already, or a small letter that has none.
+spec fn blocks_capital(c: Char) -> Bool {
+  not can_be_capitalized(c)
+    and (unicode.is_upper(c) or unicode.category(c) is :lowercase_letter | :titlecase_letter)
+}
+
+// The spelling with a capital on its first character that has case, if that one can take it.
 pub spec fn with_capital(spelling: [Char]) -> [Char]? {
-  at = try spelling.find_where(c => unicode.is_upper(c) or unicode.title_char(c) != c)
-  if unicode.is_upper(spelling[at]) { return none }
+  at = try spelling.find_where(c => can_be_capitalized(c) or blocks_capital(c))
+  if blocks_capital(spelling[at]) { return none }
   spelling.with_item_at(at, unicode.title_char(spelling[at]))
 }
 
