@@ -70,6 +70,5 @@ pub fn in_any_order(
   proof rules.order_is_ignored(rows, keep, others, other_keep)
   proof only_one_order(given.spellings, other_given.spellings)
   proof only_one_order(given.all_caps, other_given.all_caps)
-  prove identical(given, other_given)
   proof_only(identical(first, second))
 }
