@@ -45,6 +45,8 @@ fn main() {
   replacement can't show a capital, as with ь → ', that capital is missing until you give it a row.
 - **Separators.** One goes between two letters if some other reading of the text would run across
   them. A long replacement is always read whole, so "sh" is ш and "s·h" is сх.
+- **Changing a table.** Restore a text with the rows and separator that converted it. One more row
+  or kept character can change how other letters are read, with no error.
 
 ## What's proved
 - **The round trip.** For every table that's accepted as reversible, with or without a separator,
@@ -52,6 +54,7 @@ fn main() {
 - **Your rows.** A table covers just the letters that have a row or are kept, and the capitals that
   those rows give. Each letter is replaced as its row says. A table is refused just if it gives
   some letter two different replacements, and `RepeatedLetter` names such a letter.
+  The same rows and kept characters make the same table, in any order.
 - **Capitals.** Which capitals a row gives, how each is spelled, and where "ZH" takes the place of
   "Zh", all follow the rules in NOTES.md, which src/rules.stet states apart from the code. A table
   has either all of its all-caps spellings or none. It does without them only if it has a *false
@@ -71,16 +74,19 @@ fn main() {
 - **No call panics, and every call ends,** unless it runs out of memory.
 
 The proofs take Stet's standard library as given, and its `unicode` package for which characters are
-capitals, and of what. None of them rests on a check that's made as the program runs.
+capitals, and of what. One check is made as the program runs: `Table` tries the first clash that it
+finds, and gives up all caps if that one is false. That's why every ambiguity you're shown is real.
 
 ## What's only tested
 - Whether a table that has a false clash keeps its all caps. Many ordinary tables have one, such as
   Ш beside СХ in the example, and keep them since a real clash is found first. Generated tables that
   mix cases or keep capitals are compared with a model: all caps stay if the shortest clashes are
   all real, and go if those are all false.
-- That the rules for capitals make sense in every script. Each character of Unicode that has another
-  case is tried, as a letter and as a replacement.
+- That the rules for capitals make sense in every script. Each small or capital letter of Unicode is
+  tried, as a letter and at the start of a replacement.
 - Which pair is shown when a table has several ambiguities, and the wording of messages.
 
-Speed is only measured. Converting and restoring take time in proportion to the text. The ambiguity
-test can be quadratic in the table, and has taken about a second for 20,000 rows.
+Speed is only measured. Converting and restoring take time in proportion to the text, and more if
+the replacements have many lengths. A million letters have taken about 0.15 s with a Russian table,
+and 4 s with a table of emoji names. The ambiguity test can be quadratic in the table, and has taken
+3 s for 70,000 rows. `Table`, `ambiguity()` and `reversible()` may each run it.
