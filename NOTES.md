@@ -8,12 +8,6 @@
 - **Should an accent or an apostrophe end a word of capitals?** It does today, so СІМ'Я is written
   SIM'Ya, and Ю́ЛИЯ, with a combining stress mark, YúLIYA. Both read back. Looking past such marks
   would give SIM'YA and YÚLIYA.
-- **Can a letter of the source be several characters?** "Which may be several letters long" is
-  taken to describe the replacements. A letter is one Unicode character.
-- **What is the capital of a replacement that has none,** such as ь → '? Writing ' for Ь too would
-  lose the capital, so Ь is reported as missing until the table gives it a row.
-- **Are spaces, digits and punctuation "missing from the table"?** Yes, unless the table lists them.
-  One that passed through unchecked could be read back as part of a replacement.
 
 ## Rules that must always hold
 1. If my table was accepted as reversible, converting a text and converting back gives my text.
@@ -24,6 +18,9 @@
 6. The order of my rows, and of the characters that I keep, makes no difference to my table.
 
 ## Other rules that a user would notice
+- A letter of the source is one Unicode character. Only a replacement may be several.
+- A capital whose replacement can't show a capital, as with ь → ', is missing until it has a row.
+- Spaces, digits and punctuation are missing unless they have a row or are kept.
 - Text isn't normalized. A letter followed by a combining accent is two characters, each with a row.
 - The separator is one character. It may also be a letter of the source, if it has a row.
 - A row may be repeated if it has the same replacement each time.
