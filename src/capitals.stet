@@ -34,6 +34,7 @@ fn has_case(c: Char) -> Bool {
 // Returns true if the capital at this position is part of a word of capitals. One that stands
 // alone, such as an initial, isn't.
 pub fn is_among_capitals(letters: [Char], at: Size) -> Bool {
+  proved require at < letters.size
   claim result == is_in_word_of_capitals(letters, at)
 
   if letters.get(at + 1) is some(next) {

@@ -70,13 +70,24 @@ pub spec fn in_all_caps(rows: [(Char, Str)], keep: Str, letter: Char) -> [Char]?
   if usual(rows, keep, letter) == capitalized and all_caps != capitalized { all_caps } else { none }
 }
 
-// The next character is a capital, or else the previous one is and the next isn't a small letter.
+// An apostrophe or a combining mark, which has no say in how the capitals beside it are spelled.
+pub spec fn is_passed_over(c: Char) -> Bool {
+  c is '\u{27}' | '\u{2019}' | '\u{2bc}'
+    or unicode.category(c) is :nonspacing_mark | :spacing_mark | :enclosing_mark
+}
+
+pub spec fn without_marks(letters: [Char]) -> [Char] { letters.filter(c => not is_passed_over(c)) }
+
+// Apostrophes and marks aside, the next character is a capital, or else the previous one is and the
+// next isn't a small letter.
 pub spec fn is_in_word_of_capitals(letters: [Char], at: Int) -> Bool {
-  has_next = 0 <= at + 1 < letters.size
-  (has_next and unicode.is_upper(letters[at + 1]))
-    or (0 < at <= letters.size
-      and unicode.is_upper(letters[at - 1])
-      and not (has_next and unicode.is_lower(letters[at + 1])))
+  if not (0 <= at < letters.size) { return false }
+  before = without_marks(letters[..at])
+  after = without_marks(letters[at + 1..])
+  (after.size > 0 and unicode.is_upper(after[0]))
+    or (before.size > 0
+      and unicode.is_upper(before[before.size - 1])
+      and not (after.size > 0 and unicode.is_lower(after[0])))
 }
 
 // What the letter at this position is replaced with.

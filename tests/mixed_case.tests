@@ -58,10 +58,10 @@ fn Model.convert(self, source: Str, has_all_caps: Bool) -> Text {
 
 // What each letter of the source is replaced with.
 fn Model.pieces(self, source: Str, has_all_caps: Bool) -> List<Text> {
-  padded = " {source} ".char_list()
   var pieces = List<Text>()
-  for at in 1..padded.size - 1 {
-    (before, letter, after) = (padded[at - 1], padded[at], padded[at + 1])
+  for at, letter in source.char_list() {
+    before = source[..at].replace("'", "").char_list().last() else ' '
+    after = source[at + 1..].replace("'", "").char_list().first() else ' '
     is_shouted = after is 'A'..='Z' or (before is 'A'..='Z' and after is not 'a'..='z')
     replacement = if has_all_caps and is_shouted { @shouted(letter) } else { @usual(letter) }
     pieces.push(replacement else panic("the source is covered"))
