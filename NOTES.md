@@ -5,9 +5,6 @@
   ü → ue and only A to Z kept, MÜLLER is written MUeLLER, even with a separator. The table could
   instead keep its all caps and be reported as ambiguous, since MÜLLER and MUELLER would then
   collide. It would need a separator, and text that it has already stored would be read differently.
-- **Should an accent or an apostrophe end a word of capitals?** It does today, so СІМ'Я is written
-  SIM'Ya, and Ю́ЛИЯ, with a combining stress mark, YúLIYA. Both read back. Looking past such marks
-  would give SIM'YA and YÚLIYA.
 
 ## Rules that must always hold
 1. If my table was accepted as reversible, converting a text and converting back gives my text.
@@ -25,7 +22,9 @@
 - The separator is one character. It may also be a letter of the source, if it has a row.
 - A row may be repeated if it has the same replacement each time.
 - A capital is written in all caps if the next character is a capital, or if the previous one is and
-  the next isn't a small letter. So an initial is "Yu." even in a line of capitals.
+  the next isn't a small letter. So an initial is "Yu." even in a line of capitals. Any run of
+  apostrophes (U+0027, U+2019 and U+02BC) and combining marks (Mn, Mc and Me) on either side is
+  passed over, and nothing else is. That goes by the source's characters, kept or with rows.
 - A capital whose own row differs from what its small letter would give is always written as that
   row says.
 - A capital goes on its replacement's first letter that has case, so "'e" becomes "'E". It isn't

@@ -37,10 +37,16 @@ pub fn is_among_capitals(letters: [Char], at: Size) -> Bool {
   proved require at < letters.size
   claim result == is_in_word_of_capitals(letters, at)
 
-  if letters.get(at + 1) is some(next) {
+  if letters[at + 1..].first_where(is_neighbor) is some(next) {
     if unicode.is_upper(next) { return true }
     if unicode.is_lower(next) { return false }
   }
 
-  letters.get(at - 1) is some(previous) and unicode.is_upper(previous)
+  letters[..at].last_where(is_neighbor) is some(previous) and unicode.is_upper(previous)
+}
+
+// A capital looks past apostrophes and combining marks for the characters beside it.
+fn is_neighbor(c: Char) -> Bool {
+  c is not '\'' | '’' | 'ʼ'
+    and unicode.category(c) is not :nonspacing_mark | :spacing_mark | :enclosing_mark
 }
