@@ -32,6 +32,7 @@ fn main() {
 | Call | What it does | It fails with |
 |-|-|-|
 | `Table(rows, keep)` | Makes a table. Each character of `keep`, if you give it, stands for itself | `RepeatedLetter` |
+| `Table(rows, keep, all_caps: false)` | Makes a table with no all caps, which writes ЖУК as ZhUK and doesn't read "ZH" as Ж | `RepeatedLetter` |
 | `table.ambiguity()` | Returns two sources with the same output, or none, by the Sardinas-Patterson test | |
 | `table.convert_one_way(text)` | Converts with no separators, even by a table that can't be reversed | `Missing` |
 | `table.reversible()` | Returns a converter, if the table has no ambiguity | `Ambiguity` |

@@ -18,17 +18,17 @@ pub fn there_and_back(converter: Reversible, text: Str) -> Text? {
 }
 
 // A table converts a text just if its rows cover it, and then each letter is replaced as they say.
-pub fn by_the_rows(rows: [(Char, Str)], keep: Str, text: Str) -> Text {
+pub fn by_the_rows(rows: [(Char, Str)], keep: Str, all_caps: Bool, text: Str) -> Text {
   spec letters = text.char_list()
 
   claim succeeds
     == (every letter: Char { not is_repeated(rows, keep, letter) }
       and every letter in letters { usual(rows, keep, letter) is not none })
   claim if succeeds {
-    result.char_list() == replaced(rows, keep, Table(rows, keep).has_all_caps(), letters)
+    result.char_list() == replaced(rows, keep, Table(rows, keep, all_caps).has_all_caps(), letters)
   }
 
-  table = Table(rows, keep)
+  table = Table(rows, keep, all_caps)
   proof table.alphabet.writes_by_the_rows(rows, keep, letters)
   table.convert_one_way(text)
 }
@@ -56,13 +56,14 @@ pub fn in_any_order(
   keep: Str,
   others: [(Char, Str)],
   other_keep: Str,
+  all_caps: Bool,
 ) -> ProofOnly<Bool> {
   proved require have_same_rows(rows, keep, others, other_keep)
   claim succeeds == every letter: Char { not is_repeated(rows, keep, letter) }
   claim if succeeds { result }
 
-  first = Table(rows, keep)
-  second = Table(others, other_keep)
+  first = Table(rows, keep, all_caps)
+  second = Table(others, other_keep, all_caps)
 
   // The tables begin as the same alphabet, and so keep or drop their all caps alike.
   given = Alphabet(rows, keep)

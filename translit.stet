@@ -42,20 +42,26 @@ pub type Reversible { internal readonly alphabet: Alphabet, book: Codebook, sepa
 
 // Each row is a letter and its replacement, and each character of `keep` stands for itself.
 // A small letter's row covers its capital too, if its replacement can be capitalized.
-pub fn Table.new(rows: [(Char, Str)], keep: Str = "") -> Table fails RepeatedLetter {
+// With `all_caps: false`, a capital is "Zh" even in a word of capitals, and "ZH" isn't read as it.
+pub fn Table.new(rows: [(Char, Str)], keep: Str = "", all_caps: Bool = true) -> Table
+    fails RepeatedLetter {
   claim fails == any letter: Char { is_repeated(rows, keep, letter) }
   claim if fails repeated { is_repeated(rows, keep, repeated.letter) }
   claim if succeeds { result.alphabet.has_usual_spellings(rows, keep) }
-  claim if succeeds {
+  claim if succeeds and all_caps {
     result.alphabet.has_all_caps_spellings(rows, keep)
       or (not result.has_all_caps() and has_false_clash(Alphabet(rows, keep)))
   }
 
-  claim if succeeds { ambiguity.is_settled(result.alphabet, Alphabet(rows, keep)) }
+  claim if succeeds and all_caps { ambiguity.is_settled(result.alphabet, Alphabet(rows, keep)) }
+  claim if succeeds and not all_caps {
+    not result.has_all_caps()
+      and identical(result.alphabet.spellings, Alphabet(rows, keep).spellings)
+  }
 
   var alphabet = Alphabet.new(rows, keep)
   spec given = alphabet
-  ambiguity.rule_out_false_clash(edit alphabet)
+  if all_caps { ambiguity.rule_out_false_clash(edit alphabet) } else { alphabet.drop_all_caps() }
 
   // This step shortens the search for the proof.
   prove if identical(alphabet.all_caps, given.all_caps) {

@@ -13,20 +13,20 @@ data Draft { x: Marks, y: Marks?, big_x: Marks?, big_z: Marks?, digit: Marks?, k
 
 fn text_of(marks: [Mark]) -> Text { marks.map(mark => "{Char("abAB'"[Int(mark)])}").join("") }
 
-data Model { rows: Map<Char, Text>, keep: Text }
+data Model { rows: Map<Char, Text>, keep: Text, all_caps: Bool }
 
-fn Draft.model(self) -> Model {
+fn Draft.model(self, all_caps: Bool) -> Model {
   var rows = Map<Char, Text>()
   if @big_x is some(marks) { rows['X'] = text_of(marks) }
   rows['x'] = text_of(@x)
   if @y is some(marks) { rows['y'] = text_of(marks) }
   if @big_z is some(marks) { rows['Z'] = text_of(marks) }
   if @digit is some(marks) { rows['1'] = text_of(marks) }
-  Model { rows, keep: text_of(@keep) }
+  Model { rows, keep: text_of(@keep), all_caps }
 }
 
 fn Model.table(self) -> Table {
-  Table(List.filled_by(@rows.size, i => (@rows.key_at(i), @rows.value_at(i)[..])), @keep)
+  Table(List.filled_by(@rows.size, i => (@rows.key_at(i), @rows.value_at(i)[..])), @keep, @all_caps)
 }
 
 // What the row of this capital's small letter would give it.
@@ -45,7 +45,7 @@ fn Model.usual(self, letter: Char) -> Text? {
 
 fn Model.shouted(self, letter: Char) -> Text? {
   usual = try @usual(letter)
-  if @inherited(letter) == usual { usual.upper_ascii() } else { usual }
+  if @all_caps and @inherited(letter) == usual { usual.upper_ascii() } else { usual }
 }
 
 fn Model.letters(self) -> List<Char> {
@@ -131,7 +131,7 @@ fn Model.has_all_caps(self) -> Bool? {
 }
 
 test "a table keeps all caps unless they clash falsely, and is written one way" (draft: Draft) {
-  model = draft.model()
+  model = draft.model(all_caps: each(true, false))
   table = model.table()
   sources = texts_of(Text.from_chars(model.letters()), 3)
   outputs = sources.map(source => table.convert_one_way(source))
@@ -150,7 +150,7 @@ test "a table keeps all caps unless they clash falsely, and is written one way" 
 }
 
 test "a table that mixes cases covers just the letters that the model does" (draft: Draft) {
-  model = draft.model()
+  model = draft.model(all_caps: each(true, false))
   table = model.table()
   for letter in "xyzXYZ1abAB'".chars {
     output: Text? = table.convert_one_way("{letter}") catch _ { none }
@@ -171,13 +171,13 @@ fn Model.words(self, has_all_caps: Bool) -> List<Text> {
 }
 
 test "a table that mixes cases is ambiguous just when the textbook test says so" (draft: Draft) {
-  model = draft.model()
+  model = draft.model(all_caps: each(true, false))
   table = model.table()
   expect (table.ambiguity() is none) == is_code(model.words(model.writes_all_caps(table)))
 }
 
 test "a table that mixes cases gets separators just where some reading runs across" (draft: Draft) {
-  model = draft.model()
+  model = draft.model(all_caps: each(true, false))
   table = model.table()
   has_all_caps = model.writes_all_caps(table)
   words = model.words(has_all_caps)
