@@ -5,6 +5,52 @@ import ./samples { russian }
 
 const a_to_z = "ABCDEFGHIJKLMNOPQRSTUVWXYZ"
 
+// The table shows a pair that really collides, and is refused with it if there's no separator.
+fn expect_real_ambiguity(table: Table) {
+  found = table.ambiguity() else panic("the table has no ambiguity")
+  expect found.first != found.second
+  expect table.convert_one_way(found.first) == found.output
+  expect table.convert_one_way(found.second) == found.output
+  expect table.reversible() fails Ambiguity(refusal) and refusal == found
+}
+
+test "a table whose shortest clash is false keeps its all caps if another is real" {
+  table = Table([('ü', "ue")], keep: a_to_z)
+  (source, output) = each(("MÜLLER", "MUELLER"), ("MUELLER", "MU·ELLER"), ("Ü", "Ue"))
+  converter = table.reversible(separator: '·')
+  expect converter.convert(source) == output
+  expect converter.restore(output) == source
+  expect_real_ambiguity(table)
+}
+
+test "one letter's false clash doesn't cost the others their all caps" {
+  table = Table([('ш', "sh"), ('ж', "zh"), ('з', "z"), ('у', "u"), ('к', "k")], keep: "SH")
+  (source, output) = each(("ЖУК", "ZHUK"), ("ЗHУК", "Z·HUK"))
+  converter = table.reversible(separator: '·')
+  expect converter.convert(source) == output
+  expect converter.restore(output) == source
+}
+
+test "no separator makes up for an all-caps spelling that another letter has" {
+  table = Table([('ш', "sh"), ('§', "SH")])
+  expect_real_ambiguity(table)
+  expect table.reversible(separator: '·') fails Ambiguity(found) and table.ambiguity() == found
+}
+
+test "a table keeps its all caps however long the texts that collide" {
+  filler = each("-", "'", "a").repeat(300)
+  table = Table([('ш', "sh"), ('§', "aSHa"), ('¤', "{filler}SH''SH{filler}")], keep: "a-'")
+  expect table.convert_one_way("ШШ") == "SHSH"
+  expect_real_ambiguity(table)
+}
+
+test "a table with only false clashes does without all caps" {
+  table = Table([('а', "a"), ('ш', "sh"), ('§', "aSHa")])
+  expect table.ambiguity() is none
+  expect table.reversible().convert("ША") == "ShA"
+  expect table.reversible().restore("ShA") == "ША"
+}
+
 test "a table that's made with no all caps may need no separator" {
   table = Table([('ü', "ue")], keep: a_to_z, all_caps: false)
   expect table.ambiguity() is none
