@@ -53,6 +53,11 @@ pub fn Table.new(rows: [(Char, Str)], keep: Str = "", all_caps: Bool = true) -> 
       or (not result.has_all_caps() and has_false_clash(Alphabet(rows, keep)))
   }
 
+  // A table in which two texts really collide never loses its all caps unasked.
+  claim if succeeds and all_caps and not is_one_to_one(Alphabet(rows, keep)) {
+    result.alphabet.has_all_caps_spellings(rows, keep)
+  }
+
   claim if succeeds and all_caps { ambiguity.is_settled(result.alphabet, Alphabet(rows, keep)) }
   claim if succeeds and not all_caps {
     not result.has_all_caps()

@@ -56,14 +56,22 @@ fn Model.convert(self, source: Str, has_all_caps: Bool) -> Text {
   @pieces(source, has_all_caps).join("")
 }
 
+fn is_shouted(before: Char, after: Char) -> Bool {
+  after is 'A'..='Z' or (before is 'A'..='Z' and after is not 'a'..='z')
+}
+
 // What each letter of the source is replaced with.
 fn Model.pieces(self, source: Str, has_all_caps: Bool) -> List<Text> {
   var pieces = List<Text>()
   for at, letter in source.char_list() {
     before = source[..at].replace("'", "").char_list().last() else ' '
     after = source[at + 1..].replace("'", "").char_list().first() else ' '
-    is_shouted = after is 'A'..='Z' or (before is 'A'..='Z' and after is not 'a'..='z')
-    replacement = if has_all_caps and is_shouted { @shouted(letter) } else { @usual(letter) }
+    replacement = if has_all_caps and is_shouted(before, after) {
+      @shouted(letter)
+    } else {
+      @usual(letter)
+    }
+
     pieces.push(replacement else panic("the source is covered"))
   }
 
@@ -95,57 +103,80 @@ fn leftovers(texts: [Text], prefixes: [Text]) -> List<Text> {
   texts.flat_map(text => prefixes.filter_map(prefix => text.strip_prefix(prefix).map(s => "{s}")))
 }
 
-// The shortest pairs of sources that could be spelled alike, if any have four letters or fewer.
-fn Model.shortest_clashes(self) -> List<(Text, Text)> {
-  letters = @spelled_letters()
-  var sources = Map<Text, List<Text>>(), clashes = List<(Text, Text)>()
-  var longest: List<Spelled> = [Spelled { source: "", output: "" }]
-  for _ in 0..3 {
-    longest = longest.flat_map(start => {
-      letters.map(next => {
-        Spelled { source: start.source + next.source, output: start.output + next.output }
+// A source that's being written. `before` is the kind of its last letter, as 'A' or ' ', and
+// `after` is a guess at the kind of its next, which may also be 'a'. Neither counts an apostrophe.
+data Writer { before: Char, after: Char, unmatched: Text }
+
+fn kind_of(letter: Char) -> Char {
+  if letter is 'A'..='Z' { 'A' } else if letter is 'a'..='z' { 'a' } else { ' ' }
+}
+
+// The writer after one more letter, for each guess at what follows that.
+fn Model.write(self, writer: Writer, letter: Char) -> List<Writer> {
+  if letter == '\'' { return [Writer { ..writer, unmatched: "'" }] }
+  if kind_of(letter) != writer.after { return [] }
+  "Aa ".char_list().map(after => {
+    output = if is_shouted(writer.before, after) { @shouted(letter) } else { @usual(letter) }
+    before = if letter is 'A'..='Z' { 'A' } else { ' ' }
+    Writer { before, after, unmatched: output else panic("the letter is covered") }
+  })
+}
+
+data Race { first: Writer, second: Writer, sources_differ: Bool }
+
+// Adds each pair of writers that agree so far, less the output that they share.
+fn add_races(edit races: Set<Race>, firsts: [Writer], seconds: [Writer], sources_differ: Bool) {
+  for first in firsts {
+    for second in seconds {
+      shared = min(first.unmatched.size, second.unmatched.size)
+      if first.unmatched[..shared] != second.unmatched[..shared] { continue }
+      races.add(Race {
+        first: Writer { ..first, unmatched: first.unmatched[shared..] },
+        second: Writer { ..second, unmatched: second.unmatched[shared..] },
+        sources_differ,
       })
-    })
-
-    for Spelled { source, output } in longest {
-      edit others = sources.get_or_insert(output, [])
-      for other in others {
-        if other.size + source.size <= 4 { clashes.push((other, source)) }
-      }
-
-      others.push(source)
     }
   }
-
-  fewest = clashes.map(((first, second)) => first.size + second.size).min()
-  clashes.filter(((first, second)) => fewest == first.size + second.size)
 }
 
-// The rules leave this open if only some of the shortest clashes would really be written.
-fn Model.has_all_caps(self) -> Bool? {
-  if is_code(@spelled_letters().map(letter => letter.output)) { return true }
-  are_real = @shortest_clashes()
-    .map(((first, second)) => { @convert(first, true) == @convert(second, true) })
+// Whether two sources of any length are written alike with all caps.
+fn Model.has_collision(self) -> Bool {
+  letters = @letters()
+  starts = "Aa ".char_list().map(after => Writer { before: ' ', after, unmatched: "" })
+  var races = Set<Race>(), done = 0
+  add_races(edit races, starts, starts, false)
+  while done < races.size {
+    known = races.keys()
+    for Race { first, second, sources_differ } in known[done..] {
+      is_level = first.unmatched == second.unmatched
+      if is_level and sources_differ and first.after == ' ' and second.after == ' ' { return true }
+      for letter in letters {
+        if not sources_differ {
+          for other in letters {
+            add_races(edit races, @write(first, letter), @write(second, other), letter != other)
+          }
+        } else if first.unmatched.is_empty() {
+          add_races(edit races, @write(first, letter), [second], true)
+        } else {
+          add_races(edit races, [first], @write(second, letter), true)
+        }
+      }
+    }
 
-  if Set.of(are_real).size == 1 { are_real[0] } else { none }
-}
-
-test "a table keeps all caps unless they clash falsely, and is written one way" (draft: Draft) {
-  model = draft.model(all_caps: each(true, false))
-  table = model.table()
-  sources = texts_of(Text.from_chars(model.letters()), 3)
-  outputs = sources.map(source => table.convert_one_way(source))
-  with_all_caps = sources.map(source => model.convert(source, true))
-  without = sources.map(source => model.convert(source, false))
-  if with_all_caps == without {
-    expect outputs == without
-    return
+    done = known.size
   }
 
-  match model.has_all_caps() {
-    some(true) => expect outputs == with_all_caps
-    some(false) => expect outputs == without
-    none => expect outputs == with_all_caps or outputs == without
+  false
+}
+
+fn Model.has_all_caps(self) -> Bool { is_code(@words(true)) or @has_collision() }
+
+test "a table keeps all caps unless all its clashes are false" (draft: Draft) {
+  model = draft.model(all_caps: each(true, false))
+  table = model.table()
+  has_all_caps = model.has_all_caps()
+  for source in texts_of(Text.from_chars(model.letters()), 3) {
+    expect table.convert_one_way(source) == model.convert(source, has_all_caps)
   }
 }
 
@@ -158,12 +189,6 @@ test "a table that mixes cases covers just the letters that the model does" (dra
   }
 }
 
-fn Model.writes_all_caps(self, table: Table) -> Bool {
-  @letters().all(letter => {
-    table.convert_one_way("{letter}{letter}") == @convert("{letter}{letter}", true)
-  })
-}
-
 // All that a letter may be replaced with.
 fn Model.words(self, has_all_caps: Bool) -> List<Text> {
   if has_all_caps { return @spelled_letters().map(letter => letter.output) }
@@ -173,13 +198,13 @@ fn Model.words(self, has_all_caps: Bool) -> List<Text> {
 test "a table that mixes cases is ambiguous just when the textbook test says so" (draft: Draft) {
   model = draft.model(all_caps: each(true, false))
   table = model.table()
-  expect (table.ambiguity() is none) == is_code(model.words(model.writes_all_caps(table)))
+  expect (table.ambiguity() is none) == is_code(model.words(model.has_all_caps()))
 }
 
 test "a table that mixes cases gets separators just where some reading runs across" (draft: Draft) {
   model = draft.model(all_caps: each(true, false))
   table = model.table()
-  has_all_caps = model.writes_all_caps(table)
+  has_all_caps = model.has_all_caps()
   words = model.words(has_all_caps)
   converter = table.reversible(separator: '-') catch Ambiguity(_) {
     expect Set.of(words).size < words.size
@@ -188,5 +213,36 @@ test "a table that mixes cases gets separators just where some reading runs acro
 
   for source in texts_of(Text.from_chars(model.letters()), 3) {
     expect converter.convert(source) == separate_slowly(words, model.pieces(source, has_all_caps))
+  }
+}
+
+table Chunk | text: Str {
+  small     | "ab"
+  title     | "Ab"
+  caps      | "AB"
+  b         | "b"
+  big_b     | "B"
+  tick      | "'"
+  dash      | "_"
+}
+
+type Chunks = List<Chunk> where 1 <= it.size <= 5
+
+// Few drafts have a false clash. Here one row is made of the others' spellings, so most tables do.
+test "a row that's made of other replacements costs all caps just if it's never written" (
+  chunks: Chunks,
+) {
+  made = chunks.map(chunk => chunk.text).join("")
+  rows: Map<Char, Text> =
+    Map.of_pairs([('x', "ab"), ('y', "b"), ('1', "_"), (each('z', 'Z'), made)])
+  model = Model { rows, keep: each("'", "'A"), all_caps: true }
+  table = model.table()
+  has_all_caps = model.has_all_caps()
+  expect table.convert_one_way("XX") == model.convert("XX", has_all_caps)
+  expect (table.ambiguity() is none) == is_code(model.words(has_all_caps))
+  if table.ambiguity() is some(found) {
+    expect found.first != found.second
+    expect model.convert(found.first, has_all_caps) == found.output
+    expect model.convert(found.second, has_all_caps) == found.output
   }
 }
