@@ -31,22 +31,30 @@ fn has_case(c: Char) -> Bool {
     or unicode.category(c) is :lowercase_letter | :titlecase_letter
 }
 
+// What a capital has beside it. The start and the end of a text count as neither.
+pub type Case = capital | small | neither
+
+pub fn case_of(c: Char) -> Case {
+  if unicode.is_upper(c) { :capital } else if unicode.is_lower(c) { :small } else { :neither }
+}
+
+// A capital looks past apostrophes and combining marks for the characters beside it.
+pub fn is_neighbor(c: Char) -> Bool {
+  c is not '\'' | '’' | 'ʼ'
+    and unicode.category(c) is not :nonspacing_mark | :spacing_mark | :enclosing_mark
+}
+
+pub fn calls_for_all_caps(follows_capital: Bool, next: Case) -> Bool {
+  next is :capital or (follows_capital and next is :neither)
+}
+
 // Returns true if the capital at this position is part of a word of capitals. One that stands
 // alone, such as an initial, isn't.
 pub fn is_among_capitals(letters: [Char], at: Size) -> Bool {
   proved require at < letters.size
   claim result == is_in_word_of_capitals(letters, at)
 
-  if letters[at + 1..].first_where(is_neighbor) is some(next) {
-    if unicode.is_upper(next) { return true }
-    if unicode.is_lower(next) { return false }
-  }
-
-  letters[..at].last_where(is_neighbor) is some(previous) and unicode.is_upper(previous)
-}
-
-// A capital looks past apostrophes and combining marks for the characters beside it.
-fn is_neighbor(c: Char) -> Bool {
-  c is not '\'' | '’' | 'ʼ'
-    and unicode.category(c) is not :nonspacing_mark | :spacing_mark | :enclosing_mark
+  previous = letters[..at].last_where(is_neighbor).map(case_of) else :neither
+  next = letters[at + 1..].first_where(is_neighbor).map(case_of) else :neither
+  calls_for_all_caps(previous is :capital, next)
 }

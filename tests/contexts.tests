@@ -1,0 +1,20 @@
+import /src/alphabet { Alphabet }
+import /src/contexts { Context }
+import /src/pieces { Pieces }
+
+type Choice = Int where 0 <= it < 7
+type Choices = List<Choice> where it.size <= 6
+
+test "a source can end just if each of its pieces is spelled as it's really written" (
+  choices: Choices,
+) {
+  alphabet = Alphabet([('ш', "sh"), ('а', "a")], "'.")
+  all = Pieces.of(alphabet).all
+  chosen = choices.map(choice => all[choice])
+
+  var context = Context {}
+  for piece in chosen { context = context.then(alphabet, piece) }
+  expect context.allows(:neither)
+    == (alphabet.spell(chosen.map(piece => piece.letter))
+      == chosen.flat_map(piece => piece.spelling))
+}
