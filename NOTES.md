@@ -1,18 +1,22 @@
 # Notes
 
 ## Open questions about the spec
-- **Should one false clash cost a whole table its all caps, with no warning?** It does today. With
-  ü → ue and only A to Z kept, MÜLLER is written MUeLLER, even with a separator. The table could
-  instead keep its all caps and be reported as ambiguous, since MÜLLER and MUELLER would then
-  collide. It would need a separator, and text that it has already stored would be read differently.
+- **Should a table be able to insist on all caps?** If its only real collisions needed "Zh" beside
+  an apostrophe or a mark in a word of capitals, its clashes are now all false, so it loses the all
+  caps that its stored text has. README.md gives a way to read that text.
+- **Should a table lose its all caps where that makes it ambiguous?** It does. With а → a, ш → sh and
+  § → ShA, every clash is false, so ША is written "ShA", and then collides with §. Keeping all caps
+  there would take a reader that looks at the letters around each capital.
 
 ## Rules that must always hold
-1. If my table was accepted as reversible, converting a text and converting back gives my text.
-2. An ambiguity that I'm shown is real: its two sources differ, and convert to the same output.
+1. If my table was accepted as reversible, converting a text and converting back gives my text, with
+   or without all caps.
+2. I'm shown an ambiguity just if two different texts really convert alike, and the pair shown does.
 3. No character is dropped or passed through silently. I'm told every missing one, and where it is.
 4. My capitals stay capitals, and my small letters stay small.
 5. A separator goes wherever letters would run together, and nowhere else.
 6. The order of my rows, and of the characters that I keep, makes no difference to my table.
+7. Unless I ask, a table in which two texts really collide with all caps never loses its all caps.
 
 ## Other rules that a user would notice
 - A letter of the source is one Unicode character. Only a replacement may be several.
@@ -34,10 +38,10 @@
   own pair, such as ς.
 - The test finds one of the clashes with the fewest letters. It starts from small letters and leaves
   capitals till last, and otherwise goes by code point.
-- If the clash that the test finds needs "ZH" where "Zh" would be written, or the other way round,
-  the whole table does without all caps, and writes ЖУК as ZhUK. Its ambiguities are then those of
-  that way of writing. This takes an unusual table, such as one that has ш → sh and either
-  has § → SH or keeps both S and H. It holds even if the table is then given a separator.
+- That clash is the pair shown, if it's real. If it's false, some real pair is shown in its place.
+  So a table that's refused for sharing an all-caps spelling, as with ш → sh and § → SH, may be shown
+  a pair of other letters.
+- A table that does without all caps has the ambiguities of that way of writing.
 - Letters count as running together if either spelling of a capital would lie across them. So СХ is
   "S·H", though a lone Ш would be "Sh".
 - `restore` accepts a needless separator, and either "Zh" or "ZH" anywhere, unless the table does

@@ -66,7 +66,7 @@ pub fn Table.new(rows: [(Char, Str)], keep: Str = "", all_caps: Bool = true) -> 
 
   var alphabet = Alphabet.new(rows, keep)
   spec given = alphabet
-  if all_caps { ambiguity.rule_out_false_clash(edit alphabet) } else { alphabet.drop_all_caps() }
+  if all_caps { ambiguity.rule_out_false_alarm(edit alphabet) } else { alphabet.drop_all_caps() }
 
   // This step shortens the search for the proof.
   prove if identical(alphabet.all_caps, given.all_caps) {
@@ -137,7 +137,7 @@ pub fn Table.reversible(self, separator: Char? = none) -> Reversible
   } else if sardinas_patterson.find_clash(book) is some(clash) {
     // These steps shorten the search for the proof, which each program that imports this repeats.
     prove clash.is_possible(@alphabet)
-    prove @alphabet.all_caps.is_empty() or clash.is_real(@alphabet)
+    prove @alphabet.all_caps.is_empty() or not is_one_to_one(@alphabet)
     fail ambiguity.report(@alphabet, clash)
   }
 

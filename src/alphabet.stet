@@ -8,7 +8,7 @@ import ./rules {
   replaced, replacement_at, replacement_in, small_spelling, usual,
 }
 
-// The order of the letters decides which clash is found first, and so whether all caps are kept.
+// The order of the letters decides which clash is found first, and so which pair is shown.
 // It mustn't depend on the order of the rows.
 pub type Alphabet {
   pub readonly spellings: Map<Char, List<Char>> = Map(),

@@ -3,7 +3,8 @@
 import ./alphabet { Alphabet }
 import ./clashes { Clash, has_false_clash }
 import ./codebook { Codebook }
-import ./meaning { is_one_to_one }
+import ./collisions { Collision }
+import ./meaning { collide, is_one_to_one }
 import ./problems { Ambiguity }
 import ./round_trip
 import ./sardinas_patterson
@@ -18,13 +19,13 @@ pub fn find_clash(alphabet: Alphabet) -> Clash? {
   clash
 }
 
-// If the search finds a clash, its sources really convert alike.
+// If the search finds a clash, some two sources really convert alike.
 pub spec fn has_no_false_alarm(alphabet: Alphabet) -> Bool {
   alphabet.all_caps.is_empty()
-    or (if find_clash(alphabet) returns some(clash) { clash.is_real(alphabet) })
+    or (if find_clash(alphabet) returns some(_) { not is_one_to_one(alphabet) })
 }
 
-// The alphabet is the given one, less its all caps if the search finds a false clash in that.
+// The alphabet is the given one, less its all caps if that has clashes and every one is false.
 pub spec fn is_settled(alphabet: Alphabet, given: Alphabet) -> Bool {
   identical(alphabet.spellings, given.spellings)
     and if has_no_false_alarm(given) {
@@ -34,42 +35,46 @@ pub spec fn is_settled(alphabet: Alphabet, given: Alphabet) -> Bool {
     }
 }
 
-// A clash may use "ZH" where the letters around it call for "Zh", or the other way round. Its
-// sources then don't convert alike, yet the reader couldn't be trusted with that table. So such a
+// A clash may use "ZH" where the letters around it call for "Zh", or the other way round. If every
+// clash does, the table has no ambiguity, yet the reader couldn't be trusted with it. So such a
 // table does without all-caps spellings. Each letter is left with one, and any clash is real.
-pub fn rule_out_false_clash(edit alphabet: Alphabet) {
+pub fn rule_out_false_alarm(edit alphabet: Alphabet) {
   claim has_no_false_alarm(alphabet)
   claim identical(alphabet.all_caps, old alphabet.all_caps)
     or (alphabet.all_caps.is_empty() and has_false_clash(old alphabet))
   claim is_settled(alphabet, old alphabet)
 
   if alphabet.all_caps.is_empty() { return }
-  if find_clash(alphabet) is some(clash) and not converts_alike(alphabet, clash) {
+  if find_clash(alphabet) is some(clash) and find_collision(alphabet, clash) is none {
     alphabet.drop_all_caps()
   }
 }
 
-fn converts_alike(alphabet: Alphabet, clash: Clash) -> Bool {
+// Returns the sources of the clash if they really convert alike, and otherwise any two that do.
+fn find_collision(alphabet: Alphabet, clash: Clash) -> Collision? {
   proved require clash.is_possible(alphabet)
-  claim result == clash.is_real(alphabet)
+  claim (result is none) == is_one_to_one(alphabet)
+  claim if result is some(found) { collide(alphabet, found.first, found.second) }
 
-  alphabet.spell(clash.first.letters) == alphabet.spell(clash.second.letters)
+  (first, second) = (clash.first.letters, clash.second.letters)
+  if alphabet.spell(first) == alphabet.spell(second) { return Collision { first, second } }
+  collisions.find(alphabet)
 }
 
-// Turns the clash that the search found into texts that can be shown.
+// Returns texts that can be shown, given the clash that the search found.
 pub fn report(alphabet: Alphabet, clash: Clash) -> Ambiguity {
   proved require clash.is_possible(alphabet)
-  proved require alphabet.all_caps.is_empty() or clash.is_real(alphabet)
+  proved require alphabet.all_caps.is_empty() or not is_one_to_one(alphabet)
   claim result.first != result.second and not is_one_to_one(alphabet)
-  claim result.first.char_list() == clash.first.letters
-    and result.second.char_list() == clash.second.letters
-  claim result.output == Text.from_chars(alphabet.spell(clash.first.letters))
-  claim result.output.char_list() == alphabet.written(clash.second.letters)
+  claim collide(alphabet, result.first.char_list(), result.second.char_list())
+  claim result.output == Text.from_chars(alphabet.spell(result.first.char_list()))
+  claim result.output.char_list() == alphabet.written(result.second.char_list())
 
   proof if alphabet.all_caps.is_empty() { clashes.possible_is_real(alphabet, clash) }
+  found = find_collision(alphabet, clash) else panic("a Table that has a clash has a real one")
   Ambiguity {
-    first: Text.from_chars(clash.first.letters),
-    second: Text.from_chars(clash.second.letters),
-    output: Text.from_chars(alphabet.spell(clash.first.letters)),
+    first: Text.from_chars(found.first),
+    second: Text.from_chars(found.second),
+    output: Text.from_chars(alphabet.spell(found.first)),
   }
 }

@@ -38,17 +38,40 @@ test "no separator makes up for an all-caps spelling that another letter has" {
 }
 
 test "a table keeps its all caps however long the texts that collide" {
-  filler = each("-", "'", "a").repeat(300)
+  filler = each("-", "'", "-a-").repeat(300)
   table = Table([('ш', "sh"), ('§', "aSHa"), ('¤', "{filler}SH''SH{filler}")], keep: "a-'")
   expect table.convert_one_way("ШШ") == "SHSH"
   expect_real_ambiguity(table)
 }
 
+test "the first clash is shown if it's real, and another pair if an apostrophe makes it false" {
+  rows: List<(Char, Str)> = [('а', "a"), ('ш', "sh")]
+  expect Table(rows + [('§', "A-Sh")], keep: "-").ambiguity()
+    == Ambiguity { first: "§", second: "А-Ш", output: "A-Sh" }
+  expect Table(rows + [('§', "A'Sh")], keep: "'").ambiguity()
+    == Ambiguity { first: "А'Ша", second: "§а", output: "A'Sha" }
+}
+
 test "a table with only false clashes does without all caps" {
-  table = Table([('а', "a"), ('ш', "sh"), ('§', "aSHa")])
+  // A capital is never written in all caps before a small letter, or where it stands alone.
+  (replacement, keep) = each(("aSHa", ""), ("aSH''SHa", "'"), ("-'SH'-", "-'"))
+  table = Table([('а', "a"), ('ш', "sh"), ('§', replacement)], keep)
   expect table.ambiguity() is none
   expect table.reversible().convert("ША") == "ShA"
   expect table.reversible().restore("ShA") == "ША"
+}
+
+test "a table that does without all caps has the ambiguities of that way of writing" {
+  expect Table([('а', "a"), ('ш', "sh"), ('§', "ShA")]).ambiguity()
+    == Ambiguity { first: "§", second: "ША", output: "ShA" }
+}
+
+test "two spare rows that collide give a table back its all caps, to read its stored text" {
+  rows: List<(Char, Str)> = [('ш', "sh"), ('§', "-Sh'Sh-")]
+  expect Table(rows, keep: "-'").convert_one_way("ШШ") == "ShSh"
+
+  table = Table(rows + [('①', "#"), ('②', "##")], keep: "-'")
+  expect table.reversible(separator: '·').restore("SHSH-·Sh·'·Sh·-") == "ШШ-Ш'Ш-"
 }
 
 test "a table that's made with no all caps may need no separator" {

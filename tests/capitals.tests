@@ -74,7 +74,7 @@ test "an all-caps spelling can be part of an ambiguity" {
 }
 
 test "a table does without all caps if they clash only where they'd never be written" {
-  rows: List<(Char, Str)> = [('ш', "sh"), ('а', "a"), ('§', each("SH", "SHa"))]
+  rows: List<(Char, Str)> = [('ш', "sh"), ('а', "a"), ('§', "SHa")]
   converter = Table(rows).reversible()
   expect converter.convert("АШ") == "ASh"
   expect converter.restore(converter.convert("Ш§ША")) == "Ш§ША"
@@ -118,10 +118,11 @@ test "with any mix of cases, a table reads back or has a real ambiguity" (code: 
   }
 }
 
-test "keeping Latin capitals costs a table its all caps only if they clash" {
+test "keeping Latin capitals makes a table ambiguous only if they spell one of its own" {
   rows: List<(Char, Str)> = [('ш', "sh"), ('а', "a")]
-  (keep, output) = each(("S", "SHA"), ("H", "SHA"), ("SH", "ShA"))
-  expect Table(rows, keep).reversible().convert("ША") == output
+  expect Table(rows, keep: each("S", "H")).reversible().convert("ША") == "SHA"
+  expect Table(rows, keep: "SH").reversible() fails Ambiguity { .. }
+  expect Table(rows, keep: "SH").reversible(separator: '·').convert("ШАSH") == "SHAS·H"
 }
 
 // Every small or capital letter of Unicode, and every other character that has another case.
