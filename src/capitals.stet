@@ -54,7 +54,11 @@ pub fn is_among_capitals(letters: [Char], at: Size) -> Bool {
   proved require at < letters.size
   claim result == is_in_word_of_capitals(letters, at)
 
-  previous = letters[..at].last_where(is_neighbor).map(case_of) else :neither
   next = letters[at + 1..].first_where(is_neighbor).map(case_of) else :neither
-  calls_for_all_caps(previous is :capital, next)
+
+  // The next character usually decides, which saves looking back.
+  follows_capital = next is :neither
+    and letters[..at].last_where(is_neighbor) is some(previous)
+    and unicode.is_upper(previous)
+  calls_for_all_caps(follows_capital, next)
 }
