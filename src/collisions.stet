@@ -6,8 +6,11 @@
 // also lets the sources begin alike, since a capital before them changes how they're spelled.
 
 import ./alphabet { Alphabet }
-import ./contexts { Context }
+import ./contexts { Context, first_case, spelling_between, written_after }
+import ./meaning { AnyText, collide, is_one_to_one }
 import ./pieces { Piece, Pieces }
+
+part proofs/collisions
 
 pub data Collision { first: List<Char>, second: List<Char> }
 
@@ -23,32 +26,58 @@ type Step { from: Size, piece: Piece }
 // The states in the order that they were found, each but the first with the step that led to it.
 type States = Map<State, Step?>
 
+const start = State { suffix: [], ahead: Context {}, behind: Context {}, likeness: :same }
+
 pub fn find(alphabet: Alphabet) -> Collision? {
+  claim if result is some(found) { collide(alphabet, found.first, found.second) }
+  claim if result is none { is_one_to_one(alphabet) }
+
   pieces = Pieces.of(alphabet)
   if pieces.all.first_where(piece => piece.spelling.is_empty()) is some(dropped) {
+    proof dropped_letter_collides(alphabet, dropped)
     return Collision { first: [dropped.letter], second: [] }
   }
 
+  proof nothing_is_dropped(alphabet, pieces)
   var found: States = Map(), at: Size = 0
-  found[State.start()] = none
+  found[start] = none
   while at < found.size {
-    state = copy found.key_at(at)
-    if state.is_collision() { return trace_back(found, at) }
+    invariant are_reached(alphabet, found) and found.has(start) and at <= found.size
+    invariant every i in 0..at { is_followed(alphabet, found, found.key_at(i)) }
+    decreases all_states(pieces).size - at
 
-    for piece in pieces.matching(state.suffix) {
-      if state.behind.then(alphabet, piece).is_dead_end() { continue }
-      next = state.then(alphabet, piece)
-      if not found.has(next) { found[next] = Step { from: at, piece } }
-    }
-
+    proof only_so_many(alphabet, pieces, found)
+    if found.key_at(at).is_collision() { return trace_back(alphabet, found, at) }
+    follow(edit found, alphabet, pieces, at)
     at += 1
   }
 
+  proof closed_is_one_to_one(alphabet, found)
   none
 }
 
-fn State.start() -> State {
-  State { suffix: [], ahead: Context {}, behind: Context {}, likeness: :same }
+// Adds the state after each piece that the source that's behind could take next.
+fn follow(edit found: States, alphabet: Alphabet, pieces: Pieces, from: Size) {
+  proved require pieces.are_of(alphabet)
+    and drops_nothing(alphabet)
+    and are_reached(alphabet, found)
+  proved require from < found.size and not found.key_at(from).is_collision()
+  claim are_reached(alphabet, found) and only_grew(old found, found)
+  claim is_followed(alphabet, found, (old found).key_at(from))
+
+  state = copy found.key_at(from)
+  matching = pieces.matching(state.suffix)
+  for tried, piece in matching {
+    invariant are_reached(alphabet, found) and only_grew(old found, found)
+    invariant every done in matching[..tried] {
+      state.behind.then(alphabet, done).is_dead_end() or found.has(state.then(alphabet, done))
+    }
+
+    if state.behind.then(alphabet, piece).is_dead_end() { continue }
+    next = state.then(alphabet, piece)
+    proof stays_possible(alphabet, state, piece)
+    if not found.has(next) { found[next] = Step { from, piece } }
+  }
 }
 
 // The sources differ, are written alike, and may both end here.
@@ -81,13 +110,22 @@ fn Likeness.then(self, letter: Char) -> Likeness {
 }
 
 // Returns the sources that first led to the state at this position.
-fn trace_back(found: States, end: Size) -> Collision {
+fn trace_back(alphabet: Alphabet, found: States, end: Size) -> Collision {
+  proved require drops_nothing(alphabet) and are_reached(alphabet, found)
+  proved require end < found.size and found.key_at(end).is_collision()
+  claim collide(alphabet, result.first, result.second)
+
   var ahead = List<Char>(), behind = List<Char>(), at = end
   while found.value_at(at) is some(step) {
+    invariant at < found.size and leads_to_collision(alphabet, found.key_at(at), ahead, behind)
+    decreases at
+
+    proof one_step(alphabet, found.key_at(step.from), step.piece, ahead, behind)
     if found.key_at(step.from).is_overtaken_by(step.piece) { swap(edit ahead, edit behind) }
     behind.insert(0, step.piece.letter)
     at = step.from
   }
 
+  proof from_the_start(alphabet, ahead, behind)
   Collision { first: behind, second: ahead }
 }

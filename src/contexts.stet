@@ -3,6 +3,9 @@
 import ./alphabet { Alphabet }
 import ./capitals { Case, calls_for_all_caps, case_of, is_neighbor }
 import ./pieces { Piece }
+import ./rules { is_in_word_of_capitals, without_marks }
+
+part proofs/contexts
 
 // What matters about a source so far: whether it ends in a capital, and what may come next if it's
 // to be spelled as it has been. After "ZH" at the start of a word, that's only a capital.

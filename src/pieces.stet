@@ -7,8 +7,21 @@ import ./alphabet { Alphabet }
 pub data Piece { letter: Char, spelling: List<Char> }
 
 pub type Pieces { pub readonly all: List<Piece>, sizes: List<Size> }
+  claim every j in 0..@all.size {
+    every i in 0..j { not (@all[j].spelling[..] < @all[i].spelling[..]) }
+  }
+  claim every piece in @all { @sizes.has(piece.spelling.size) }
+
+// These are all of the alphabet's pieces, and no others.
+pub spec fn Pieces.are_of(self, alphabet: Alphabet) -> Bool {
+  every piece: Piece {
+    @all.has(piece) == alphabet.spells(piece.letter, piece.spelling)
+  }
+}
 
 pub fn Pieces.of(alphabet: Alphabet) -> Pieces {
+  claim result.are_of(alphabet)
+
   all = pieces_in(alphabet.spellings) + pieces_in(alphabet.all_caps)
   var sizes = List<Size>()
   for piece in all { sizes.push_unique(piece.spelling.size) }
@@ -16,13 +29,35 @@ pub fn Pieces.of(alphabet: Alphabet) -> Pieces {
 }
 
 fn pieces_in(spellings: Map<Char, List<Char>>) -> List<Piece> {
+  claim every piece: Piece {
+    result.has(piece) == (spellings.get(piece.letter) == piece.spelling)
+  }
+
   spellings.map((letter, spelling) => Piece { letter, spelling })
 }
 
-// Returns the pieces that the text begins with, and those that begin with the text.
+// The text begins with the piece's spelling, or the spelling with the text.
+pub spec fn Piece.matches(self, text: [Char]) -> Bool {
+  @spelling.is_prefix_of(text) or text.is_prefix_of(@spelling)
+}
+
 pub fn Pieces.matching(self, text: [Char]) -> List<Piece> {
+  claim every piece in result { @all.has(piece) and piece.matches(text) }
+  claim every piece in @all {
+    if piece.matches(text) { result.has(piece) }
+  }
+
   var found = List<Piece>()
-  for size in @sizes {
+  for tried, size in @sizes {
+    invariant every piece in found { @all.has(piece) and piece.matches(text) }
+    invariant every piece in @all {
+      if piece.spelling.size < text.size
+          and piece.matches(text)
+          and @sizes[..tried].has(piece.spelling.size) {
+        found.has(piece)
+      }
+    }
+
     if size < text.size { found.extend(@spelled(text[..size])) }
   }
 
@@ -31,16 +66,35 @@ pub fn Pieces.matching(self, text: [Char]) -> List<Piece> {
 }
 
 fn Pieces.spelled(self, text: [Char]) -> [Piece] {
+  claim every piece in result { @all.has(piece) and piece.spelling == text }
+  claim every piece in @all {
+    if piece.spelling == text { result.has(piece) }
+  }
+
   rest = @from(text)
+  prove rest.is_partitioned(piece => piece.spelling == text)
   rest[..rest.partition_point(piece => piece.spelling == text)]
 }
 
 fn Pieces.beginning_with(self, text: [Char]) -> [Piece] {
+  claim every piece in result { @all.has(piece) and text.is_prefix_of(piece.spelling) }
+  claim every piece in @all {
+    if text.is_prefix_of(piece.spelling) { result.has(piece) }
+  }
+
   rest = @from(text)
+  prove rest.is_partitioned(piece => piece.spelling.starts_with(text))
   rest[..rest.partition_point(piece => piece.spelling.starts_with(text))]
 }
 
 // Returns the pieces that don't sort before the text.
 fn Pieces.from(self, text: [Char]) -> [Piece] {
+  claim every piece in result { @all.has(piece) and not (piece.spelling[..] < text) }
+  claim every piece in @all { piece.spelling[..] < text or result.has(piece) }
+  claim every j in 0..result.size {
+    every i in 0..j { not (result[j].spelling[..] < result[i].spelling[..]) }
+  }
+
+  prove @all.is_partitioned(piece => piece.spelling[..] < text)
   @all[@all.partition_point(piece => piece.spelling[..] < text)..]
 }

@@ -1,0 +1,126 @@
+// Why following contexts a piece at a time spells a source as it's really written.
+
+part of contexts
+
+// The case of the first of these letters that isn't passed over.
+pub spec fn first_case(letters: [Char]) -> Case {
+  first = letters.first() else return :neither
+  if is_neighbor(first) { case_of(first) } else { first_case(letters[1..]) }
+}
+
+spec fn ends_in_capital(letters: [Char]) -> Bool {
+  last = letters.last() else return false
+  if is_neighbor(last) {
+    case_of(last) is :capital
+  } else {
+    ends_in_capital(letters[..letters.size - 1])
+  }
+}
+
+pub spec fn spelling_between(
+  alphabet: Alphabet,
+  follows_capital: Bool,
+  letter: Char,
+  next: Case,
+) -> [Char] {
+  if alphabet.all_caps.has(letter) and calls_for_all_caps(follows_capital, next) {
+    return alphabet.all_caps[letter]
+  }
+
+  if alphabet.spellings.has(letter) { alphabet.spellings[letter] } else { [] }
+}
+
+// How the rest of a source is written.
+pub spec fn written_after(alphabet: Alphabet, follows_capital: Bool, rest: [Char]) -> [Char] {
+  first = rest.first() else return []
+  is_capital = if is_neighbor(first) { case_of(first) is :capital } else { follows_capital }
+  spelling_between(alphabet, follows_capital, first, first_case(rest[1..]))
+    + written_after(alphabet, is_capital, rest[1..])
+}
+
+// A source in this context may end with these letters, which are then written as `output`.
+pub spec fn Context.can_end(self, alphabet: Alphabet, rest: [Char], output: [Char]) -> Bool {
+  @allows(first_case(rest))
+    and written_after(alphabet, @follows_capital, rest) == output
+    and every letter in rest { alphabet.covers(letter) }
+}
+
+pub proof fn Context.can_end_after(
+  self,
+  alphabet: Alphabet,
+  piece: Piece,
+  rest: [Char],
+  output: [Char],
+) {
+  require alphabet.spells(piece.letter, piece.spelling)
+  claim @then(alphabet, piece).can_end(alphabet, rest, output)
+    == @can_end(alphabet, [piece.letter] + rest, piece.spelling + output)
+
+  whole = [piece.letter] + rest
+  next = @then(alphabet, piece)
+  spelling = spelling_between(alphabet, @follows_capital, piece.letter, first_case(rest))
+  written = written_after(alphabet, next.follows_capital, rest)
+  prove whole[1..] == rest
+  prove written_after(alphabet, @follows_capital, whole) == spelling + written
+  prove spelling.size == piece.spelling.size
+  prove (spelling + written == piece.spelling + output)
+    == (spelling == piece.spelling and written == output)
+  prove next.allows(first_case(rest)) == (@allows(first_case(whole)) and spelling == piece.spelling)
+}
+
+proof fn first_case_is_unmarked(letters: [Char]) {
+  claim first_case(letters)
+    == if without_marks(letters).size > 0 { case_of(without_marks(letters)[0]) } else { :neither }
+
+  if letters.size > 0 {
+    first_case_is_unmarked(letters[1..])
+    prove without_marks(letters) == without_marks([letters[0]]) + without_marks(letters[1..])
+  }
+}
+
+proof fn last_case_is_unmarked(letters: [Char]) {
+  claim ends_in_capital(letters)
+    == (without_marks(letters).last() is some(last) and case_of(last) is :capital)
+
+  if letters.last() is some(last) {
+    last_case_is_unmarked(letters[..letters.size - 1])
+    prove without_marks(letters)
+      == without_marks(letters[..letters.size - 1]) + without_marks([last])
+  }
+}
+
+proof fn spelled_between(alphabet: Alphabet, letters: [Char], at: Int) {
+  require 0 <= at < letters.size
+  claim alphabet.written_at(letters, at) == spelling_between(
+    alphabet,
+    ends_in_capital(letters[..at]),
+    letters[at],
+    first_case(letters[at + 1..]),
+  )
+
+  first_case_is_unmarked(letters[at + 1..])
+  last_case_is_unmarked(letters[..at])
+  prove is_in_word_of_capitals(letters, at)
+    == calls_for_all_caps(ends_in_capital(letters[..at]), first_case(letters[at + 1..]))
+}
+
+proof fn rest_is_written(alphabet: Alphabet, letters: [Char], at: Int) {
+  require 0 <= at <= letters.size
+  decreases letters.size - at
+  claim alphabet.written_each(letters)[at..].flat_map(spelling => spelling)
+    == written_after(alphabet, ends_in_capital(letters[..at]), letters[at..])
+
+  if at < letters.size {
+    rest_is_written(alphabet, letters, at + 1)
+    spelled_between(alphabet, letters, at)
+    spellings = alphabet.written_each(letters)
+    prove letters[at..][1..] == letters[at + 1..] and letters[..at + 1][..at] == letters[..at]
+    prove spellings[at..] == [alphabet.written_at(letters, at)] + spellings[at + 1..]
+  }
+}
+
+pub proof fn whole_is_written(alphabet: Alphabet, letters: [Char]) {
+  claim alphabet.written(letters) == written_after(alphabet, false, letters)
+
+  rest_is_written(alphabet, letters, 0)
+}
