@@ -1,8 +1,12 @@
 // The package's promises that take several calls. This file is only here for their proofs, and
 // users can't import it.
 
+import unicode
 import ./src/alphabet { Alphabet, only_one_order }
-import ./src/rules { have_same_rows, is_repeated, replaced, usual }
+import ./src/rules {
+  have_same_rows, is_in_word_of_capitals, is_passed_over, is_repeated, replaced, usual,
+  without_marks,
+}
 import ./translit { Reversible, Table }
 
 // Whatever a converter writes, it restores without failing, and the result is the original.
@@ -31,6 +35,17 @@ pub fn by_the_rows(rows: [(Char, Str)], keep: Str, all_caps: Bool, text: Str) ->
   table = Table(rows, keep, all_caps)
   proof table.alphabet.writes_by_the_rows(rows, keep, letters)
   table.convert_one_way(text)
+}
+
+// In a word of two or more capitals, each is in all caps, wherever its apostrophes and marks are.
+pub proof fn heading_stays_in_capitals(word: [Char], at: Int) {
+  require without_marks(word).size >= 2
+  require every c in word { is_passed_over(c) or unicode.is_upper(c) }
+  require 0 <= at < word.size
+  claim is_in_word_of_capitals(word, at)
+
+  prove without_marks(word)
+    == without_marks(word[..at]) + without_marks([word[at]]) + without_marks(word[at + 1..])
 }
 
 // If a table has no ambiguity, two texts that differ never convert alike.

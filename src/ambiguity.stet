@@ -55,6 +55,9 @@ fn find_collision(alphabet: Alphabet, clash: Clash) -> Collision? {
   proved require clash.is_possible(alphabet)
   claim (result is none) == is_one_to_one(alphabet)
   claim if result is some(found) { collide(alphabet, found.first, found.second) }
+  claim if clash.is_real(alphabet) {
+    result == Collision { first: clash.first.letters, second: clash.second.letters }
+  }
 
   (first, second) = (clash.first.letters, clash.second.letters)
   if alphabet.spell(first) == alphabet.spell(second) { return Collision { first, second } }
@@ -67,6 +70,11 @@ pub fn report(alphabet: Alphabet, clash: Clash) -> Ambiguity {
   proved require alphabet.all_caps.is_empty() or not is_one_to_one(alphabet)
   claim result.first != result.second and not is_one_to_one(alphabet)
   claim collide(alphabet, result.first.char_list(), result.second.char_list())
+  claim if clash.is_real(alphabet) {
+    result.first.char_list() == clash.first.letters
+      and result.second.char_list() == clash.second.letters
+  }
+
   claim result.output == Text.from_chars(alphabet.spell(result.first.char_list()))
   claim result.output.char_list() == alphabet.written(result.second.char_list())
 
