@@ -43,9 +43,6 @@ pub proof fn heading_stays_in_capitals(word: [Char], at: Int) {
   require every c in word { is_passed_over(c) or unicode.is_upper(c) }
   require 0 <= at < word.size
   claim is_in_word_of_capitals(word, at)
-
-  prove without_marks(word)
-    == without_marks(word[..at]) + without_marks([word[at]]) + without_marks(word[at + 1..])
 }
 
 // If a table has no ambiguity, two texts that differ never convert alike.

@@ -34,7 +34,6 @@ pub fn find(alphabet: Alphabet) -> Collision? {
 
   pieces = Pieces.of(alphabet)
   if pieces.all.first_where(piece => piece.spelling.is_empty()) is some(dropped) {
-    proof dropped_letter_collides(alphabet, dropped)
     return Collision { first: [dropped.letter], second: [] }
   }
 
@@ -42,6 +41,7 @@ pub fn find(alphabet: Alphabet) -> Collision? {
   var found: States = Map(), at: Size = 0
   found[start] = none
   while at < found.size {
+    // Each state can be traced back to the start, and none that's done leads anywhere new.
     invariant are_reached(alphabet, found) and found.has(start) and at <= found.size
     invariant every i in 0..at { is_followed(alphabet, found, found.key_at(i)) }
     decreases all_states(pieces).size - at

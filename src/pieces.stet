@@ -49,7 +49,6 @@ pub fn Pieces.matching(self, text: [Char]) -> List<Piece> {
 
   var found = List<Piece>()
   for tried, size in @sizes {
-    invariant every piece in found { @all.has(piece) and piece.matches(text) }
     invariant every piece in @all {
       if piece.spelling.size < text.size
           and piece.matches(text)
@@ -72,7 +71,6 @@ fn Pieces.spelled(self, text: [Char]) -> [Piece] {
   }
 
   rest = @from(text)
-  prove rest.is_partitioned(piece => piece.spelling == text)
   rest[..rest.partition_point(piece => piece.spelling == text)]
 }
 
@@ -83,7 +81,6 @@ fn Pieces.beginning_with(self, text: [Char]) -> [Piece] {
   }
 
   rest = @from(text)
-  prove rest.is_partitioned(piece => piece.spelling.starts_with(text))
   rest[..rest.partition_point(piece => piece.spelling.starts_with(text))]
 }
 
@@ -95,6 +92,5 @@ fn Pieces.from(self, text: [Char]) -> [Piece] {
     every i in 0..j { not (result[j].spelling[..] < result[i].spelling[..]) }
   }
 
-  prove @all.is_partitioned(piece => piece.spelling[..] < text)
   @all[@all.partition_point(piece => piece.spelling[..] < text)..]
 }

@@ -7,14 +7,6 @@ spec fn drops_nothing(alphabet: Alphabet) -> Bool {
   every _, spelling in alphabet.spellings { spelling.size > 0 }
 }
 
-proof fn dropped_letter_collides(alphabet: Alphabet, piece: Piece) {
-  require alphabet.spells(piece.letter, piece.spelling), piece.spelling.size == 0
-  claim collide(alphabet, [piece.letter], [])
-
-  contexts.whole_is_written(alphabet, [piece.letter])
-  contexts.whole_is_written(alphabet, [])
-}
-
 proof fn nothing_is_dropped(alphabet: Alphabet, pieces: Pieces) {
   require pieces.are_of(alphabet), every piece in pieces.all { piece.spelling.size > 0 }
   claim drops_nothing(alphabet)
@@ -102,6 +94,7 @@ spec fn leads_to_collision(
 proof fn from_the_start(alphabet: Alphabet, ahead: [Char], behind: [Char]) {
   claim leads_to_collision(alphabet, start, ahead, behind) == collide(alphabet, behind, ahead)
 
+  // At the start, the rest of each source is the whole of it.
   contexts.whole_is_written(alphabet, ahead)
   contexts.whole_is_written(alphabet, behind)
 }
@@ -124,16 +117,11 @@ proof fn one_step(alphabet: Alphabet, state: State, piece: Piece, ahead: [Char],
   next = state.then(alphabet, piece)
   output = written_after(alphabet, next.ahead.follows_capital, ahead)
   if state.is_overtaken_by(piece) {
-    prove will_differ(next.likeness, ahead, behind)
-      == will_differ(state.likeness, behind, [piece.letter] + ahead)
-    prove piece.spelling == state.suffix + next.suffix
-    prove piece.spelling + output == state.suffix + (next.suffix + output)
     state.behind.can_end_after(alphabet, piece, ahead, output)
   } else {
     prove will_differ(next.likeness, ahead, behind)
       == will_differ(state.likeness, ahead, [piece.letter] + behind)
     prove state.suffix == piece.spelling + next.suffix
-    prove state.suffix + output == piece.spelling + (next.suffix + output)
     state.behind.can_end_after(alphabet, piece, behind, next.suffix + output)
   }
 }
@@ -158,7 +146,6 @@ proof fn never_collides(
       rest = behind[1..]
       spelling = spelling_between(alphabet, state.behind.follows_capital, letter, first_case(rest))
       piece = Piece { letter, spelling }
-      prove behind == [letter] + rest
       prove can_take(alphabet, state, piece)
       next = state.then(alphabet, piece)
       if state.is_overtaken_by(piece) {
@@ -179,10 +166,6 @@ proof fn closed_is_one_to_one(alphabet: Alphabet, found: States) {
   require drops_nothing(alphabet), are_reached(alphabet, found), found.has(start)
   require every i in 0..found.size { is_followed(alphabet, found, found.key_at(i)) }
   claim is_one_to_one(alphabet)
-
-  prove every known, _ in found {
-    is_in_step(alphabet, known) and is_followed(alphabet, found, known)
-  }
 
   prove every first: AnyText {
     every second: AnyText { not collide(alphabet, first.characters, second.characters) }
@@ -250,7 +233,6 @@ proof fn state_is_listed(alphabet: Alphabet, pieces: Pieces, state: State) {
     prove pieces.all.has(Piece { letter, spelling: suffix })
   }
 
-  prove all_likenesses(pieces).has(state.likeness)
   prove pairs(all_endings(pieces), all_likenesses(pieces)).has(parts_of(state).0)
   prove pairs(all_contexts(), all_contexts()).has(parts_of(state).1)
 }

@@ -55,38 +55,20 @@ pub proof fn Context.can_end_after(
   require alphabet.spells(piece.letter, piece.spelling)
   claim @then(alphabet, piece).can_end(alphabet, rest, output)
     == @can_end(alphabet, [piece.letter] + rest, piece.spelling + output)
-
-  whole = [piece.letter] + rest
-  next = @then(alphabet, piece)
-  spelling = spelling_between(alphabet, @follows_capital, piece.letter, first_case(rest))
-  written = written_after(alphabet, next.follows_capital, rest)
-  prove whole[1..] == rest
-  prove written_after(alphabet, @follows_capital, whole) == spelling + written
-  prove spelling.size == piece.spelling.size
-  prove (spelling + written == piece.spelling + output)
-    == (spelling == piece.spelling and written == output)
-  prove next.allows(first_case(rest)) == (@allows(first_case(whole)) and spelling == piece.spelling)
 }
 
 proof fn first_case_is_unmarked(letters: [Char]) {
   claim first_case(letters)
     == if without_marks(letters).size > 0 { case_of(without_marks(letters)[0]) } else { :neither }
 
-  if letters.size > 0 {
-    first_case_is_unmarked(letters[1..])
-    prove without_marks(letters) == without_marks([letters[0]]) + without_marks(letters[1..])
-  }
+  if letters.size > 0 { first_case_is_unmarked(letters[1..]) }
 }
 
 proof fn last_case_is_unmarked(letters: [Char]) {
   claim ends_in_capital(letters)
     == (without_marks(letters).last() is some(last) and case_of(last) is :capital)
 
-  if letters.last() is some(last) {
-    last_case_is_unmarked(letters[..letters.size - 1])
-    prove without_marks(letters)
-      == without_marks(letters[..letters.size - 1]) + without_marks([last])
-  }
+  if letters.size > 0 { last_case_is_unmarked(letters[..letters.size - 1]) }
 }
 
 proof fn spelled_between(alphabet: Alphabet, letters: [Char], at: Int) {
@@ -100,8 +82,6 @@ proof fn spelled_between(alphabet: Alphabet, letters: [Char], at: Int) {
 
   first_case_is_unmarked(letters[at + 1..])
   last_case_is_unmarked(letters[..at])
-  prove is_in_word_of_capitals(letters, at)
-    == calls_for_all_caps(ends_in_capital(letters[..at]), first_case(letters[at + 1..]))
 }
 
 proof fn rest_is_written(alphabet: Alphabet, letters: [Char], at: Int) {
@@ -114,7 +94,6 @@ proof fn rest_is_written(alphabet: Alphabet, letters: [Char], at: Int) {
     rest_is_written(alphabet, letters, at + 1)
     spelled_between(alphabet, letters, at)
     spellings = alphabet.written_each(letters)
-    prove letters[at..][1..] == letters[at + 1..] and letters[..at + 1][..at] == letters[..at]
     prove spellings[at..] == [alphabet.written_at(letters, at)] + spellings[at + 1..]
   }
 }
