@@ -18,3 +18,18 @@ test "a table of a thousand ideographs is checked, and reads back" {
   expect converter.convert(text) == replacements.join("")
   expect converter.restore(replacements.join("")) == text
 }
+
+test "a table of thousands of rows is searched past its false clash" {
+  letters = List.filled_by(5_000, i => Char.of(u32(0x4e00 + i)) else panic("it's an ideograph"))
+  replacements = List.filled_by(letters.size, i => "#{i};")
+  rows = List.filled_by(letters.size, i => (letters[i], replacements[i][..]))
+  (replacement, output) = each(("#17;SH#4999;", "ShSh"), ("#17;SHSH#4999;", "SHSH"))
+  table = Table(rows + [('ш', "sh"), ('§', "aSHa"), ('¤', replacement)], keep: "a")
+  expect table.convert_one_way("ШШ") == output
+}
+
+test "a capital looks past a long run of apostrophes and marks" {
+  marks = "'\u{301}".repeat(50_000)
+  converter = Table([('ш', "sh")], keep: "'\u{301}").reversible()
+  expect converter.convert("Ш{marks}Ш") == "SH{marks}SH"
+}
