@@ -44,22 +44,44 @@ fn main() {
   characters (not bytes) from 0. Spaces, digits and punctuation need a row or a place in `keep`.
 - **Capitals.** The row ж → zh also gives Жук → Zhuk and ЖУК → ZHUK. A capital's own row wins. If a
   replacement can't show a capital, as with ь → ', that capital is missing until you give it a row.
+  Apostrophes and combining marks don't break a word of capitals, so ДАР'Я gives DAR'YA.
 - **Separators.** One goes between two letters if some other reading of the text would run across
   them. A long replacement is always read whole, so "sh" is ш and "s·h" is сх.
-- **Changing a table.** Restore a text with the rows and separator that converted it. One more row
-  or kept character can change how other letters are read, with no error.
+- **Changing a table.** Restore a text with the rows, `all_caps` and separator that converted it.
+  One more row or kept character can change how other letters are read, with no error.
+
+## When a table has no all caps
+A *false clash* is two texts that would collide only with "ZH" written for "Zh", or the other way
+round. If two texts really collide, a table keeps its all caps and is ambiguous, whatever false
+clashes it has besides.
+
+**A table that has clashes, all of them false, does without all caps unasked,** since `restore` takes
+either spelling of a capital anywhere. With а → a, ш → sh and § → aSHa, no text but § gives "aSHa",
+yet that could be read as аШа. So this table writes ША as "ShA".
+
+**To read text that an earlier version stored, you may need `all_caps: false`.** You do if that
+version wrote your words of capitals as "ZhUK" or "MUeLLER". It did so for some tables that keep
+capitals or have them in replacements, such as ü → ue with A to Z kept. Such a table may now have
+all caps, and would restore a stored "MUELLER" as MÜLLER, with no error.
+
+The opposite is rare. If a table's only real collisions needed a spelling like "DAR'Ya", it had all
+caps and now loses them. To read its old text, add two rows that collide and whose characters you
+don't otherwise use, such as ① → # and ② → ##.
 
 ## What's proved
-- **The round trip.** For every table that's accepted as reversible, with or without a separator,
-  `convert` succeeds on any covered text, and `restore` then gives the original (proved.stet).
+- **The round trip.** For every table that's accepted as reversible, with or without a separator or
+  all caps, `convert` succeeds on any covered text, and `restore` then gives the original
+  (proved.stet).
 - **Your rows.** A table covers just the letters that have a row or are kept, and the capitals that
   those rows give. Each letter is replaced as its row says. A table is refused just if it gives
   some letter two different replacements, and `RepeatedLetter` names such a letter.
   The same rows and kept characters make the same table, in any order.
 - **Capitals.** Which capitals a row gives, how each is spelled, and where "ZH" takes the place of
   "Zh", all follow the rules in NOTES.md, which src/rules.stet states apart from the code. A table
-  has either all of its all-caps spellings or none. It does without them only if it has a *false
-  clash*: two texts that would collide only with "ZH" written for "Zh", or the other way round.
+  has either all of its all-caps spellings or none. It has none if you ask for that. Otherwise it
+  does without them only if it has a false clash and no two texts, of any length, really collide
+  with all caps. Where it has them, it uses them throughout a word of two or more capitals, wherever
+  that word's apostrophes and marks are.
 - **Ambiguities.** `ambiguity()` is none just if no two texts convert alike, and `reversible()`
   accepts just those tables. The two sources of any `Ambiguity` differ, and both give its output.
 - **Refusing a separator.** `reversible(separator)` succeeds just if no replacement is empty, shared
@@ -75,14 +97,11 @@ fn main() {
 - **No call panics, and every call ends,** unless it runs out of memory.
 
 The proofs take Stet's standard library as given, and its `unicode` package for which characters are
-capitals, and of what. One check is made as the program runs: `Table` tries the first clash that it
-finds, and gives up all caps if that one is false. That's why every ambiguity you're shown is real.
+capitals, and of what.
 
 ## What's only tested
-- Whether a table that has a false clash keeps its all caps. Many ordinary tables have one, such as
-  Ш beside СХ in the example, and keep them since a real clash is found first. Generated tables that
-  mix cases or keep capitals are compared with a model: all caps stay if the shortest clashes are
-  all real, and go if those are all false.
+- That a table whose clashes are all false does lose its all caps. Generated tables that mix cases
+  or keep capitals are compared with a model.
 - That the rules for capitals make sense in every script. Each small or capital letter of Unicode is
   tried, as a letter and at the start of a replacement.
 - Which pair is shown when a table has several ambiguities, and the wording of messages.
@@ -90,4 +109,5 @@ finds, and gives up all caps if that one is false. That's why every ambiguity yo
 Speed is only measured. Converting and restoring take time in proportion to the text, and more if
 the replacements have many lengths. A million letters have taken about 0.15 s with a Russian table,
 and 4 s with a table of emoji names. The ambiguity test can be quadratic in the table, and has taken
-3 s for 70,000 rows. `Table`, `ambiguity()` and `reversible()` may each run it.
+3 s for 70,000 rows. `Table`, `ambiguity()` and `reversible()` may each run it. If the first
+clash that it finds is false, a second search follows, which has taken up to 3 s more at that size.
