@@ -183,13 +183,25 @@ spec fn pairs<A: Exact, B: Exact>(firsts: [A], seconds: [B]) -> [(A, B)] {
   firsts.flat_map(first => seconds.map(second => (first, second)))
 }
 
-spec fn all_contexts() -> [Context] {
-  claim every context: Context { result.has(context) }
+type Flags = ((Bool, Bool), (Bool, Bool))
 
-  flags = pairs([false, true], [false, true])
-  pairs(flags, flags).map((((follows_capital, allows_capital), (allows_small, allows_neither))) => {
-    Context { follows_capital, allows_capital, allows_small, allows_neither }
-  })
+spec fn flags_of(context: Context) -> Flags {
+  (
+    (context.follows_capital, context.allows_capital),
+    (context.allows_small, context.allows_neither),
+  )
+}
+
+spec fn all_contexts() -> [Flags] {
+  pairs(pairs([false, true], [false, true]), pairs([false, true], [false, true]))
+}
+
+proof fn flags_are_listed(flags: Flags) {
+  claim all_contexts().has(flags)
+
+  // This step shortens the search for the proof, which each program that imports this repeats.
+  prove pairs([false, true], [false, true]).has(flags.0)
+    and pairs([false, true], [false, true]).has(flags.1)
 }
 
 spec fn endings_of(spelling: [Char]) -> [[Char]] {
@@ -204,11 +216,11 @@ spec fn all_likenesses(pieces: Pieces) -> [Likeness] {
   [Likeness.same, Likeness.different] + pieces.all.map(piece => Likeness.ahead_by(piece.letter))
 }
 
-spec fn parts_of(state: State) -> (([Char], Likeness), (Context, Context)) {
-  ((state.suffix, state.likeness), (state.ahead, state.behind))
+spec fn parts_of(state: State) -> (([Char], Likeness), (Flags, Flags)) {
+  ((state.suffix, state.likeness), (flags_of(state.ahead), flags_of(state.behind)))
 }
 
-spec fn all_states(pieces: Pieces) -> [(([Char], Likeness), (Context, Context))] {
+spec fn all_states(pieces: Pieces) -> [(([Char], Likeness), (Flags, Flags))] {
   opaque
 
   pairs(pairs(all_endings(pieces), all_likenesses(pieces)), pairs(all_contexts(), all_contexts()))
@@ -234,6 +246,8 @@ proof fn state_is_listed(alphabet: Alphabet, pieces: Pieces, state: State) {
   }
 
   prove pairs(all_endings(pieces), all_likenesses(pieces)).has(parts_of(state).0)
+  flags_are_listed(flags_of(state.ahead))
+  flags_are_listed(flags_of(state.behind))
   prove pairs(all_contexts(), all_contexts()).has(parts_of(state).1)
 }
 
