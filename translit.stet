@@ -10,6 +10,7 @@ import ./src/alphabet { Alphabet }
 import ./src/ambiguity
 import ./src/clashes { has_false_clash }
 import ./src/codebook { Codebook }
+import ./src/foreign { Foreign }
 import ./src/meaning {
   is_one_to_one, is_readable, is_unambiguous, reads_up_to, separated, source_of,
 }
@@ -23,6 +24,8 @@ import ./src/separators
 pub type RepeatedLetter = problems.RepeatedLetter
 pub type Ambiguity = problems.Ambiguity
 pub type SeparatorInUse = problems.SeparatorInUse
+pub type Conflict = problems.Conflict
+pub type ConflictReason = problems.ConflictReason
 pub type Missing = problems.Missing
 pub type MissingCharacter = problems.MissingCharacter
 pub type Unreadable = problems.Unreadable
@@ -32,7 +35,12 @@ pub type Table { internal readonly alphabet: Alphabet }
   claim ambiguity.has_no_false_alarm(@alphabet)
 
 // A table that has been accepted as reversible. Only `Table.reversible` makes one.
-pub type Reversible { internal readonly alphabet: Alphabet, book: Codebook, separator: Char? }
+pub type Reversible {
+  internal readonly alphabet: Alphabet,
+  book: Codebook,
+  separator: Char?,
+  foreign: Foreign? = none,
+}
   claim @book.reads_all(@alphabet) and @book.reads_only(@alphabet, @separator)
   claim if @separator is some(separator) {
     @book.has_separator(separator)
@@ -143,6 +151,15 @@ pub fn Table.reversible(self, separator: Char? = none) -> Reversible
 
   proof if separator is none { round_trip.unambiguous_is_one_to_one(@alphabet, book) }
   Reversible { alphabet: @alphabet, book, separator }
+}
+
+// Returns a converter that also copies passages of these characters, between the two brackets. A
+// character that the table covers isn't foreign. This list takes the place of any earlier one.
+pub fn Reversible.with_foreign(self, characters: Str, opening: Char, closing: Char) -> Reversible
+    fails Conflict {
+  foreign = Foreign(@alphabet, characters.char_list(), opening, closing)
+  foreign.check(@book, @separator)
+  Reversible { ..self, foreign }
 }
 
 // Converts a text so that `restore` can give it back, with the separator, if there is one, between

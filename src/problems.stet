@@ -25,6 +25,27 @@ pub SeparatorInUse is Shown {
   }
 }
 
+// This character can't be a bracket, or can't be the separator beside these foreign characters.
+pub data Conflict { character: Char, reason: ConflictReason }
+
+pub type ConflictReason =
+  | bracket_is_separator
+  | bracket_is_foreign
+  | bracket_in_replacement
+  | separator_is_foreign
+
+pub Conflict is Shown {
+  fn text(self) -> Text {
+    character = describe(@character)
+    match @reason {
+      :bracket_is_separator => "the bracket {character} is the separator"
+      :bracket_is_foreign => "the bracket {character} is a foreign character"
+      :bracket_in_replacement => "the bracket {character} is part of a replacement"
+      :separator_is_foreign => "the separator {character} is a foreign character"
+    }
+  }
+}
+
 // A position counts characters, and not bytes, from 0.
 pub data MissingCharacter { character: Char, position: Size }
 

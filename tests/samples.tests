@@ -1,6 +1,6 @@
 // Tables and models that several tests use.
 
-import translit { Table }
+import translit { Reversible, Table }
 
 // Russian, much as English newspapers write it, but with a different replacement for each letter.
 pub const russian: List<(Char, Str)> = [
@@ -38,6 +38,38 @@ pub const russian: List<(Char, Str)> = [
   ('ю', "yu"),
   ('я', "ya"),
 ]
+
+// Part of a Russian table, for titles that have Latin passages in them.
+pub const catalog_rows: List<(Char, Str)> = [
+  ('а', "a"),
+  ('в', "v"),
+  ('д', "d"),
+  ('е', "e"),
+  ('ё', "ë"),
+  ('и', "i"),
+  ('й', "j"),
+  ('к', "k"),
+  ('л', "l"),
+  ('м', "m"),
+  ('н', "n"),
+  ('о', "o"),
+  ('п', "p"),
+  ('р', "r"),
+  ('с', "s"),
+  ('т', "t"),
+  ('х', "h"),
+  ('ш', "sh"),
+  ('я', "ya"),
+  ('№', "#"),
+]
+
+pub const latin = "ABCDEFGHIJKLMNOPQRSTUVWXYZabcdefghijklmnopqrstuvwxyz"
+
+pub fn catalog_table() -> Table { Table(catalog_rows, keep: "0123456789 ,-='\u{301}") }
+
+pub fn catalog(opening: Char = '{', closing: Char = '}') -> Reversible {
+  catalog_table().reversible(separator: '·').with_foreign(latin, opening, closing)
+}
 
 // The letters of `numbered` tables. They have no capitals.
 pub const digits = "0123456789"

@@ -1,0 +1,29 @@
+// The characters that a converter copies as they are, and the brackets that it puts around them.
+
+import ./alphabet { Alphabet }
+import ./codebook { Codebook }
+import ./problems { Conflict }
+
+pub type Foreign { characters: Set<Char>, pub readonly opening: Char, pub readonly closing: Char }
+
+// A listed character that the alphabet covers isn't foreign.
+pub fn Foreign.new(alphabet: Alphabet, listed: [Char], opening: Char, closing: Char) -> Foreign {
+  Foreign { characters: Set.of(listed.filter(c => not alphabet.covers(c))), opening, closing }
+}
+
+pub fn Foreign.has(self, character: Char) -> Bool { @characters.has(character) }
+
+// Fails unless the brackets and the separator can be told from everything else in a stored text.
+pub fn Foreign.check(self, book: Codebook, separator: Char?) fails Conflict {
+  @check_bracket(@opening, book, separator)
+  @check_bracket(@closing, book, separator)
+  if separator is some(character) and @has(character) {
+    fail Conflict { character, reason: :separator_is_foreign }
+  }
+}
+
+fn Foreign.check_bracket(self, character: Char, book: Codebook, separator: Char?) fails Conflict {
+  if separator == character { fail Conflict { character, reason: :bracket_is_separator } }
+  if @has(character) { fail Conflict { character, reason: :bracket_is_foreign } }
+  if book.has_character(character) { fail Conflict { character, reason: :bracket_in_replacement } }
+}
