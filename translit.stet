@@ -8,6 +8,7 @@ must terminate
 
 import ./src/alphabet { Alphabet }
 import ./src/ambiguity
+import ./src/brackets
 import ./src/clashes { has_false_clash }
 import ./src/codebook { Codebook }
 import ./src/foreign { Foreign }
@@ -208,27 +209,39 @@ pub fn Reversible.convert(self, text: Str) -> Text fails Missing {
   })
 }
 
-// The character is the separator, or part of some letter's replacement.
+// The character is the separator, part of some letter's replacement, a bracket or foreign.
 spec fn Reversible.knows(self, character: Char) -> Bool {
-  @separator == character or @alphabet.writes(character)
+  @separator == character
+    or @alphabet.writes(character)
+    or (@foreign is some(foreign) and foreign.writes(character))
 }
 
 // Converts a text back to its original.
 pub fn Reversible.restore(self, text: Str) -> Text fails Missing | Unreadable {
-  claim succeeds == is_readable(@book, text.char_list())
-  claim if succeeds { result.char_list() == source_of(@book, text.char_list()) }
   claim (fails Missing) == any character in text.char_list() { not @knows(character) }
   claim if fails Missing(missing) {
     missing.is_exact(text.char_list(), character => @knows(character))
   }
 
-  claim if fails Unreadable(unreadable) {
-    reads_up_to(@book, text.char_list(), unreadable.position)
+  claim if @foreign is none {
+    succeeds == is_readable(@book, text.char_list())
+      and (if succeeds { result.char_list() == source_of(@book, text.char_list()) })
+      and if fails Unreadable(unreadable) {
+        reads_up_to(@book, text.char_list(), unreadable.position)
+      }
   }
 
-  prove every character: Char { @book.has_character(character) == @knows(character) }
   characters = text.char_list()
   proof round_trip.readable_is_known(@book, characters)
-  problems.check_known(characters, character => @book.has_character(character))
-  Text.from_chars(reading.read_back(@book, characters))
+  problems.check_known(characters, character => @can_read(character))
+  Text.from_chars(match @foreign {
+    some(foreign) => brackets.read_back(@book, foreign, characters)
+    none => reading.read_back(@book, characters)
+  })
+}
+
+fn Reversible.can_read(self, character: Char) -> Bool {
+  claim result == @knows(character)
+
+  @book.has_character(character) or (@foreign is some(foreign) and foreign.writes(character))
 }

@@ -4,14 +4,31 @@ import ./alphabet { Alphabet }
 import ./codebook { Codebook }
 import ./problems { Conflict }
 
-pub type Foreign { characters: Set<Char>, pub readonly opening: Char, pub readonly closing: Char }
+pub type Foreign {
+  characters: Set<Char>,
+  // The characters that the table replaces with themselves, which a passage may also hold.
+  plain: Set<Char>,
+  pub readonly opening: Char,
+  pub readonly closing: Char,
+}
 
 // A listed character that the alphabet covers isn't foreign.
 pub fn Foreign.new(alphabet: Alphabet, listed: [Char], opening: Char, closing: Char) -> Foreign {
-  Foreign { characters: Set.of(listed.filter(c => not alphabet.covers(c))), opening, closing }
+  characters = Set.of(listed.filter(c => not alphabet.covers(c)))
+  plain = Set.of(alphabet.spellings.keys().filter(c => alphabet.spellings[c] == [c]))
+  Foreign { characters, plain, opening, closing }
 }
 
 pub fn Foreign.has(self, character: Char) -> Bool { @characters.has(character) }
+
+pub fn Foreign.is_plain(self, character: Char) -> Bool { @plain.has(character) }
+
+pub fn Foreign.can_copy(self, character: Char) -> Bool { @has(character) or @is_plain(character) }
+
+// Returns true if the character is foreign or a bracket, so that a stored text may have it.
+pub fn Foreign.writes(self, character: Char) -> Bool {
+  character == @opening or character == @closing or @has(character)
+}
 
 // Fails unless the brackets and the separator can be told from everything else in a stored text.
 pub fn Foreign.check(self, book: Codebook, separator: Char?) fails Conflict {
