@@ -13,7 +13,7 @@ import ./translit { Reversible, Table }
 pub fn there_and_back(converter: Reversible, text: Str) -> Text? {
   claim succeeds and (result is none or result == text)
   claim succeeds
-    and (result is none) == any letter in text.char_list() { not converter.alphabet.covers(letter) }
+    and (result is none) == any letter in text.char_list() { not converter.accepts(letter) }
 
   output = converter.convert(text) catch _ { return none }
   restored = converter.restore(output)

@@ -163,20 +163,25 @@ pub fn Reversible.with_foreign(self, characters: Str, opening: Char, closing: Ch
   Reversible { ..self, foreign }
 }
 
+// Returns true if the table covers the letter, or it's foreign.
+internal fn Reversible.accepts(self, letter: Char) -> Bool {
+  @alphabet.covers(letter) or (@foreign is some(foreign) and foreign.has(letter))
+}
+
 // Converts a text so that `restore` can give it back, with the separator, if there is one, between
-// letters that would run together.
+// letters that would run together, and each foreign passage between brackets.
 pub fn Reversible.convert(self, text: Str) -> Text fails Missing {
   spec plain = @alphabet.written(text.char_list())
 
-  claim succeeds == every letter in text.char_list() { @alphabet.covers(letter) }
+  claim succeeds == every letter in text.char_list() { @accepts(letter) }
   claim if fails missing {
-    missing.is_exact(text.char_list(), letter => @alphabet.covers(letter))
+    missing.is_exact(text.char_list(), letter => @accepts(letter))
   }
 
-  claim if succeeds { reads_as(@book, result.char_list(), text.char_list()) }
+  claim if succeeds and @foreign is none { reads_as(@book, result.char_list(), text.char_list()) }
 
   // Separators go just where letters run together, and the rest is what `convert_one_way` writes.
-  claim if succeeds {
+  claim if succeeds and @foreign is none {
     if @separator is some(separator) {
       result.char_list()
           == separated(@book, plain, 0, @alphabet.written_each(text.char_list()), separator)
@@ -187,26 +192,20 @@ pub fn Reversible.convert(self, text: Str) -> Text fails Missing {
   }
 
   letters = text.char_list()
-  problems.check_known(letters, letter => @alphabet.covers(letter))
+  problems.check_known(letters, letter => @accepts(letter))
+  if @foreign is some(foreign) {
+    return Text.from_chars(brackets.write(@alphabet, @book, @separator, foreign, letters))
+  }
+
   spellings = @alphabet.spell_each(letters)
   prove spells(@book, spellings, letters)
-  Text.from_chars(match @separator {
-    some(separator) => {
-      proof round_trip.separated_reads_back(
-        @book,
-        joined(spellings),
-        0,
-        spellings,
-        letters,
-        separator,
-      )
-      separators.join(@book, spellings, separator)
-    }
-    none => {
-      proof round_trip.joined_reads_back(@book, spellings, letters)
-      spellings.flat_map(spelling => spelling)
-    }
-  })
+  proof if @separator is some(separator) {
+    round_trip.separated_reads_back(@book, joined(spellings), 0, spellings, letters, separator)
+  } else {
+    round_trip.joined_reads_back(@book, spellings, letters)
+  }
+
+  Text.from_chars(separators.join(@book, spellings, @separator))
 }
 
 // The character is the separator, part of some letter's replacement, a bracket or foreign.

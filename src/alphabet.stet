@@ -221,6 +221,13 @@ pub fn Alphabet.spell_each(self, letters: [Char]) -> List<[Char]> {
   List.filled_by(letters.size, at => @spelling_at(letters, at))
 }
 
+// Spells part of a text. The characters outside it still count as being beside its capitals.
+pub fn Alphabet.spell_part(self, letters: [Char], from: Size, to: Size) -> List<[Char]> {
+  proved require from <= to <= letters.size and every at in from..to { @covers(letters[at]) }
+
+  List.filled_by(to - from, i => @spelling_at(letters, from + i))
+}
+
 pub fn Alphabet.spell(self, letters: [Char]) -> List<Char> {
   proved require @covers_all(letters)
   claim result == @written(letters)

@@ -1,10 +1,35 @@
 // Stored text that has passages between brackets. No reading runs across a bracket, so each stretch
 // outside the passages is a text of its own.
 
+import ./alphabet { Alphabet }
 import ./codebook { Codebook }
 import ./foreign { Foreign }
+import ./passages
 import ./problems { Unreadable }
 import ./reading
+import ./separators
+
+pub fn write(
+  alphabet: Alphabet,
+  book: Codebook,
+  separator: Char?,
+  foreign: Foreign,
+  letters: [Char],
+) -> List<Char> {
+  proved require every letter in letters { alphabet.covers(letter) or foreign.has(letter) }
+
+  var text = List<Char>(), at: Size = 0
+  for span in passages.find(foreign, letters) {
+    text.append(separators.join(book, alphabet.spell_part(letters, at, span.start), separator))
+    text.push(foreign.opening)
+    text.extend(letters[span.start..span.end])
+    text.push(foreign.closing)
+    at = span.end
+  }
+
+  text.append(separators.join(book, alphabet.spell_part(letters, at, letters.size), separator))
+  text
+}
 
 pub fn read_back(book: Codebook, foreign: Foreign, text: [Char]) -> List<Char> fails Unreadable {
   var source = List<Char>(), at: Size = 0

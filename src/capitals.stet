@@ -38,11 +38,12 @@ pub fn case_of(c: Char) -> Case {
   if unicode.is_upper(c) { :capital } else if unicode.is_lower(c) { :small } else { :neither }
 }
 
-// A capital looks past apostrophes and combining marks for the characters beside it.
-pub fn is_neighbor(c: Char) -> Bool {
-  c is not '\'' | '’' | 'ʼ'
-    and unicode.category(c) is not :nonspacing_mark | :spacing_mark | :enclosing_mark
+pub fn is_mark(c: Char) -> Bool {
+  unicode.category(c) is :nonspacing_mark | :spacing_mark | :enclosing_mark
 }
+
+// A capital looks past apostrophes and combining marks for the characters beside it.
+pub fn is_neighbor(c: Char) -> Bool { c is not '\'' | '’' | 'ʼ' and not is_mark(c) }
 
 pub fn calls_for_all_caps(follows_capital: Bool, next: Case) -> Bool {
   next is :capital or (follows_capital and next is :neither)

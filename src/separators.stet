@@ -9,7 +9,16 @@ import ./meaning { end_from, is_crossed, separated }
 import ./reading
 import ./round_trip { joined }
 
-pub fn join(book: Codebook, spellings: [[Char]], separator: Char) -> List<Char> {
+pub fn join(book: Codebook, spellings: [[Char]], separator: Char?) -> List<Char> {
+  proved require every spelling in spellings { spelling.size > 0 }
+
+  match separator {
+    some(chosen) => separate(book, spellings, chosen)
+    none => spellings.flat_map(spelling => spelling)
+  }
+}
+
+fn separate(book: Codebook, spellings: [[Char]], separator: Char) -> List<Char> {
   spec plain = joined(spellings)
 
   proved require every spelling in spellings { spelling.size > 0 }
