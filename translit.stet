@@ -15,6 +15,7 @@ import ./src/foreign { Foreign }
 import ./src/meaning {
   is_one_to_one, is_readable, is_unambiguous, reads_up_to, separated, source_of,
 }
+import ./src/passages
 import ./src/problems
 import ./src/reading
 import ./src/round_trip { joined, reads_as, spells, stripped }
@@ -30,6 +31,7 @@ pub type ConflictReason = problems.ConflictReason
 pub type Missing = problems.Missing
 pub type MissingCharacter = problems.MissingCharacter
 pub type Unreadable = problems.Unreadable
+pub type Passage = passages.Passage
 
 // A table of letters and their replacements, which may or may not be reversible.
 pub type Table { internal readonly alphabet: Alphabet }
@@ -206,6 +208,18 @@ pub fn Reversible.convert(self, text: Str) -> Text fails Missing {
   }
 
   Text.from_chars(separators.join(@book, spellings, @separator))
+}
+
+// Lists, in order, the passages that `convert` would put between brackets, or fails as it would.
+pub fn Reversible.passages(self, text: Str) -> List<Passage> fails Missing {
+  claim succeeds == every letter in text.char_list() { @accepts(letter) }
+  claim if fails missing {
+    missing.is_exact(text.char_list(), letter => @accepts(letter))
+  }
+
+  letters = text.char_list()
+  problems.check_known(letters, letter => @accepts(letter))
+  if @foreign is some(foreign) { passages.list(foreign, letters) } else { [] }
 }
 
 // The character is the separator, part of some letter's replacement, a bracket or foreign.
