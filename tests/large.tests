@@ -1,5 +1,5 @@
 import translit { Table }
-import ./samples { russian }
+import ./samples { catalog, russian }
 
 test "a long text reads back" {
   converter = Table(russian, keep: " ,").reversible(separator: '·')
@@ -32,4 +32,20 @@ test "a capital looks past a long run of apostrophes and marks" {
   marks = "'\u{301}".repeat(50_000)
   converter = Table([('ш', "sh")], keep: "'\u{301}").reversible()
   expect converter.convert("Ш{marks}Ш") == "SH{marks}SH"
+}
+
+test "a text of many passages, and one of a long passage, read back" {
+  (source, output) = each(
+    ("Сход I, ".repeat(20_000), `S·hod {I}, `.repeat(20_000)),
+    ("a" + " ".repeat(100_000) + "b", "\{a" + " ".repeat(100_000) + "b}"),
+  )
+
+  expect catalog().convert(source) == output
+  expect catalog().restore(output) == source
+}
+
+test "many passages in one long run of marks are listed" {
+  converter = Table([('ш', "sh"), ('\u{301}', "^")]).reversible().with_foreign("'", '<', '>')
+  passages = converter.passages("'\u{301}".repeat(100_000) + "ш")
+  expect passages.size == 100_000 and passages.all(passage => passage.is_attached)
 }
