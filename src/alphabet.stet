@@ -235,7 +235,8 @@ pub fn Alphabet.spell(self, letters: [Char]) -> List<Char> {
   @spell_each(letters).flat_map(spelling => spelling)
 }
 
-fn Alphabet.spelling_at(self, letters: [Char], at: Size) -> [Char] {
+// Left as a call, this makes converting measurably slower.
+inline fn Alphabet.spelling_at(self, letters: [Char], at: Size) -> [Char] {
   proved require at < letters.size and @covers(letters[at])
   claim result == @written_at(letters, at)
 
