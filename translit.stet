@@ -15,11 +15,12 @@ import ./src/foreign { Foreign }
 import ./src/meaning {
   is_one_to_one, is_readable, is_unambiguous, reads_up_to, separated, source_of,
 }
+import ./src/passage_rules { describe_all }
 import ./src/passages
 import ./src/problems
 import ./src/reading
 import ./src/round_trip { joined, reads_as, spells, stripped }
-import ./src/rules { is_repeated }
+import ./src/rules { characters_of, is_repeated }
 import ./src/sardinas_patterson
 import ./src/separators
 
@@ -42,13 +43,16 @@ pub type Reversible {
   internal readonly alphabet: Alphabet,
   book: Codebook,
   separator: Char?,
-  foreign: Foreign? = none,
+  internal readonly foreign: Foreign? = none,
 }
   claim @book.reads_all(@alphabet) and @book.reads_only(@alphabet, @separator)
   claim if @separator is some(separator) {
     @book.has_separator(separator)
   } else {
     is_unambiguous(@book)
+  }
+  claim if @foreign is some(foreign) {
+    foreign.goes_with(@alphabet) and foreign.has_clear_brackets(@book)
   }
 
 // Each row is a letter and its replacement, and each character of `keep` stands for itself.
@@ -139,7 +143,9 @@ pub fn Table.reversible(self, separator: Char? = none) -> Reversible
   }
 
   claim if succeeds {
-    identical(result.alphabet, @alphabet) and result.separator == separator
+    identical(result.alphabet, @alphabet)
+      and result.separator == separator
+      and result.foreign is none
   }
 
   var book = Codebook.of(@alphabet) catch clash { fail ambiguity.report(@alphabet, clash) }
@@ -156,10 +162,53 @@ pub fn Table.reversible(self, separator: Char? = none) -> Reversible
   Reversible { alphabet: @alphabet, book, separator }
 }
 
+// The character is listed, and the table doesn't cover it.
+spec fn Reversible.is_foreign_in(self, listed: Str, character: Char) -> Bool {
+  characters_of(listed).has(character) and not @alphabet.covers(character)
+}
+
+spec fn Reversible.can_be_bracket(self, listed: Str, character: Char) -> Bool {
+  @separator != character
+    and not @is_foreign_in(listed, character)
+    and not @alphabet.writes(character)
+}
+
 // Returns a converter that also copies passages of these characters, between the two brackets. A
 // character that the table covers isn't foreign. This list takes the place of any earlier one.
 pub fn Reversible.with_foreign(self, characters: Str, opening: Char, closing: Char) -> Reversible
     fails Conflict {
+  claim succeeds
+    == (@can_be_bracket(characters, opening)
+      and @can_be_bracket(characters, closing)
+      and not (@separator is some(separator) and @is_foreign_in(characters, separator)))
+  claim if fails conflict {
+    character = conflict.character
+    is_bracket = character == opening or character == closing
+    match conflict.reason {
+      :bracket_is_separator => is_bracket and @separator == character
+      :bracket_is_foreign => is_bracket and @is_foreign_in(characters, character)
+      :bracket_in_replacement => is_bracket and @alphabet.writes(character)
+      :separator_is_foreign => @separator == character and @is_foreign_in(characters, character)
+    }
+  }
+
+  claim if succeeds {
+    identical(result, Reversible { ..self, foreign: result.foreign })
+  }
+
+  claim if succeeds {
+    result.foreign is some(foreign)
+      and foreign.opening == opening
+      and foreign.closing == closing
+      and every character: Char {
+        foreign.has(character) == @is_foreign_in(characters, character)
+      }
+  }
+
+  prove every character: Char {
+    @book.has_character(character) == (@separator == character or @alphabet.writes(character))
+  }
+
   foreign = Foreign(@alphabet, characters.char_list(), opening, closing)
   foreign.check(@book, @separator)
   Reversible { ..self, foreign }
@@ -215,6 +264,14 @@ pub fn Reversible.passages(self, text: Str) -> List<Passage> fails Missing {
   claim succeeds == every letter in text.char_list() { @accepts(letter) }
   claim if fails missing {
     missing.is_exact(text.char_list(), letter => @accepts(letter))
+  }
+
+  claim if succeeds {
+    match @foreign {
+      some(foreign) =>
+        describe_all(result, text.char_list(), passages.find(foreign, text.char_list()))
+      none => result.is_empty()
+    }
   }
 
   letters = text.char_list()

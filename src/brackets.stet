@@ -4,6 +4,7 @@
 import ./alphabet { Alphabet }
 import ./codebook { Codebook }
 import ./foreign { Foreign }
+import ./passage_rules { stretch_start }
 import ./passages
 import ./problems { Unreadable }
 import ./reading
@@ -17,9 +18,13 @@ pub fn write(
   letters: [Char],
 ) -> List<Char> {
   proved require every letter in letters { alphabet.covers(letter) or foreign.has(letter) }
+  proved require book.reads_all(alphabet)
 
   var text = List<Char>(), at: Size = 0
-  for span in passages.find(foreign, letters) {
+  spans = passages.find(foreign, letters)
+  for done, span in spans {
+    invariant at == stretch_start(spans, done)
+
     text.append(separators.join(book, alphabet.spell_part(letters, at, span.start), separator))
     text.push(foreign.opening)
     text.extend(letters[span.start..span.end])

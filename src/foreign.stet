@@ -14,6 +14,9 @@ pub type Foreign {
 
 // A listed character that the alphabet covers isn't foreign.
 pub fn Foreign.new(alphabet: Alphabet, listed: [Char], opening: Char, closing: Char) -> Foreign {
+  claim every c: Char { result.has(c) == (listed.has(c) and not alphabet.covers(c)) }
+  claim result.goes_with(alphabet) and result.opening == opening and result.closing == closing
+
   characters = Set.of(listed.filter(c => not alphabet.covers(c)))
   plain = Set.of(alphabet.spellings.keys().filter(c => alphabet.spellings[c] == [c]))
   Foreign { characters, plain, opening, closing }
@@ -28,6 +31,17 @@ pub fn Foreign.can_copy(self, character: Char) -> Bool { @has(character) or @is_
 // Returns true if the character is foreign or a bracket, so that a stored text may have it.
 pub fn Foreign.writes(self, character: Char) -> Bool {
   character == @opening or character == @closing or @has(character)
+}
+
+pub spec fn Foreign.goes_with(self, alphabet: Alphabet) -> Bool {
+  (every c: Char { @is_plain(c) == (alphabet.spellings.get(c) == [c]) })
+    and every c: Char { not (@has(c) and alphabet.covers(c)) }
+}
+
+// Neither a stretch nor a passage can have a bracket in it.
+pub spec fn Foreign.has_clear_brackets(self, book: Codebook) -> Bool {
+  not (book.has_character(@opening) or @can_copy(@opening))
+    and not (book.has_character(@closing) or @can_copy(@closing))
 }
 
 // Fails unless the brackets and the separator can be told from everything else in a stored text.

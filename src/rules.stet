@@ -70,10 +70,13 @@ pub spec fn in_all_caps(rows: [(Char, Str)], keep: Str, letter: Char) -> [Char]?
   if usual(rows, keep, letter) == capitalized and all_caps != capitalized { all_caps } else { none }
 }
 
+pub spec fn is_combining(c: Char) -> Bool {
+  unicode.category(c) is :nonspacing_mark | :spacing_mark | :enclosing_mark
+}
+
 // An apostrophe or a combining mark, which has no say in how the capitals beside it are spelled.
 pub spec fn is_passed_over(c: Char) -> Bool {
-  c is '\u{27}' | '\u{2019}' | '\u{2bc}'
-    or unicode.category(c) is :nonspacing_mark | :spacing_mark | :enclosing_mark
+  c is '\u{27}' | '\u{2019}' | '\u{2bc}' or is_combining(c)
 }
 
 pub spec fn without_marks(letters: [Char]) -> [Char] { letters.filter(c => not is_passed_over(c)) }
