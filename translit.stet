@@ -8,6 +8,7 @@ must terminate
 
 import ./src/alphabet { Alphabet }
 import ./src/ambiguity
+import ./src/bracket_meaning { is_restorable, original_of, restores_up_to }
 import ./src/brackets
 import ./src/clashes { has_false_clash }
 import ./src/codebook { Codebook }
@@ -301,8 +302,23 @@ pub fn Reversible.restore(self, text: Str) -> Text fails Missing | Unreadable {
       }
   }
 
+  claim if @foreign is some(foreign) {
+    succeeds == is_restorable(@book, foreign, text.char_list())
+      and (if succeeds {
+        result.char_list() == original_of(@book, foreign, text.char_list())
+      })
+      and if fails Unreadable(unreadable) {
+        restores_up_to(@book, foreign, text.char_list(), unreadable.position)
+      }
+  }
+
   characters = text.char_list()
-  proof round_trip.readable_is_known(@book, characters)
+  proof if @foreign is some(foreign) {
+    bracket_meaning.restorable_is_known(@book, foreign, characters)
+  } else {
+    round_trip.readable_is_known(@book, characters)
+  }
+
   problems.check_known(characters, character => @can_read(character))
   Text.from_chars(match @foreign {
     some(foreign) => brackets.read_back(@book, foreign, characters)

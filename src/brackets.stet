@@ -2,6 +2,9 @@
 // outside the passages is a text of its own.
 
 import ./alphabet { Alphabet }
+import ./bracket_meaning {
+  begins_with_stretch, closes_at, is_restorable, original_of, restores_up_to, resumes_at,
+}
 import ./codebook { Codebook }
 import ./foreign { Foreign }
 import ./passage_rules { stretch_start }
@@ -37,25 +40,56 @@ pub fn write(
 }
 
 pub fn read_back(book: Codebook, foreign: Foreign, text: [Char]) -> List<Char> fails Unreadable {
+  claim succeeds == is_restorable(book, foreign, text)
+  claim if succeeds { result == original_of(book, foreign, text) }
+  claim if fails unreadable { restores_up_to(book, foreign, text, unreadable.position) }
+
   var source = List<Char>(), at: Size = 0
   loop {
+    invariant at <= text.size and resumes_at(book, foreign, text, at)
+    invariant source + original_of(book, foreign, text[at..]) == original_of(book, foreign, text)
+
     rest = text[at..]
     opening = rest.find(foreign.opening) else rest.size
+    prove begins_with_stretch(foreign, rest, opening)
     stretch = reading.read_back(book, rest[..opening]) catch unreadable {
+      proof bracket_meaning.stops_in_stretch(book, foreign, rest, opening, unreadable.position)
+      proof bracket_meaning.stops_in_rest(book, foreign, text, at, unreadable.position)
       fail Unreadable { position: at + unreadable.position }
     }
 
     source.append(stretch)
-    if opening == rest.size { return source }
+    if opening == rest.size {
+      proof bracket_meaning.has_no_cut(book, foreign, rest)
+      return source
+    }
 
-    passage = contents(foreign, rest[opening + 1..]) else fail Unreadable { position: at + opening }
-    source.extend(passage)
-    at += opening + passage.size + 2
+    closing = find_closing(foreign, rest, opening) else {
+      proof bracket_meaning.stops_in_stretch(book, foreign, rest, opening, opening)
+      proof bracket_meaning.stops_in_rest(book, foreign, text, at, opening)
+      fail Unreadable { position: at + opening }
+    }
+
+    proof bracket_meaning.reads_on(book, foreign, rest, opening, closing)
+    proof bracket_meaning.resumes_later(book, foreign, text, at, closing + 1)
+    prove rest[closing + 1..] == text[at + closing + 1..]
+    source.extend(rest[opening + 1..closing])
+    at += closing + 1
   }
 }
 
-// Returns what comes before the next closing bracket, if there is one and a passage may hold that.
-fn contents(foreign: Foreign, text: [Char]) -> [Char]? {
-  passage = text[..try text.find(foreign.closing)]
-  if passage.all(c => foreign.can_copy(c)) { passage } else { none }
+// Returns none if the passage that opens here is unclosed, or holds a character that it may not.
+fn find_closing(foreign: Foreign, text: [Char], opening: Size) -> Size? {
+  proved require opening < text.size
+  claim if result is some(closing) { closing < text.size }
+  claim every closing in 0..text.size {
+    (result == closing) == closes_at(foreign, text, opening, closing)
+  }
+
+  for at in opening + 1..text.size {
+    if text[at] == foreign.closing { return at }
+    if not foreign.can_copy(text[at]) { return none }
+  }
+
+  none
 }
