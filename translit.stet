@@ -9,18 +9,17 @@ must terminate
 import ./src/alphabet { Alphabet }
 import ./src/ambiguity
 import ./src/bracket_meaning { is_restorable, original_of, restores_up_to }
+import ./src/bracket_round_trip { bracketed, restores_as, stored_from, texts_at }
 import ./src/brackets
 import ./src/clashes { has_false_clash }
 import ./src/codebook { Codebook }
 import ./src/foreign { Foreign }
-import ./src/meaning {
-  is_one_to_one, is_readable, is_unambiguous, reads_up_to, separated, source_of,
-}
+import ./src/meaning { is_one_to_one, is_readable, reads_up_to, separated, source_of }
 import ./src/passage_rules { describe_all }
 import ./src/passages
 import ./src/problems
 import ./src/reading
-import ./src/round_trip { joined, reads_as, spells, stripped }
+import ./src/round_trip { can_read_back, reads_as, spells, stripped }
 import ./src/rules { characters_of, is_repeated }
 import ./src/sardinas_patterson
 import ./src/separators
@@ -47,11 +46,7 @@ pub type Reversible {
   internal readonly foreign: Foreign? = none,
 }
   claim @book.reads_all(@alphabet) and @book.reads_only(@alphabet, @separator)
-  claim if @separator is some(separator) {
-    @book.has_separator(separator)
-  } else {
-    is_unambiguous(@book)
-  }
+  claim can_read_back(@book, @separator)
   claim if @foreign is some(foreign) {
     foreign.goes_with(@alphabet) and foreign.has_clear_brackets(@book)
   }
@@ -243,20 +238,35 @@ pub fn Reversible.convert(self, text: Str) -> Text fails Missing {
     }
   }
 
+  claim if succeeds and @foreign is some(foreign) {
+    source = text.char_list()
+    output = result.char_list()
+    spans = passages.find(foreign, source)
+    output == stored_from(@alphabet, @book, @separator, foreign, source, spans, 0)
+      and restores_as(@book, foreign, output, source)
+      and bracketed(foreign, output) == texts_at(source, spans)
+  }
+
   letters = text.char_list()
   problems.check_known(letters, letter => @accepts(letter))
   if @foreign is some(foreign) {
-    return Text.from_chars(brackets.write(@alphabet, @book, @separator, foreign, letters))
+    output = brackets.write(@alphabet, @book, @separator, foreign, letters)
+    spec spans = passages.find(foreign, letters)
+    proof bracket_round_trip.stored_reads_back(
+      @alphabet,
+      @book,
+      @separator,
+      foreign,
+      letters,
+      spans,
+      0,
+    )
+    return Text.from_chars(output)
   }
 
   spellings = @alphabet.spell_each(letters)
   prove spells(@book, spellings, letters)
-  proof if @separator is some(separator) {
-    round_trip.separated_reads_back(@book, joined(spellings), 0, spellings, letters, separator)
-  } else {
-    round_trip.joined_reads_back(@book, spellings, letters)
-  }
-
+  proof round_trip.stretch_reads_back(@book, spellings, letters, @separator)
   Text.from_chars(separators.join(@book, spellings, @separator))
 }
 

@@ -224,6 +224,7 @@ pub fn Alphabet.spell_each(self, letters: [Char]) -> List<[Char]> {
 // Spells part of a text. The characters outside it still count as being beside its capitals.
 pub fn Alphabet.spell_part(self, letters: [Char], from: Size, to: Size) -> List<[Char]> {
   proved require from <= to <= letters.size and every at in from..to { @covers(letters[at]) }
+  claim result == @written_each(letters)[from..to]
 
   List.filled_by(to - from, i => @spelling_at(letters, from + i))
 }

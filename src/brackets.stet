@@ -5,6 +5,7 @@ import ./alphabet { Alphabet }
 import ./bracket_meaning {
   begins_with_stretch, closes_at, is_restorable, original_of, restores_up_to, resumes_at,
 }
+import ./bracket_round_trip { stored_from }
 import ./codebook { Codebook }
 import ./foreign { Foreign }
 import ./passage_rules { stretch_start }
@@ -22,11 +23,15 @@ pub fn write(
 ) -> List<Char> {
   proved require every letter in letters { alphabet.covers(letter) or foreign.has(letter) }
   proved require book.reads_all(alphabet)
+  claim result
+    == stored_from(alphabet, book, separator, foreign, letters, passages.find(foreign, letters), 0)
 
   var text = List<Char>(), at: Size = 0
   spans = passages.find(foreign, letters)
   for done, span in spans {
     invariant at == stretch_start(spans, done)
+    invariant text + stored_from(alphabet, book, separator, foreign, letters, spans, done)
+      == stored_from(alphabet, book, separator, foreign, letters, spans, 0)
 
     text.append(separators.join(book, alphabet.spell_part(letters, at, span.start), separator))
     text.push(foreign.opening)

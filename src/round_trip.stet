@@ -19,7 +19,36 @@ pub spec fn reads_as(book: Codebook, text: [Char], letters: [Char]) -> Bool {
   is_readable(book, text) and source_of(book, text) == letters
 }
 
-pub proof fn joined_reads_back(book: Codebook, spellings: [[Char]], letters: [Char]) {
+// The spellings one after another, with the separator, if there is one, wherever they run together.
+pub spec fn stretch_of(book: Codebook, spellings: [[Char]], separator: Char?) -> [Char] {
+  chosen = separator else return joined(spellings)
+  separated(book, joined(spellings), 0, spellings, chosen)
+}
+
+pub spec fn can_read_back(book: Codebook, separator: Char?) -> Bool {
+  if separator is some(chosen) { book.has_separator(chosen) } else { is_unambiguous(book) }
+}
+
+pub proof fn stretch_reads_back(
+  book: Codebook,
+  spellings: [[Char]],
+  letters: [Char],
+  separator: Char?,
+) {
+  require can_read_back(book, separator), spells(book, spellings, letters)
+  claim reads_as(book, stretch_of(book, spellings, separator), letters)
+  claim if separator is some(chosen) {
+    stripped(stretch_of(book, spellings, separator), chosen) == joined(spellings)
+  }
+
+  if separator is some(chosen) {
+    separated_reads_back(book, joined(spellings), 0, spellings, letters, chosen)
+  } else {
+    joined_reads_back(book, spellings, letters)
+  }
+}
+
+proof fn joined_reads_back(book: Codebook, spellings: [[Char]], letters: [Char]) {
   require is_unambiguous(book), spells(book, spellings, letters)
   decreases letters.size
   claim reads_as(book, joined(spellings), letters)
@@ -83,7 +112,7 @@ pub proof fn readable_is_known(book: Codebook, text: [Char]) {
   if size > 0 { readable_is_known(book, text[size..]) }
 }
 
-pub proof fn separated_reads_back(
+proof fn separated_reads_back(
   book: Codebook,
   plain: [Char],
   at: Int,

@@ -7,10 +7,11 @@
 import ./codebook { Codebook }
 import ./meaning { end_from, is_crossed, separated }
 import ./reading
-import ./round_trip { joined }
+import ./round_trip { joined, stretch_of }
 
 pub fn join(book: Codebook, spellings: [[Char]], separator: Char?) -> List<Char> {
   proved require every spelling in spellings { spelling.size > 0 }
+  claim result == stretch_of(book, spellings, separator)
 
   match separator {
     some(chosen) => separate(book, spellings, chosen)

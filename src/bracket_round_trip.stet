@@ -1,0 +1,133 @@
+// What's stored for a source that has passages, and why it reads back. None of this runs.
+
+import ./alphabet { Alphabet }
+import ./bracket_meaning { cut_of, enclosed, is_copyable, is_restorable, original_of }
+import ./codebook { Codebook }
+import ./foreign { Foreign }
+import ./meaning { is_readable, source_of }
+import ./passage_rules { are_passages, is_stretch, stretch_end, stretch_start }
+import ./passages { Span }
+import ./round_trip { can_read_back, reads_as, spells, stretch_of }
+
+pub spec fn between<T: Exact>(items: [T], start: Int, end: Int) -> [T] {
+  if 0 <= start <= end <= items.size { items[start..end] } else { [] }
+}
+
+// What's stored from stretch `i` on. Each letter is spelled as the whole source calls for, and each
+// stretch is separated as if it stood alone.
+pub spec fn stored_from(
+  alphabet: Alphabet,
+  book: Codebook,
+  separator: Char?,
+  foreign: Foreign,
+  letters: [Char],
+  spans: [Span],
+  i: Int,
+) -> [Char] {
+  decreases spans.size - i
+
+  spellings =
+    between(alphabet.written_each(letters), stretch_start(spans, i), stretch_end(letters, spans, i))
+  stretch = stretch_of(book, spellings, separator)
+  span = spans.get(i) else return stretch
+  rest = stored_from(alphabet, book, separator, foreign, letters, spans, i + 1)
+  enclosed(foreign, stretch, between(letters, span.start, span.end), rest)
+}
+
+// What each pair of brackets in a stored text holds.
+pub spec fn bracketed(foreign: Foreign, text: [Char]) -> [[Char]] {
+  decreases text.size
+
+  cut = cut_of(foreign, text) else return []
+  [cut.passage] + bracketed(foreign, cut.rest)
+}
+
+pub spec fn texts_at(letters: [Char], spans: [Span]) -> [[Char]] {
+  spans.map(span => between(letters, span.start, span.end))
+}
+
+pub spec fn restores_as(book: Codebook, foreign: Foreign, text: [Char], letters: [Char]) -> Bool {
+  is_restorable(book, foreign, text) and original_of(book, foreign, text) == letters
+}
+
+pub proof fn stored_reads_back(
+  alphabet: Alphabet,
+  book: Codebook,
+  separator: Char?,
+  foreign: Foreign,
+  letters: [Char],
+  spans: [Span],
+  i: Int,
+) {
+  spec text = stored_from(alphabet, book, separator, foreign, letters, spans, i)
+
+  require book.reads_all(alphabet), can_read_back(book, separator), foreign.has_clear_brackets(book)
+  require every letter in letters { alphabet.covers(letter) or foreign.has(letter) }
+  require are_passages(foreign, letters, spans), 0 <= i <= spans.size
+  decreases spans.size - i
+
+  claim restores_as(book, foreign, text, letters[stretch_start(spans, i)..])
+  claim bracketed(foreign, text) == texts_at(letters, spans[i..])
+
+  (start, end) = (stretch_start(spans, i), stretch_end(letters, spans, i))
+  prove is_stretch(foreign, letters, start, end)
+  spellings = between(alphabet.written_each(letters), start, end)
+  stretch = stretch_of(book, spellings, separator)
+  part_is_spelled(alphabet, book, letters, start, end)
+  round_trip.stretch_reads_back(book, spellings, letters[start..end], separator)
+  if i == spans.size {
+    stretch_is_restored(book, foreign, stretch, letters[start..end])
+  } else {
+    passage = letters[end..spans[i].end]
+    rest = stored_from(alphabet, book, separator, foreign, letters, spans, i + 1)
+    stored_reads_back(alphabet, book, separator, foreign, letters, spans, i + 1)
+    passage_is_restored(book, foreign, stretch, passage, rest)
+    prove text == enclosed(foreign, stretch, passage, rest)
+    prove letters[start..] == letters[start..end] + passage + letters[spans[i].end..]
+    prove texts_at(letters, spans[i..]) == [passage] + texts_at(letters, spans[i + 1..])
+  }
+}
+
+proof fn part_is_spelled(
+  alphabet: Alphabet,
+  book: Codebook,
+  letters: [Char],
+  start: Int,
+  end: Int,
+) {
+  require book.reads_all(alphabet), 0 <= start <= end <= letters.size
+  require every at in start..end { alphabet.covers(letters[at]) }
+  claim spells(book, between(alphabet.written_each(letters), start, end), letters[start..end])
+}
+
+pub proof fn stretch_is_restored(book: Codebook, foreign: Foreign, text: [Char], letters: [Char]) {
+  require foreign.has_clear_brackets(book), reads_as(book, text, letters)
+  claim restores_as(book, foreign, text, letters) and bracketed(foreign, text).is_empty()
+
+  round_trip.readable_is_known(book, text)
+  bracket_meaning.has_no_cut(book, foreign, text)
+}
+
+proof fn passage_is_restored(
+  book: Codebook,
+  foreign: Foreign,
+  stretch: [Char],
+  passage: [Char],
+  rest: [Char],
+) {
+  spec text = enclosed(foreign, stretch, passage, rest)
+
+  require foreign.has_clear_brackets(book), is_readable(book, stretch)
+  require is_copyable(foreign, passage), is_restorable(book, foreign, rest)
+
+  claim restores_as(
+    book,
+    foreign,
+    text,
+    source_of(book, stretch) + passage + original_of(book, foreign, rest),
+  )
+  claim bracketed(foreign, text) == [passage] + bracketed(foreign, rest)
+
+  round_trip.readable_is_known(book, stretch)
+  bracket_meaning.cuts_at_brackets(foreign, stretch, passage, rest)
+}
