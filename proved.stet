@@ -3,11 +3,14 @@
 
 import unicode
 import ./src/alphabet { Alphabet, only_one_order }
+import ./src/bracket_round_trip { bracketed }
+import ./src/passage_rules
+import ./src/passages
 import ./src/rules {
-  have_same_rows, is_in_word_of_capitals, is_passed_over, is_repeated, replaced, usual,
-  without_marks,
+  characters_of, have_same_rows, is_in_word_of_capitals, is_passed_over, is_repeated, replaced,
+  usual, without_marks,
 }
-import ./translit { Reversible, Table }
+import ./translit { Passage, Reversible, Table }
 
 // Whatever a converter writes, it restores without failing, and the result is the original.
 pub fn there_and_back(converter: Reversible, text: Str) -> Text? {
@@ -19,6 +22,97 @@ pub fn there_and_back(converter: Reversible, text: Str) -> Text? {
   restored = converter.restore(output)
   proof utf8_back(restored, text)
   restored
+}
+
+// The brackets of a stored text hold exactly the passages that are listed. Each of those is a piece
+// of the source, and between them they have every foreign character.
+pub fn brackets_hold_the_passages(converter: Reversible, text: Str) -> ProofOnly<Bool> {
+  spec letters = text.char_list()
+
+  claim succeeds == every letter in letters { converter.accepts(letter) }
+  claim if succeeds { result }
+
+  output = converter.convert(text)
+  listed = converter.passages(text)
+  foreign = converter.foreign else return proof_only(listed.is_empty())
+
+  spec spans = passages.find(foreign, letters)
+  prove every at in 0..letters.size {
+    if foreign.has(letters[at]) {
+      any passage in listed { includes(passage, at) }
+    }
+  } by {
+    spec i = passage_rules.passage_with(foreign, letters, spans, at, 0)
+    prove includes(listed[i], at)
+  }
+
+  proof_only(
+    bracketed(foreign, output.char_list()) == listed.map(passage => characters_of(passage.text))
+      and (every passage in listed {
+        characters_of(passage.text).is_prefix_of(letters[passage.position..])
+      })
+      and every at in 0..letters.size {
+        if foreign.has(letters[at]) {
+          any passage in listed { includes(passage, at) }
+        }
+      },
+  )
+}
+
+spec fn includes(passage: Passage, at: Int) -> Bool {
+  passage.position <= at < passage.position + characters_of(passage.text).size
+}
+
+// A text that converted without foreign characters converts to the same output with them.
+pub fn converts_as_before(
+  before: Reversible,
+  listed: Str,
+  opening: Char,
+  closing: Char,
+  text: Str,
+) -> Bool {
+  proved require before.foreign is none
+  claim if succeeds { result }
+
+  after = before.with_foreign(listed, opening, closing)
+  output = before.convert(text)
+  again = after.convert(text) catch _ { return false }
+  proof if after.foreign is some(foreign) {
+    spec spans = passages.find(foreign, text.char_list())
+    prove spans.size == 0 by {
+      if spans.size > 0 { prove foreign.has(text.char_list()[spans[0].start]) }
+    }
+  }
+
+  proof utf8_back(again, output)
+  again == output
+}
+
+// A text that restored without foreign characters restores to the same source with them.
+pub fn restores_as_before(
+  before: Reversible,
+  listed: Str,
+  opening: Char,
+  closing: Char,
+  text: Str,
+) -> Bool {
+  proved require before.foreign is none
+  claim if succeeds { result }
+
+  after = before.with_foreign(listed, opening, closing)
+  source = before.restore(text)
+  proof if after.foreign is some(foreign) {
+    bracket_round_trip.stretch_is_restored(
+      after.book,
+      foreign,
+      text.char_list(),
+      source.char_list(),
+    )
+  }
+
+  again = after.restore(text) catch _ { return false }
+  proof utf8_back(again, source)
+  again == source
 }
 
 // A table converts a text just if its rows cover it, and then each letter is replaced as they say.

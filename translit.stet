@@ -41,7 +41,7 @@ pub type Table { internal readonly alphabet: Alphabet }
 // A table that has been accepted as reversible. Only `Table.reversible` makes one.
 pub type Reversible {
   internal readonly alphabet: Alphabet,
-  book: Codebook,
+  internal readonly book: Codebook,
   separator: Char?,
   internal readonly foreign: Foreign? = none,
 }
