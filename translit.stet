@@ -210,8 +210,14 @@ pub fn Reversible.with_foreign(self, characters: Str, opening: Char, closing: Ch
   Reversible { ..self, foreign }
 }
 
-// Returns true if the table covers the letter, or it's foreign.
-internal fn Reversible.accepts(self, letter: Char) -> Bool {
+// The table covers the letter, or it's foreign.
+internal spec fn Reversible.accepts(self, letter: Char) -> Bool {
+  @alphabet.covers(letter) or (@foreign is some(foreign) and foreign.has(letter))
+}
+
+fn Reversible.can_convert(self, letter: Char) -> Bool {
+  claim result == @accepts(letter)
+
   @alphabet.covers(letter) or (@foreign is some(foreign) and foreign.has(letter))
 }
 
@@ -248,7 +254,7 @@ pub fn Reversible.convert(self, text: Str) -> Text fails Missing {
   }
 
   letters = text.char_list()
-  problems.check_known(letters, letter => @accepts(letter))
+  problems.check_known(letters, letter => @can_convert(letter))
   if @foreign is some(foreign) {
     output = brackets.write(@alphabet, @book, @separator, foreign, letters)
     spec spans = passages.find(foreign, letters)
@@ -286,7 +292,7 @@ pub fn Reversible.passages(self, text: Str) -> List<Passage> fails Missing {
   }
 
   letters = text.char_list()
-  problems.check_known(letters, letter => @accepts(letter))
+  problems.check_known(letters, letter => @can_convert(letter))
   if @foreign is some(foreign) { passages.list(foreign, letters) } else { [] }
 }
 
@@ -294,7 +300,8 @@ pub fn Reversible.passages(self, text: Str) -> List<Passage> fails Missing {
 spec fn Reversible.knows(self, character: Char) -> Bool {
   @separator == character
     or @alphabet.writes(character)
-    or (@foreign is some(foreign) and foreign.writes(character))
+    or (@foreign is some(foreign)
+      and (character == foreign.opening or character == foreign.closing or foreign.has(character)))
 }
 
 // Converts a text back to its original.

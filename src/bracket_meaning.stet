@@ -30,7 +30,7 @@ pub spec fn cut_of(foreign: Foreign, text: [Char]) -> Cut? {
 }
 
 pub spec fn is_copyable(foreign: Foreign, passage: [Char]) -> Bool {
-  every c in passage { foreign.can_copy(c) }
+  every c in passage { foreign.has(c) or foreign.is_plain(c) }
 }
 
 // The text is readable stretches, and passages of foreign and plain characters between them.

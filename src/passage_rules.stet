@@ -8,7 +8,7 @@ import ./rules { characters_of, is_combining, without_marks }
 pub spec fn is_passage(foreign: Foreign, letters: [Char], start: Int, end: Int) -> Bool {
   0 <= start < end <= letters.size
     and foreign.has(letters[start])
-    and (every at in start..end { foreign.can_copy(letters[at]) })
+    and (every at in start..end { foreign.has(letters[at]) or foreign.is_plain(letters[at]) })
     and ends_in_foreign(foreign, letters, start, end)
     and not can_go_on(foreign, letters, end)
 }

@@ -1,6 +1,6 @@
 // Which brackets and separators a converter can have beside its foreign characters.
 
-import translit { Ambiguity, Conflict, ConflictReason, Table }
+import translit { Ambiguity, Conflict, ConflictReason, Reversible, SeparatorInUse, Table }
 import ./samples { catalog, catalog_table, latin }
 
 test "a bracket can't be the separator, foreign, or part of a replacement" {
@@ -54,4 +54,13 @@ test "the message names the first character at fault, and says why" {
 
   converter = catalog_table().reversible(separator)
   expect converter.with_foreign(latin, opening, closing) fails found and "{found}" == message
+}
+
+// This wouldn't compile if `reversible` had gained a failure.
+fn older_caller(table: Table) -> Reversible fails Ambiguity | SeparatorInUse {
+  table.reversible('·')
+}
+
+test "a program that lists the failures of `reversible` needs no change" {
+  expect older_caller(catalog_table()).convert("сх") == "s·h"
 }
