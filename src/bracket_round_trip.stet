@@ -5,9 +5,9 @@ import ./bracket_meaning { cut_of, enclosed, is_copyable, is_restorable, origina
 import ./codebook { Codebook }
 import ./foreign { Foreign }
 import ./meaning { is_readable, source_of }
-import ./passage_rules { are_passages, is_stretch, stretch_end, stretch_start }
+import ./passage_rules { are_passages, stretch_end, stretch_start }
 import ./passages { Span }
-import ./round_trip { can_read_back, reads_as, spells, stretch_of }
+import ./round_trip { can_read_back, reads_as, stretch_of }
 
 pub spec fn between<T: Exact>(items: [T], start: Int, end: Int) -> [T] {
   if 0 <= start <= end <= items.size { items[start..end] } else { [] }
@@ -70,10 +70,8 @@ pub proof fn stored_reads_back(
   claim bracketed(foreign, text) == texts_at(letters, spans[i..])
 
   (start, end) = (stretch_start(spans, i), stretch_end(letters, spans, i))
-  prove is_stretch(foreign, letters, start, end)
   spellings = between(alphabet.written_each(letters), start, end)
   stretch = stretch_of(book, spellings, separator)
-  part_is_spelled(alphabet, book, letters, start, end)
   round_trip.stretch_reads_back(book, spellings, letters[start..end], separator)
   if i == spans.size {
     stretch_is_restored(book, foreign, stretch, letters[start..end])
@@ -82,22 +80,7 @@ pub proof fn stored_reads_back(
     rest = stored_from(alphabet, book, separator, foreign, letters, spans, i + 1)
     stored_reads_back(alphabet, book, separator, foreign, letters, spans, i + 1)
     passage_is_restored(book, foreign, stretch, passage, rest)
-    prove text == enclosed(foreign, stretch, passage, rest)
-    prove letters[start..] == letters[start..end] + passage + letters[spans[i].end..]
-    prove texts_at(letters, spans[i..]) == [passage] + texts_at(letters, spans[i + 1..])
   }
-}
-
-proof fn part_is_spelled(
-  alphabet: Alphabet,
-  book: Codebook,
-  letters: [Char],
-  start: Int,
-  end: Int,
-) {
-  require book.reads_all(alphabet), 0 <= start <= end <= letters.size
-  require every at in start..end { alphabet.covers(letters[at]) }
-  claim spells(book, between(alphabet.written_each(letters), start, end), letters[start..end])
 }
 
 pub proof fn stretch_is_restored(book: Codebook, foreign: Foreign, text: [Char], letters: [Char]) {
@@ -105,7 +88,6 @@ pub proof fn stretch_is_restored(book: Codebook, foreign: Foreign, text: [Char],
   claim restores_as(book, foreign, text, letters) and bracketed(foreign, text).is_empty()
 
   round_trip.readable_is_known(book, text)
-  bracket_meaning.has_no_cut(book, foreign, text)
 }
 
 proof fn passage_is_restored(

@@ -2,9 +2,7 @@
 // outside the passages is a text of its own.
 
 import ./alphabet { Alphabet }
-import ./bracket_meaning {
-  begins_with_stretch, closes_at, is_restorable, original_of, restores_up_to, resumes_at,
-}
+import ./bracket_meaning { closes_at, is_restorable, original_of, restores_up_to, resumes_at }
 import ./bracket_round_trip { stored_from }
 import ./codebook { Codebook }
 import ./foreign { Foreign }
@@ -56,10 +54,8 @@ pub fn read_back(book: Codebook, foreign: Foreign, text: [Char]) -> List<Char> f
 
     rest = text[at..]
     opening = rest.find(foreign.opening) else rest.size
-    prove begins_with_stretch(foreign, rest, opening)
     stretch = reading.read_back(book, rest[..opening]) catch unreadable {
       proof bracket_meaning.stops_in_stretch(book, foreign, rest, opening, unreadable.position)
-      proof bracket_meaning.stops_in_rest(book, foreign, text, at, unreadable.position)
       fail Unreadable { position: at + unreadable.position }
     }
 
@@ -71,13 +67,10 @@ pub fn read_back(book: Codebook, foreign: Foreign, text: [Char]) -> List<Char> f
 
     closing = find_closing(foreign, rest, opening) else {
       proof bracket_meaning.stops_in_stretch(book, foreign, rest, opening, opening)
-      proof bracket_meaning.stops_in_rest(book, foreign, text, at, opening)
       fail Unreadable { position: at + opening }
     }
 
     proof bracket_meaning.reads_on(book, foreign, rest, opening, closing)
-    proof bracket_meaning.resumes_later(book, foreign, text, at, closing + 1)
-    prove rest[closing + 1..] == text[at + closing + 1..]
     source.extend(rest[opening + 1..closing])
     at += closing + 1
   }

@@ -21,7 +21,6 @@ pub fn find(foreign: Foreign, letters: [Char]) -> List<Span> {
   var spans = List<Span>(), at: Size = 0
   while letters[at..].find_where(c => foreign.has(c)) is some(skipped) {
     invariant at == stretch_start(spans, spans.size) and at <= letters.size
-    invariant every span in spans { is_passage(foreign, letters, span.start, span.end) }
     invariant every i in 0..spans.size {
       is_stretch(foreign, letters, stretch_start(spans, i), spans[i].start)
     }
@@ -41,7 +40,6 @@ fn end_of_passage(foreign: Foreign, letters: [Char], start: Size) -> Size {
   var end = start + 1, at = start + 1
   while at < letters.size and foreign.can_copy(letters[at]) {
     invariant start < end <= at <= letters.size and ends_in_foreign(foreign, letters, start, end)
-    invariant every i in start..at { foreign.can_copy(letters[i]) }
     invariant every i in end..at { not foreign.has(letters[i]) }
     invariant end == at or not is_combining(letters[end])
 
@@ -94,5 +92,4 @@ proof fn neighbors_around(letters: [Char], from: Int, to: Int) {
   claim without_marks(letters) == without_marks(letters[..to]) + without_marks(letters[to..])
 
   prove letters[..to] == letters[..from] + letters[from..to]
-  prove letters == letters[..to] + letters[to..]
 }
