@@ -2,7 +2,7 @@
 
 A Stet package that converts between alphabets by your table, and back again. It checks whether the
 table's output can be read back, shows two sources that collide if it can't, and puts a separator
-between letters that would run together.
+between letters that would run together. Foreign passages can be stored between brackets.
 
 Add it with `stet add DIR scope/translit`, and run the demo with `stet run demo/main.stet`.
 
@@ -37,8 +37,10 @@ fn main() {
 | `table.convert_one_way(text)` | Converts with no separators, even by a table that can't be reversed | `Missing` |
 | `table.reversible()` | Returns a converter, if the table has no ambiguity | `Ambiguity` |
 | `table.reversible(separator)` | Returns a converter, if no replacement is empty, shared by two letters, or has the separator in it | `Ambiguity`, `SeparatorInUse` |
+| `converter.with_foreign(characters, opening, closing)` | Returns a converter that also copies passages of those characters, between the two brackets | `Conflict` |
 | `converter.convert(text)` | Converts a text so that it can be restored | `Missing` |
 | `converter.restore(text)` | Gives back the original | `Missing`, `Unreadable` |
+| `converter.passages(text)` | Lists a source's foreign passages, each with its `position`, `text` and `is_attached` | `Missing` |
 
 - **Missing characters.** `Missing.characters` lists all of them with their positions, which count
   characters (not bytes) from 0. Spaces, digits and punctuation need a row or a place in `keep`.
@@ -49,6 +51,34 @@ fn main() {
   them. A long replacement is always read whole, so "sh" is ш and "s·h" is сх.
 - **Changing a table.** Restore a text with the rows, `all_caps` and separator that converted it.
   One more row or kept character can change how other letters are read, with no error.
+
+## Foreign passages
+```stet
+import scope/translit
+
+fn main() {
+  rows: List<(Char, Str)> = [('т', "t"), ('о', "o"), ('м', "m"), ('и', "i")]
+  converter = translit.Table(rows, keep: " -").reversible().with_foreign("IVXo", '{', '}')
+
+  stored = converter.convert("Том I-IV и X")
+  Console.print(stored)  // Tom {I-IV} i {X}
+  Console.print(converter.restore(stored))  // Том I-IV и X
+
+  for passage in converter.passages("Тoм I") {  // The "o" is a Latin one.
+    if passage.is_attached { Console.print("{passage.text} at {passage.position}") }  // o at 1
+  }
+}
+```
+
+- **Passages.** A listed character is foreign unless the table covers it. A passage runs from one
+  foreign character to the last that it can reach, through any that the table keeps or replaces with
+  themselves. NOTES.md has the exact rules.
+- **Brackets.** They may be the same character. A bracket can't be the separator, foreign or in any
+  replacement, and the separator can't be foreign. `Conflict` has the `character` and the `reason`.
+- **Typing mistakes.** A Latin "o" in Толстой is no longer missing once it's foreign. To find it,
+  look for passages that are *attached*, which have a letter just before or after them.
+- **Stored text.** Turning this on changes nothing that converted or restored before. Once passages
+  are stored, keep the same brackets, and don't take characters off the list.
 
 ## When a table has no all caps
 A *false clash* is two texts that would collide only with "ZH" written for "Zh", or the other way
@@ -70,8 +100,8 @@ don't otherwise use, such as ① → # and ② → ##.
 
 ## What's proved
 - **The round trip.** For every table that's accepted as reversible, with or without a separator or
-  all caps, `convert` succeeds on any covered text, and `restore` then gives the original
-  (proved.stet).
+  all caps, `convert` succeeds on any text of covered and foreign characters, and `restore` then
+  gives the original (proved.stet).
 - **Your rows.** A table covers just the letters that have a row or are kept, and the capitals that
   those rows give. Each letter is replaced as its row says. A table is refused just if it gives
   some letter two different replacements, and `RepeatedLetter` names such a letter.
@@ -88,26 +118,40 @@ don't otherwise use, such as ① → # and ② → ##.
   by two letters, or has the separator in it. That counts the capitals' replacements too.
 - **Separators.** `convert` puts one between two letters exactly where some reading of the
   unseparated text has a replacement lying across the boundary. Without them, its output is that of
-  `convert_one_way`.
-- **Missing characters.** Converting fails exactly when the text has a character that isn't covered,
-  and the failure lists each such character once, in order, with its position. `restore` does the
-  same for characters that are neither the separator nor in any replacement.
-- **Unreadable text.** `restore` succeeds just if the text is made of replacements and separators.
-  The position in `Unreadable` is the furthest that any reading gets.
+  `convert_one_way`. If there are passages, each stretch outside them is separated as if it stood
+  alone, and its capitals are spelled by the whole source.
+- **Missing characters.** Converting, or listing passages, fails exactly when the text has a
+  character that's neither covered nor foreign, and the failure lists each such character once, in
+  order, with its position. `restore` does the same for characters that aren't the separator, a
+  bracket, foreign or in any replacement.
+- **Unreadable text.** `restore` succeeds just if the text is made of replacements, separators and
+  closed passages of foreign and plain characters. The position in `Unreadable` is the furthest that
+  any reading gets, with a passage as one piece.
+- **Refusing brackets.** `with_foreign` succeeds just if neither bracket is the separator, foreign
+  or in a replacement, and the separator isn't foreign. A `Conflict` names a character at fault,
+  with a reason that's true of it. The foreign characters are just those listed and not covered.
+- **Passages.** Where each begins and ends, and whether it's attached, follow the rules in NOTES.md,
+  which src/passage_rules.stet states apart from the code. Every foreign character is in a listed
+  passage, and the brackets hold exactly those passages, in order.
+- **Stored text.** A text that converted or restored with no foreign characters gives the same
+  answer after `with_foreign`.
 - **No call panics, and every call ends,** unless it runs out of memory.
 
 The proofs take Stet's standard library as given, and its `unicode` package for which characters are
-capitals, and of what.
+capitals, and of what, and which are letters or marks.
 
 ## What's only tested
 - That a table whose clashes are all false does lose its all caps. Generated tables that mix cases
   or keep capitals are compared with a model.
 - That the rules for capitals make sense in every script. Each small or capital letter of Unicode is
   tried, as a letter and at the start of a replacement.
-- Which pair is shown when a table has several ambiguities, and the wording of messages.
+- Which pair is shown when a table has several ambiguities, which `Conflict` is given when there are
+  several, and the wording of messages.
 
 Speed is only measured. Converting and restoring take time in proportion to the text, and more if
 the replacements have many lengths. A million letters have taken about 0.15 s with a Russian table,
 and 4 s with a table of emoji names. The ambiguity test can be quadratic in the table, and has taken
 3 s for 70,000 rows. `Table`, `ambiguity()` and `reversible()` may each run it. If the first
 clash that it finds is false, a second search follows, which has taken up to 3 s more at that size.
+With foreign characters, converting, restoring and listing have each taken up to about 0.1 s for a
+million characters, even where every other one is a passage.

@@ -51,4 +51,8 @@ fn main() {
 
     Console.print("{name} -> {stored} -> {converter.restore(stored)}")
   }
+
+  with_numerals = converter.with_foreign("IVXLCDM", '{', '}')
+  title = with_numerals.convert("Россия в XIX-XX веках")
+  Console.print("{title} -> {with_numerals.restore(title)}")
 }
