@@ -225,6 +225,9 @@ pub fn Alphabet.spell_each(self, letters: [Char]) -> List<[Char]> {
 pub fn Alphabet.spell_part(self, letters: [Char], from: Size, to: Size) -> List<[Char]> {
   proved require from <= to <= letters.size and every at in from..to { @covers(letters[at]) }
   claim result == @written_each(letters)[from..to]
+  claim every spelling in result {
+    any at in from..to { @spells(letters[at], spelling) }
+  }
 
   List.filled_by(to - from, i => @spelling_at(letters, from + i))
 }
