@@ -1,11 +1,17 @@
 # Notes
 
 ## Open questions about the spec
-None.
+- **What should become of a small sign among capitals, as in "ОБь" or a lone "Вь"?** The ticket
+  stores "ОБЬ" as "OBʹ" and restores that as "ОБЬ". "ОБь" would be stored alike, and come back with
+  a capital, against rules 1 and 4. A separator to tell them apart would break rule 5, and a
+  converter needn't have one. So a converter that's been asked for signs' capitals refuses such a
+  sign as missing, with its position, though it converted before. One that was stored before asking
+  is restored as a capital, as the ticket says.
 
 ## Rules that must always hold
 1. If my table was accepted as reversible, converting a text and converting back gives my text, with
-   or without all caps. That holds for any text of covered and foreign characters.
+   or without all caps. That holds for any text of covered and foreign characters. Once I've asked
+   for signs' capitals, it holds for those among capitals too, and a small sign there is refused.
 2. I'm shown an ambiguity just if two different texts really convert alike, and the pair shown does.
 3. No character is dropped or passed through silently. I'm told every missing one, and where it is.
 4. My capitals stay capitals, and my small letters stay small.
@@ -19,7 +25,8 @@ None.
 
 ## Other rules that a user would notice
 - A letter of the source is one Unicode character. Only a replacement may be several.
-- A capital whose replacement can't show a capital, as with ь → ', is missing until it has a row.
+- A capital whose replacement can't show a capital, as with ь → ', is missing until it has a row,
+  unless it's stored as a sign's capital.
 - Spaces, digits and punctuation are missing unless they have a row, are kept or are foreign.
 - Text isn't normalized. A letter followed by a combining accent is two characters, each with a row.
 - The separator is one character. It may also be a letter of the source, if it has a row.
@@ -60,7 +67,8 @@ None.
   it's the separator, is foreign, or is in any replacement, counting capitals and kept characters.
   A foreign separator is refused too. The failure gives the first of those reasons that applies, for
   the opening bracket, then the closing one, and then the separator.
-- The two brackets may be the same. A bracket in the source is missing, unless it has a row.
+- The two brackets may be the same. A bracket in the source is missing, unless it has a row or is
+  stored as a sign's capital.
 - A passage begins at a foreign character, and runs through foreign and plain characters to the last
   foreign one that it can reach. It also takes in any plain combining marks that directly follow.
 - No reading runs across a bracket. Each stretch outside the passages gets the separators that it
@@ -74,3 +82,18 @@ None.
   L), passing over apostrophes and combining marks as capitals do. That letter may be in another
   passage.
 - Listing passages fails just as converting would. A converter with no foreign characters lists none.
+
+### Signs' capitals
+These are for a converter that I've asked. Asking again changes nothing.
+- A small letter is a *sign* if its row's replacement has no letter with case, and it has a capital
+  of its own that isn't covered. So ß and ς are never signs.
+- A sign, or its capital, is *among capitals* if the character before it is a capital, and the one
+  after it, if any, isn't a small letter. That goes by the source's characters, foreign ones
+  included. It passes over apostrophes, combining marks, and other signs and their capitals.
+- A sign's capital among capitals is written with the sign's replacement, and is separated as the
+  sign would be. Anywhere else it's missing. A small sign is missing just if it's among capitals.
+- A sign's capital counts as a capital when "Zh" or "ZH" is chosen for its neighbors. The exception,
+  here as everywhere, is a Greek title-case letter such as ᾼ, which is neither capital nor small.
+- `restore` gives the capital for a sign that's read among capitals, whether "Zh" or "ZH" was read.
+- A sign's capital is never foreign, whichever I ask for first, so a stored passage can't hold one.
+  Brackets and the separator are checked against what's foreign when I list the characters.
