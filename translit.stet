@@ -94,13 +94,13 @@ internal spec fn Table.has_all_caps(self) -> Bool { not @alphabet.all_caps.is_em
 pub fn Table.convert_one_way(self, text: Str) -> Text fails Missing {
   claim succeeds == every letter in text.char_list() { @alphabet.covers(letter) }
   claim if fails missing {
-    missing.is_exact(text.char_list(), letter => @alphabet.covers(letter))
+    missing.is_exact(text.char_list(), (_, letter) => @alphabet.covers(letter))
   }
 
   claim if succeeds { result.char_list() == @alphabet.written(text.char_list()) }
 
   letters = text.char_list()
-  problems.check_known(letters, letter => @alphabet.covers(letter))
+  problems.check_known(letters, (_, letter) => @alphabet.covers(letter))
   Text.from_chars(@alphabet.spell(letters))
 }
 
@@ -228,7 +228,7 @@ pub fn Reversible.convert(self, text: Str) -> Text fails Missing {
 
   claim succeeds == every letter in text.char_list() { @accepts(letter) }
   claim if fails missing {
-    missing.is_exact(text.char_list(), letter => @accepts(letter))
+    missing.is_exact(text.char_list(), (_, letter) => @accepts(letter))
   }
 
   claim if succeeds and @foreign is none { reads_as(@book, result.char_list(), text.char_list()) }
@@ -254,7 +254,7 @@ pub fn Reversible.convert(self, text: Str) -> Text fails Missing {
   }
 
   letters = text.char_list()
-  problems.check_known(letters, letter => @can_convert(letter))
+  problems.check_known(letters, (_, letter) => @can_convert(letter))
   if @foreign is some(foreign) {
     output = brackets.write(@alphabet, @book, @separator, foreign, letters)
     spec spans = passages.find(foreign, letters)
@@ -280,7 +280,7 @@ pub fn Reversible.convert(self, text: Str) -> Text fails Missing {
 pub fn Reversible.passages(self, text: Str) -> List<Passage> fails Missing {
   claim succeeds == every letter in text.char_list() { @accepts(letter) }
   claim if fails missing {
-    missing.is_exact(text.char_list(), letter => @accepts(letter))
+    missing.is_exact(text.char_list(), (_, letter) => @accepts(letter))
   }
 
   claim if succeeds {
@@ -292,7 +292,7 @@ pub fn Reversible.passages(self, text: Str) -> List<Passage> fails Missing {
   }
 
   letters = text.char_list()
-  problems.check_known(letters, letter => @can_convert(letter))
+  problems.check_known(letters, (_, letter) => @can_convert(letter))
   if @foreign is some(foreign) { passages.list(foreign, letters) } else { [] }
 }
 
@@ -308,7 +308,7 @@ spec fn Reversible.knows(self, character: Char) -> Bool {
 pub fn Reversible.restore(self, text: Str) -> Text fails Missing | Unreadable {
   claim (fails Missing) == any character in text.char_list() { not @knows(character) }
   claim if fails Missing(missing) {
-    missing.is_exact(text.char_list(), character => @knows(character))
+    missing.is_exact(text.char_list(), (_, character) => @knows(character))
   }
 
   claim if @foreign is none {
@@ -336,7 +336,7 @@ pub fn Reversible.restore(self, text: Str) -> Text fails Missing | Unreadable {
     round_trip.readable_is_known(@book, characters)
   }
 
-  problems.check_known(characters, character => @can_read(character))
+  problems.check_known(characters, (_, character) => @can_read(character))
   Text.from_chars(match @foreign {
     some(foreign) => brackets.read_back(@book, foreign, characters)
     none => reading.read_back(@book, characters)

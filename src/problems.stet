@@ -69,20 +69,22 @@ pub Unreadable is Shown {
   }
 }
 
-// The report has the characters of the text that aren't known, each once and in order.
-pub spec fn Missing.is_exact(self, text: [Char], is_known: pure fn(Char) -> Bool) -> Bool {
+// The report has the characters that aren't known where they stand, each once and in order.
+pub spec fn Missing.is_exact(self, text: [Char], is_known: pure fn(Int, Char) -> Bool) -> Bool {
   @characters.map(missing => Int(missing.position))
-      == range_list(0, text.size).filter(at => not is_known(text[at]))
+      == range_list(0, text.size).filter(at => not is_known(at, text[at]))
     and every missing in @characters { text.get(missing.position) == missing.character }
 }
 
-pub fn check_known(text: [Char], is_known: pure fn(Char) -> Bool) fails Missing {
-  claim succeeds == every character in text { is_known(character) }
+pub fn check_known(text: [Char], is_known: pure fn(Int, Char) -> Bool) fails Missing {
+  claim succeeds == every at in 0..text.size { is_known(at, text[at]) }
   claim if fails missing { missing.is_exact(text, is_known) }
 
   var characters = List<MissingCharacter>()
   for position, character in text {
-    if not is_known(character) { characters.push(MissingCharacter { character, position }) }
+    if not is_known(position, character) {
+      characters.push(MissingCharacter { character, position })
+    }
   }
 
   if not characters.is_empty() { fail Missing { characters } }
