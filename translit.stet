@@ -23,6 +23,7 @@ import ./src/round_trip { can_read_back, reads_as, spells, stripped }
 import ./src/rules { characters_of, is_repeated }
 import ./src/sardinas_patterson
 import ./src/separators
+import ./src/signs { Signs }
 
 pub type RepeatedLetter = problems.RepeatedLetter
 pub type Ambiguity = problems.Ambiguity
@@ -44,6 +45,8 @@ pub type Reversible {
   internal readonly book: Codebook,
   separator: Char?,
   internal readonly foreign: Foreign? = none,
+  // The alphabet spells these signs' capitals too, and the book reads them as the small signs.
+  internal readonly signs: Signs = Signs.empty(),
 }
   claim @book.reads_all(@alphabet) and @book.reads_only(@alphabet, @separator)
   claim can_read_back(@book, @separator)
@@ -210,6 +213,17 @@ pub fn Reversible.with_foreign(self, characters: Str, opening: Char, closing: Ch
   Reversible { ..self, foreign }
 }
 
+// Returns a converter that also stores the capital of a sign, such as Ь, where it's among capitals.
+// It's written as the sign is, so a small sign in such a place is missing from then on.
+pub fn Reversible.with_sign_capitals(self) -> Reversible {
+  if not @signs.is_empty() { return self }
+
+  signs = Signs.of(@alphabet)
+  var alphabet = @alphabet
+  alphabet.spell_as_small(signs.capitals)
+  Reversible { ..self, alphabet, signs }
+}
+
 // The table covers the letter, or it's foreign.
 internal spec fn Reversible.accepts(self, letter: Char) -> Bool {
   @alphabet.covers(letter) or (@foreign is some(foreign) and foreign.has(letter))
@@ -219,6 +233,19 @@ fn Reversible.can_convert(self, letter: Char) -> Bool {
   claim result == @accepts(letter)
 
   @alphabet.covers(letter) or (@foreign is some(foreign) and foreign.has(letter))
+}
+
+fn Reversible.check_source(self, letters: [Char]) fails Missing {
+  if @signs.is_empty() {
+    problems.check_known(letters, (_, letter) => @can_convert(letter))
+  } else {
+    // A sign can only be stored in the case that `restore` would give it.
+    restored = @signs.recase(letters)
+    problems.check_known(
+      letters,
+      (at, letter) => @can_convert(letter) and restored.get(at) == letter,
+    )
+  }
 }
 
 // Converts a text so that `restore` can give it back, with the separator, if there is one, between
@@ -254,7 +281,7 @@ pub fn Reversible.convert(self, text: Str) -> Text fails Missing {
   }
 
   letters = text.char_list()
-  problems.check_known(letters, (_, letter) => @can_convert(letter))
+  @check_source(letters)
   if @foreign is some(foreign) {
     output = brackets.write(@alphabet, @book, @separator, foreign, letters)
     spec spans = passages.find(foreign, letters)
@@ -292,7 +319,7 @@ pub fn Reversible.passages(self, text: Str) -> List<Passage> fails Missing {
   }
 
   letters = text.char_list()
-  problems.check_known(letters, (_, letter) => @can_convert(letter))
+  @check_source(letters)
   if @foreign is some(foreign) { passages.list(foreign, letters) } else { [] }
 }
 
@@ -337,10 +364,12 @@ pub fn Reversible.restore(self, text: Str) -> Text fails Missing | Unreadable {
   }
 
   problems.check_known(characters, (_, character) => @can_read(character))
-  Text.from_chars(match @foreign {
+  letters = match @foreign {
     some(foreign) => brackets.read_back(@book, foreign, characters)
     none => reading.read_back(@book, characters)
-  })
+  }
+
+  if @signs.is_empty() { Text.from_chars(letters) } else { Text.from_chars(@signs.recase(letters)) }
 }
 
 fn Reversible.can_read(self, character: Char) -> Bool {

@@ -170,6 +170,17 @@ fn Alphabet.add_capital(edit self, small: Row) {
 // Spells every capital the same way from now on, whatever is beside it.
 pub fn Alphabet.drop_all_caps(edit self) { @all_caps.clear() }
 
+// Covers these capitals too, and spells each just as its small letter is spelled.
+pub fn Alphabet.spell_as_small(edit self, added: Set<Char>) {
+  proved require every capital in added {
+    @covers(unicode.lower_char(capital)) and not @covers(capital)
+  }
+
+  for capital in added {
+    @spellings[capital] = @spellings[unicode.lower_char(capital)]
+  }
+}
+
 pub fn Alphabet.covers(self, letter: Char) -> Bool { @spellings.has(letter) }
 
 pub fn Alphabet.covers_all(self, letters: [Char]) -> Bool { letters.all(letter => @covers(letter)) }

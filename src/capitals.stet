@@ -25,7 +25,7 @@ pub fn capitalized(spelling: [Char]) -> List<Char>? {
 }
 
 // `unicode.is_lower` would also count marks such as ʰ, which a capital should pass over.
-fn has_case(c: Char) -> Bool {
+pub fn has_case(c: Char) -> Bool {
   unicode.is_upper(c)
     or unicode.title_char(c) != c
     or unicode.category(c) is :lowercase_letter | :titlecase_letter
