@@ -221,7 +221,8 @@ pub fn Reversible.with_sign_capitals(self) -> Reversible {
   signs = Signs.of(@alphabet)
   var alphabet = @alphabet
   alphabet.spell_as_small(signs.capitals)
-  Reversible { ..self, alphabet, signs }
+  foreign = @foreign.map(earlier => earlier.for_alphabet(alphabet))
+  Reversible { ..self, alphabet, foreign, signs }
 }
 
 // The table covers the letter, or it's foreign.

@@ -22,6 +22,11 @@ pub fn Foreign.new(alphabet: Alphabet, listed: [Char], opening: Char, closing: C
   Foreign { characters, plain, opening, closing }
 }
 
+// Leaves out the characters that the alphabet has come to cover.
+pub fn Foreign.for_alphabet(self, alphabet: Alphabet) -> Foreign {
+  Foreign(alphabet, @characters.keys(), @opening, @closing)
+}
+
 pub fn Foreign.has(self, character: Char) -> Bool { @characters.has(character) }
 
 pub fn Foreign.is_plain(self, character: Char) -> Bool { @plain.has(character) }

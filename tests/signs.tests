@@ -1,6 +1,6 @@
 // Storing the capitals of signs, such as Ь and Ъ.
 
-import translit { Missing, Reversible, Table }
+import translit { Missing, Passage, Reversible, Table }
 
 const letter_rows: List<(Char, Str)> = [
   ('а', "a"),
@@ -120,4 +120,32 @@ test "a converter needs neither a separator nor all caps to be asked" {
 
 test "a sign's case is restored by the letters that are read, however they were spelled" {
   expect asked().restore("Sh·ʹ·Yu, SHʹyu") == "ШЬЮ, Шью"
+}
+
+fn asked_with_foreign(is_asked_first: Bool) -> Reversible {
+  listed = "ABCDEFGHIJKLMNOPQRSTUVWXYZЬ"
+  if is_asked_first {
+    asked().with_foreign(listed, '{', '}')
+  } else {
+    unasked().with_foreign(listed, '{', '}').with_sign_capitals()
+  }
+}
+
+test "a sign's capital is never foreign, whichever is asked for first" {
+  converter = asked_with_foreign(each(true, false))
+  expect_stored(converter, "ИГОРЬ II", `IGORʹ {II}`)
+  expect converter.passages("ИГОРЬ II") == [Passage { position: 6, text: "II", is_attached: false }]
+  expect_missing(converter, "I Ь I", "Ь at 2")
+  expect converter.restore(`{Ь}`) fails Missing(missing) and places(missing) == "Ь at 1"
+}
+
+test "a foreign capital puts a sign among capitals, and the sign ends its passage" {
+  converter = asked_with_foreign(each(true, false))
+  expect_stored(converter, "QЬЮ", `{Q}ʹYU`)
+  expect_stored(converter, "QЬQ", `{Q}ʹ{Q}`)
+  expect_missing(converter, "Qь", "ь at 1")
+}
+
+test "a sign's capital can still be foreign for a converter that hasn't been asked" {
+  expect_stored(unasked().with_foreign("Ь", '{', '}'), "ОБЬ", `OB{Ь}`)
 }
