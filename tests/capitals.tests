@@ -177,3 +177,14 @@ test "in every script, a capital shows on its replacement's first letter, or els
     expect output.char_list() is ['\'', first, 'a'] and first != c and not unicode.is_lower(first)
   }
 }
+
+test "in every script, a sign and its own capital are stored alike, and each reads back" {
+  for letter in cased {
+    if letter is 'ж' | 'Ж' { continue }
+    converter = Table([('ж', "z"), (letter, "#")]).reversible().with_sign_capitals()
+    capital = unicode.upper_char(letter)
+    source = "ж{letter}Ж{if unicode.lower_char(capital) == letter { capital } else { letter }}"
+    expect converter.convert(source) == "z#Z#"
+    expect converter.restore("z#Z#") == source
+  }
+}

@@ -49,3 +49,15 @@ test "many passages in one long run of marks are listed" {
   passages = converter.passages("'\u{301}".repeat(100_000) + "ш")
   expect passages.size == 100_000 and passages.all(passage => passage.is_attached)
 }
+
+test "a long run of signs takes its case from the letters at its ends" {
+  converter = Table([('ш', "sh"), ('ь', "'")]).reversible().with_sign_capitals()
+  ticks = "'".repeat(100_000)
+  (source, output) = each(
+    ("Ш" + "Ь".repeat(100_000) + "Ш", "SH{ticks}SH"),
+    ("Ш" + "ь".repeat(100_000) + "ш", "Sh{ticks}sh"),
+  )
+
+  expect converter.convert(source) == output
+  expect converter.restore(output) == source
+}
