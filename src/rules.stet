@@ -43,6 +43,8 @@ spec fn blocks_capital(c: Char) -> Bool {
     and (unicode.is_upper(c) or unicode.category(c) is :lowercase_letter | :titlecase_letter)
 }
 
+pub spec fn has_case(c: Char) -> Bool { can_be_capitalized(c) or blocks_capital(c) }
+
 // The spelling with a capital on its first character that has case, if that one can take it.
 pub spec fn with_capital(spelling: [Char]) -> [Char]? {
   at = try spelling.find_where(c => can_be_capitalized(c) or blocks_capital(c))

@@ -4,18 +4,36 @@
 import unicode
 import ./alphabet { Alphabet }
 import ./capitals
+import ./rules { is_capital_of }
+import ./sign_rules { are_signs_of, is_sign_in, neighbors_in, recased, recased_at }
 
 pub type Signs { pub readonly small: Set<Char> = Set(), pub readonly capitals: Set<Char> = Set() }
+  claim every sign in @small {
+    is_capital_of(unicode.upper_char(sign), sign) and not @capitals.has(sign)
+  }
+  claim every capital in @capitals {
+    is_capital_of(capital, unicode.lower_char(capital)) and @small.has(unicode.lower_char(capital))
+  }
 
 // A converter that hasn't been asked has no signs.
 pub fn Signs.empty() -> Signs { Signs {} }
 
 pub fn Signs.of(alphabet: Alphabet) -> Signs {
+  claim are_signs_of(result, alphabet)
+
   small = alphabet.spellings.keys().filter(letter => is_sign(alphabet, letter))
+
+  // This step shortens the search for the proof.
+  prove every sign in small {
+    alphabet.covers(sign) and not alphabet.covers(unicode.upper_char(sign))
+  }
+
   Signs { small: Set.of(small), capitals: Set.of(small.map(unicode.upper_char)) }
 }
 
 fn is_sign(alphabet: Alphabet, letter: Char) -> Bool {
+  claim result == is_sign_in(alphabet, letter)
+
   spelling = alphabet.spellings.get(letter) else return false
   capital = capitals.capital_of(letter) else return false
   not spelling.any(capitals.has_case) and not alphabet.covers(capital)
@@ -30,10 +48,19 @@ fn Signs.is_neighbor(self, c: Char) -> Bool { capitals.is_neighbor(c) and not @h
 
 // Makes each sign a capital if it's among capitals, and small if it isn't.
 pub fn Signs.recase(self, letters: [Char]) -> List<Char> {
+  claim result == recased(self, letters)
+
   // Looking outward from each sign could cross the same long run of signs again and again.
   neighbors = letters.filter(c => @is_neighbor(c))
+  prove neighbors == neighbors_in(self, letters)
   var output = List<Char>(), passed: Size = 0
-  for letter in letters {
+  for at, letter in letters {
+    invariant passed == neighbors_in(self, letters[..at]).size
+    invariant output.size == at and every done in 0..at {
+      output[done] == recased_at(self, letters, done, letters[done])
+    }
+
+    proof sign_rules.neighbors_around(self, letters, at)
     if @has(letter) {
       follows_capital = neighbors.get(passed - 1) is some(previous) and unicode.is_upper(previous)
       precedes_small = neighbors.get(passed) is some(next) and unicode.is_lower(next)

@@ -1,0 +1,116 @@
+// Which letters are signs, and where their capitals belong, for claims to use. None of this runs.
+
+import unicode
+import ./alphabet { Alphabet }
+import ./rules { has_case, is_capital_of, is_passed_over }
+import ./signs { Signs }
+
+// The letter's replacement has no letter with case, and its own capital isn't covered.
+pub spec fn is_sign_in(alphabet: Alphabet, letter: Char) -> Bool {
+  capital = unicode.upper_char(letter)
+  is_capital_of(capital, letter)
+    and not alphabet.covers(capital)
+    and alphabet.spellings.get(letter) is some(spelling)
+    and every c in spelling { not has_case(c) }
+}
+
+pub spec fn is_sign_capital_in(alphabet: Alphabet, letter: Char) -> Bool {
+  sign = unicode.lower_char(letter)
+  is_capital_of(letter, sign) and is_sign_in(alphabet, sign)
+}
+
+pub spec fn are_signs_of(signs: Signs, alphabet: Alphabet) -> Bool {
+  (every c: Char { signs.small.has(c) == is_sign_in(alphabet, c) })
+    and every c: Char { signs.capitals.has(c) == is_sign_capital_in(alphabet, c) }
+}
+
+// The characters that aren't apostrophes, marks, signs or their capitals.
+pub spec fn neighbors_in(signs: Signs, letters: [Char]) -> [Char] {
+  letters.filter(c => not (is_passed_over(c) or signs.small.has(c) or signs.capitals.has(c)))
+}
+
+// The neighbor before is a capital, and the one after, if any, isn't a small letter.
+pub spec fn is_among_capitals(signs: Signs, letters: [Char], at: Int) -> Bool {
+  0 <= at < letters.size
+    and (neighbors_in(signs, letters[..at]).last() is some(before) and unicode.is_upper(before))
+    and not (neighbors_in(signs, letters[at + 1..]).first() is some(after)
+      and unicode.is_lower(after))
+}
+
+// It's a small sign among capitals, or a sign's capital anywhere else.
+pub spec fn is_misplaced(signs: Signs, letters: [Char], at: Int) -> Bool {
+  letter = letters.get(at) else return false
+  if is_among_capitals(signs, letters, at) {
+    signs.small.has(letter)
+  } else {
+    signs.capitals.has(letter)
+  }
+}
+
+pub spec fn lowered_letter(signs: Signs, letter: Char) -> Char {
+  if signs.capitals.has(letter) { unicode.lower_char(letter) } else { letter }
+}
+
+// The text with each sign's capital made small.
+pub spec fn lowered(signs: Signs, letters: [Char]) -> [Char] {
+  letters.map(letter => lowered_letter(signs, letter))
+}
+
+pub spec fn recased_at(signs: Signs, letters: [Char], at: Int, letter: Char) -> Char {
+  small = lowered_letter(signs, letter)
+  if signs.small.has(small) and is_among_capitals(signs, letters, at) {
+    unicode.upper_char(small)
+  } else {
+    small
+  }
+}
+
+// The text with capitals for just those signs that are among capitals.
+pub spec fn recased(signs: Signs, letters: [Char]) -> [Char] {
+  opaque
+
+  claim result.size == letters.size
+  claim every at in 0..letters.size { result[at] == recased_at(signs, letters, at, letters[at]) }
+  claim if signs.is_empty() { result == letters }
+
+  range_list(0, letters.size).map(at => recased_at(signs, letters, at, letters[at]))
+}
+
+// If no sign of a source is misplaced, then their cases can be worked out from the rest of it.
+pub proof fn cases_come_back(signs: Signs, source: [Char], read: [Char]) {
+  require lowered(signs, read) == lowered(signs, source)
+  require every at in 0..source.size { not is_misplaced(signs, source, at) }
+  claim recased(signs, read) == source
+
+  prove read.size == source.size
+  prove every at in 0..source.size { recased(signs, read)[at] == source[at] } by {
+    prove lowered(signs, read)[at] == lowered(signs, source)[at]
+    same_neighbors(signs, source[..at], read[..at])
+    same_neighbors(signs, source[at + 1..], read[at + 1..])
+  }
+}
+
+proof fn same_neighbors(signs: Signs, a: [Char], b: [Char]) {
+  require lowered(signs, a) == lowered(signs, b)
+  decreases a.size
+  claim neighbors_in(signs, a) == neighbors_in(signs, b)
+
+  prove a.size == b.size
+
+  if a.size > 0 {
+    prove lowered(signs, a)[0] == lowered(signs, b)[0]
+    same_neighbors(signs, a[1..], b[1..])
+    prove a == [a[0]] + a[1..] and b == [b[0]] + b[1..]
+  }
+}
+
+pub proof fn neighbors_around(signs: Signs, letters: [Char], at: Int) {
+  require 0 <= at < letters.size
+  claim neighbors_in(signs, letters[..at + 1])
+    == neighbors_in(signs, letters[..at]) + neighbors_in(signs, [letters[at]])
+  claim neighbors_in(signs, letters)
+    == neighbors_in(signs, letters[..at + 1]) + neighbors_in(signs, letters[at + 1..])
+
+  prove letters[..at + 1] == letters[..at] + [letters[at]]
+  prove letters == letters[..at + 1] + letters[at + 1..]
+}
