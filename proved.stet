@@ -3,23 +3,32 @@
 
 import unicode
 import ./src/alphabet { Alphabet, only_one_order }
+import ./src/bracket_meaning { original_of }
 import ./src/bracket_round_trip { bracketed }
+import ./src/meaning { source_of }
 import ./src/passage_rules
 import ./src/passages
 import ./src/rules {
   characters_of, have_same_rows, is_in_word_of_capitals, is_passed_over, is_repeated, replaced,
   usual, without_marks,
 }
+import ./src/sign_rules
 import ./translit { Passage, Reversible, Table }
 
 // Whatever a converter writes, it restores without failing, and the result is the original.
 pub fn there_and_back(converter: Reversible, text: Str) -> Text? {
   claim succeeds and (result is none or result == text)
-  claim succeeds
-    and (result is none) == any letter in text.char_list() { not converter.accepts(letter) }
+  claim succeeds and (result is none) == not converter.accepts_all(text.char_list())
 
   output = converter.convert(text) catch _ { return none }
   restored = converter.restore(output)
+  spec reading = match converter.foreign {
+    some(foreign) => original_of(converter.book, foreign, output.char_list())
+    none => source_of(converter.book, output.char_list())
+  }
+
+  proof sign_rules.lowered_stays(converter.signs, text.char_list())
+  proof sign_rules.cases_come_back(converter.signs, text.char_list(), reading)
   proof utf8_back(restored, text)
   restored
 }
@@ -29,7 +38,7 @@ pub fn there_and_back(converter: Reversible, text: Str) -> Text? {
 pub fn brackets_hold_the_passages(converter: Reversible, text: Str) -> ProofOnly<Bool> {
   spec letters = text.char_list()
 
-  claim succeeds == every letter in letters { converter.accepts(letter) }
+  claim succeeds == converter.accepts_all(letters)
   claim if succeeds { result }
 
   output = converter.convert(text)
@@ -106,7 +115,7 @@ pub fn restores_as_before(
       after.book,
       foreign,
       text.char_list(),
-      source.char_list(),
+      source_of(before.book, text.char_list()),
     )
   }
 

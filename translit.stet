@@ -9,7 +9,7 @@ must terminate
 import ./src/alphabet { Alphabet }
 import ./src/ambiguity
 import ./src/bracket_meaning { is_restorable, original_of, restores_up_to }
-import ./src/bracket_round_trip { bracketed, restores_as, stored_from, texts_at }
+import ./src/bracket_round_trip { bracketed, restores_like, stored_from, texts_at }
 import ./src/brackets
 import ./src/clashes { has_false_clash }
 import ./src/codebook { Codebook }
@@ -19,10 +19,11 @@ import ./src/passage_rules { describe_all }
 import ./src/passages
 import ./src/problems
 import ./src/reading
-import ./src/round_trip { can_read_back, reads_as, spells, stripped }
+import ./src/round_trip { can_read_back, reads_all_lowered, reads_as, spells, stripped }
 import ./src/rules { characters_of, is_repeated }
 import ./src/sardinas_patterson
 import ./src/separators
+import ./src/sign_rules { are_signs_of, is_misplaced, lowered, lowered_letter, recased }
 import ./src/signs { Signs }
 
 pub type RepeatedLetter = problems.RepeatedLetter
@@ -48,7 +49,7 @@ pub type Reversible {
   // The alphabet spells these signs' capitals too, and the book reads them as the small signs.
   internal readonly signs: Signs = Signs.empty(),
 }
-  claim @book.reads_all(@alphabet) and @book.reads_only(@alphabet, @separator)
+  claim reads_all_lowered(@book, @alphabet, @signs) and @book.reads_only(@alphabet, @separator)
   claim can_read_back(@book, @separator)
   claim if @foreign is some(foreign) {
     foreign.goes_with(@alphabet) and foreign.has_clear_brackets(@book)
@@ -145,6 +146,7 @@ pub fn Table.reversible(self, separator: Char? = none) -> Reversible
     identical(result.alphabet, @alphabet)
       and result.separator == separator
       and result.foreign is none
+      and result.signs.is_empty()
   }
 
   var book = Codebook.of(@alphabet) catch clash { fail ambiguity.report(@alphabet, clash) }
@@ -216,11 +218,42 @@ pub fn Reversible.with_foreign(self, characters: Str, opening: Char, closing: Ch
 // Returns a converter that also stores the capital of a sign, such as Ь, where it's among capitals.
 // It's written as the sign is, so a small sign in such a place is missing from then on.
 pub fn Reversible.with_sign_capitals(self) -> Reversible {
+  claim identical(result.book, @book) and result.separator == @separator
+  claim if @signs.is_empty() {
+    are_signs_of(result.signs, @alphabet)
+      and identical(result.alphabet.all_caps, @alphabet.all_caps)
+      and every letter: Char {
+        result.alphabet.spellings.get(letter)
+          == @alphabet.spellings.get(lowered_letter(result.signs, letter))
+      }
+  } else {
+    identical(result, self)
+  }
+
+  claim if @foreign is some(earlier) {
+    result.foreign is some(foreign)
+      and foreign.opening == earlier.opening
+      and foreign.closing == earlier.closing
+      and every character: Char {
+        foreign.has(character) == (earlier.has(character) and not result.alphabet.covers(character))
+      }
+  } else {
+    result.foreign is none
+  }
+
   if not @signs.is_empty() { return self }
 
   signs = Signs.of(@alphabet)
   var alphabet = @alphabet
   alphabet.spell_as_small(signs.capitals)
+  prove reads_all_lowered(@book, alphabet, signs)
+  prove @book.reads_only(alphabet, @separator)
+
+  // A plain character is in a replacement, so it still can't be a bracket.
+  prove every c: Char {
+    if alphabet.spellings.get(c) == [c] { @book.has_character(c) }
+  }
+
   foreign = @foreign.map(earlier => earlier.for_alphabet(alphabet))
   Reversible { ..self, alphabet, foreign, signs }
 }
@@ -230,6 +263,19 @@ internal spec fn Reversible.accepts(self, letter: Char) -> Bool {
   @alphabet.covers(letter) or (@foreign is some(foreign) and foreign.has(letter))
 }
 
+// The letter is accepted, and if it's a sign or a sign's capital, its case is right for its place.
+internal spec fn Reversible.accepts_at(self, letters: [Char], at: Int) -> Bool {
+  0 <= at < letters.size and @accepts(letters[at]) and not is_misplaced(@signs, letters, at)
+}
+
+internal spec fn Reversible.accepts_all(self, letters: [Char]) -> Bool {
+  claim if @signs.is_empty() {
+    result == every letter in letters { @accepts(letter) }
+  }
+
+  every at in 0..letters.size { @accepts_at(letters, at) }
+}
+
 fn Reversible.can_convert(self, letter: Char) -> Bool {
   claim result == @accepts(letter)
 
@@ -237,7 +283,17 @@ fn Reversible.can_convert(self, letter: Char) -> Bool {
 }
 
 fn Reversible.check_source(self, letters: [Char]) fails Missing {
+  claim succeeds == @accepts_all(letters)
+  claim if fails missing {
+    missing.is_exact(letters, (at, _) => @accepts_at(letters, at))
+  }
+
   if @signs.is_empty() {
+    proof filter_same(
+      range_list(0, letters.size),
+      at => not @can_convert(letters[at]),
+      at => not @accepts_at(letters, at),
+    )
     problems.check_known(letters, (_, letter) => @can_convert(letter))
   } else {
     // A sign can only be stored in the case that `restore` would give it.
@@ -254,12 +310,14 @@ fn Reversible.check_source(self, letters: [Char]) fails Missing {
 pub fn Reversible.convert(self, text: Str) -> Text fails Missing {
   spec plain = @alphabet.written(text.char_list())
 
-  claim succeeds == every letter in text.char_list() { @accepts(letter) }
+  claim succeeds == @accepts_all(text.char_list())
   claim if fails missing {
-    missing.is_exact(text.char_list(), (_, letter) => @accepts(letter))
+    missing.is_exact(text.char_list(), (at, _) => @accepts_at(text.char_list(), at))
   }
 
-  claim if succeeds and @foreign is none { reads_as(@book, result.char_list(), text.char_list()) }
+  claim if succeeds and @foreign is none {
+    reads_as(@book, result.char_list(), lowered(@signs, text.char_list()))
+  }
 
   // Separators go just where letters run together, and the rest is what `convert_one_way` writes.
   claim if succeeds and @foreign is none {
@@ -277,7 +335,7 @@ pub fn Reversible.convert(self, text: Str) -> Text fails Missing {
     output = result.char_list()
     spans = passages.find(foreign, source)
     output == stored_from(@alphabet, @book, @separator, foreign, source, spans, 0)
-      and restores_as(@book, foreign, output, source)
+      and restores_like(@book, foreign, @signs, output, source)
       and bracketed(foreign, output) == texts_at(source, spans)
   }
 
@@ -288,6 +346,7 @@ pub fn Reversible.convert(self, text: Str) -> Text fails Missing {
     spec spans = passages.find(foreign, letters)
     proof bracket_round_trip.stored_reads_back(
       @alphabet,
+      @signs,
       @book,
       @separator,
       foreign,
@@ -299,16 +358,16 @@ pub fn Reversible.convert(self, text: Str) -> Text fails Missing {
   }
 
   spellings = @alphabet.spell_each(letters)
-  prove spells(@book, spellings, letters)
-  proof round_trip.stretch_reads_back(@book, spellings, letters, @separator)
+  prove spells(@book, spellings, lowered(@signs, letters))
+  proof round_trip.stretch_reads_back(@book, spellings, lowered(@signs, letters), @separator)
   Text.from_chars(separators.join(@book, spellings, @separator))
 }
 
 // Lists, in order, the passages that `convert` would put between brackets, or fails as it would.
 pub fn Reversible.passages(self, text: Str) -> List<Passage> fails Missing {
-  claim succeeds == every letter in text.char_list() { @accepts(letter) }
+  claim succeeds == @accepts_all(text.char_list())
   claim if fails missing {
-    missing.is_exact(text.char_list(), (_, letter) => @accepts(letter))
+    missing.is_exact(text.char_list(), (at, _) => @accepts_at(text.char_list(), at))
   }
 
   claim if succeeds {
@@ -341,7 +400,9 @@ pub fn Reversible.restore(self, text: Str) -> Text fails Missing | Unreadable {
 
   claim if @foreign is none {
     succeeds == is_readable(@book, text.char_list())
-      and (if succeeds { result.char_list() == source_of(@book, text.char_list()) })
+      and (if succeeds {
+        result.char_list() == recased(@signs, source_of(@book, text.char_list()))
+      })
       and if fails Unreadable(unreadable) {
         reads_up_to(@book, text.char_list(), unreadable.position)
       }
@@ -350,7 +411,7 @@ pub fn Reversible.restore(self, text: Str) -> Text fails Missing | Unreadable {
   claim if @foreign is some(foreign) {
     succeeds == is_restorable(@book, foreign, text.char_list())
       and (if succeeds {
-        result.char_list() == original_of(@book, foreign, text.char_list())
+        result.char_list() == recased(@signs, original_of(@book, foreign, text.char_list()))
       })
       and if fails Unreadable(unreadable) {
         restores_up_to(@book, foreign, text.char_list(), unreadable.position)

@@ -176,7 +176,18 @@ pub fn Alphabet.spell_as_small(edit self, added: Set<Char>) {
     @covers(unicode.lower_char(capital)) and not @covers(capital)
   }
 
+  claim every letter: Char {
+    @spellings.get(letter)
+      == (old @spellings).get(if added.has(letter) { unicode.lower_char(letter) } else { letter })
+  }
+
   for capital in added {
+    invariant every letter: Char {
+      is_done = added.has(letter) and not _rest.has(letter)
+      @spellings.get(letter)
+        == (old @spellings).get(if is_done { unicode.lower_char(letter) } else { letter })
+    }
+
     @spellings[capital] = @spellings[unicode.lower_char(capital)]
   }
 }

@@ -7,7 +7,9 @@ import ./foreign { Foreign }
 import ./meaning { is_readable, source_of }
 import ./passage_rules { are_passages, stretch_end, stretch_start }
 import ./passages { Span }
-import ./round_trip { can_read_back, reads_as, stretch_of }
+import ./round_trip { can_read_back, reads_all_lowered, reads_as, stretch_of }
+import ./sign_rules { lowered }
+import ./signs { Signs }
 
 pub spec fn between<T: Exact>(items: [T], start: Int, end: Int) -> [T] {
   if 0 <= start <= end <= items.size { items[start..end] } else { [] }
@@ -50,8 +52,21 @@ pub spec fn restores_as(book: Codebook, foreign: Foreign, text: [Char], letters:
   is_restorable(book, foreign, text) and original_of(book, foreign, text) == letters
 }
 
+// The text is read as these letters, but for the cases of their signs.
+pub spec fn restores_like(
+  book: Codebook,
+  foreign: Foreign,
+  signs: Signs,
+  text: [Char],
+  letters: [Char],
+) -> Bool {
+  is_restorable(book, foreign, text)
+    and lowered(signs, original_of(book, foreign, text)) == lowered(signs, letters)
+}
+
 pub proof fn stored_reads_back(
   alphabet: Alphabet,
+  signs: Signs,
   book: Codebook,
   separator: Char?,
   foreign: Foreign,
@@ -61,25 +76,29 @@ pub proof fn stored_reads_back(
 ) {
   spec text = stored_from(alphabet, book, separator, foreign, letters, spans, i)
 
-  require book.reads_all(alphabet), can_read_back(book, separator), foreign.has_clear_brackets(book)
+  require reads_all_lowered(book, alphabet, signs)
+  require can_read_back(book, separator), foreign.has_clear_brackets(book)
   require every letter in letters { alphabet.covers(letter) or foreign.has(letter) }
   require are_passages(foreign, letters, spans), 0 <= i <= spans.size
   decreases spans.size - i
 
-  claim restores_as(book, foreign, text, letters[stretch_start(spans, i)..])
+  claim restores_like(book, foreign, signs, text, letters[stretch_start(spans, i)..])
   claim bracketed(foreign, text) == texts_at(letters, spans[i..])
 
   (start, end) = (stretch_start(spans, i), stretch_end(letters, spans, i))
   spellings = between(alphabet.written_each(letters), start, end)
   stretch = stretch_of(book, spellings, separator)
-  round_trip.stretch_reads_back(book, spellings, letters[start..end], separator)
+  source = lowered(signs, letters[start..end])
+  sign_rules.lowered_stays(signs, letters[start..end])
+  round_trip.stretch_reads_back(book, spellings, source, separator)
   if i == spans.size {
-    stretch_is_restored(book, foreign, stretch, letters[start..end])
+    stretch_is_restored(book, foreign, stretch, source)
   } else {
     passage = letters[end..spans[i].end]
     rest = stored_from(alphabet, book, separator, foreign, letters, spans, i + 1)
-    stored_reads_back(alphabet, book, separator, foreign, letters, spans, i + 1)
+    stored_reads_back(alphabet, signs, book, separator, foreign, letters, spans, i + 1)
     passage_is_restored(book, foreign, stretch, passage, rest)
+    prove letters[start..] == letters[start..end] + passage + letters[spans[i].end..]
   }
 }
 

@@ -20,7 +20,7 @@ pub fn write(
   letters: [Char],
 ) -> List<Char> {
   proved require every letter in letters { alphabet.covers(letter) or foreign.has(letter) }
-  proved require book.reads_all(alphabet)
+  proved require every _, spelling in alphabet.spellings { spelling.size > 0 }
   claim result
     == stored_from(alphabet, book, separator, foreign, letters, passages.find(foreign, letters), 0)
 

@@ -24,6 +24,9 @@ pub fn Foreign.new(alphabet: Alphabet, listed: [Char], opening: Char, closing: C
 
 // Leaves out the characters that the alphabet has come to cover.
 pub fn Foreign.for_alphabet(self, alphabet: Alphabet) -> Foreign {
+  claim every c: Char { result.has(c) == (@has(c) and not alphabet.covers(c)) }
+  claim result.goes_with(alphabet) and result.opening == @opening and result.closing == @closing
+
   Foreign(alphabet, @characters.keys(), @opening, @closing)
 }
 

@@ -6,11 +6,23 @@ import ./meaning {
   AnyText, can_start, collide, first_size, is_crossed, is_one_to_one, is_readable, is_unambiguous,
   separated, source_of,
 }
+import ./sign_rules { lowered_letter }
+import ./signs { Signs }
 
 // Each spelling is read as the letter in the same place.
 pub spec fn spells(book: Codebook, spellings: [[Char]], letters: [Char]) -> Bool {
   spellings.size == letters.size
     and every i in 0..letters.size { book.reads(spellings[i], letters[i]) }
+}
+
+// Every spelling of every letter is read as that letter, or as its sign if it's a sign's capital.
+pub spec fn reads_all_lowered(book: Codebook, alphabet: Alphabet, signs: Signs) -> Bool {
+  (every letter, spelling in alphabet.spellings {
+    book.reads(spelling, lowered_letter(signs, letter))
+  })
+    and every letter, spelling in alphabet.all_caps {
+      book.reads(spelling, lowered_letter(signs, letter))
+    }
 }
 
 pub spec fn joined(spellings: [[Char]]) -> [Char] { spellings.flat_map(spelling => spelling) }

@@ -76,6 +76,10 @@ pub spec fn recased(signs: Signs, letters: [Char]) -> [Char] {
   range_list(0, letters.size).map(at => recased_at(signs, letters, at, letters[at]))
 }
 
+pub proof fn lowered_stays(signs: Signs, letters: [Char]) {
+  claim lowered(signs, lowered(signs, letters)) == lowered(signs, letters)
+}
+
 // If no sign of a source is misplaced, then their cases can be worked out from the rest of it.
 pub proof fn cases_come_back(signs: Signs, source: [Char], read: [Char]) {
   require lowered(signs, read) == lowered(signs, source)
