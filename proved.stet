@@ -12,7 +12,7 @@ import ./src/rules {
   characters_of, have_same_rows, is_in_word_of_capitals, is_passed_over, is_repeated, replaced,
   usual, without_marks,
 }
-import ./src/sign_rules
+import ./src/sign_rules { is_among_capitals, is_sign_capital_in, is_sign_in }
 import ./translit { Passage, Reversible, Table }
 
 // Whatever a converter writes, it restores without failing, and the result is the original.
@@ -122,6 +122,51 @@ pub fn restores_as_before(
   again = after.restore(text) catch _ { return false }
   proof utf8_back(again, source)
   again == source
+}
+
+// Once a converter is asked, it takes a sign's capital just among capitals, and writes it with the
+// sign's replacement. It takes a small sign just elsewhere, and other letters as it did before.
+pub fn writes_capitals_as_signs(before: Reversible, letters: [Char], at: Size) -> ProofOnly<Bool> {
+  proved require before.signs.is_empty() and at < letters.size
+  claim result
+
+  after = before.with_sign_capitals()
+  letter = letters[at]
+  spec is_accepted_here = after.accepts_at(letters, at)
+  spec is_among = is_among_capitals(after.signs, letters, at)
+  spec written = after.alphabet.written_at(letters, at)
+  proof_only(
+    if is_sign_capital_in(before.alphabet, letter) {
+      is_accepted_here == is_among
+        and before.alphabet.spellings.get(unicode.lower_char(letter)) == written
+    } else {
+      is_accepted_here
+          == (before.accepts(letter) and not (is_among and is_sign_in(before.alphabet, letter)))
+        and written == before.alphabet.written_at(letters, at)
+    },
+  )
+}
+
+// Whichever is asked for first, the same characters are foreign, and none is a sign's capital.
+pub fn is_foreign_either_way(
+  before: Reversible,
+  listed: Str,
+  opening: Char,
+  closing: Char,
+  c: Char,
+) -> ProofOnly<Bool> {
+  proved require before.signs.is_empty()
+  claim if succeeds { result }
+
+  asked_last = before.with_foreign(listed, opening, closing).with_sign_capitals()
+  asked_first = before.with_sign_capitals().with_foreign(listed, opening, closing)
+  spec is_foreign = characters_of(listed).has(c)
+    and not before.alphabet.covers(c)
+    and not is_sign_capital_in(before.alphabet, c)
+  proof_only(
+    (asked_last.foreign is some(one) and one.has(c) == is_foreign)
+      and (asked_first.foreign is some(other) and other.has(c) == is_foreign),
+  )
 }
 
 // A table converts a text just if its rows cover it, and then each letter is replaced as they say.
