@@ -2,7 +2,8 @@
 
 A Stet package that converts between alphabets by your table, and back again. It checks whether the
 table's output can be read back, shows two sources that collide if it can't, and puts a separator
-between letters that would run together. Foreign passages can be stored between brackets.
+between letters that would run together. Foreign passages can be stored between brackets, and Ь and
+Ъ in headings of capitals.
 
 Add it with `stet add DIR scope/translit`, and run the demo with `stet run demo/main.stet`.
 
@@ -38,6 +39,7 @@ fn main() {
 | `table.reversible()` | Returns a converter, if the table has no ambiguity | `Ambiguity` |
 | `table.reversible(separator)` | Returns a converter, if no replacement is empty, shared by two letters, or has the separator in it | `Ambiguity`, `SeparatorInUse` |
 | `converter.with_foreign(characters, opening, closing)` | Returns a converter that also copies passages of those characters, between the two brackets | `Conflict` |
+| `converter.with_sign_capitals()` | Returns a converter that also stores capitals such as Ь and Ъ, where they're among capitals | |
 | `converter.convert(text)` | Converts a text so that it can be restored | `Missing` |
 | `converter.restore(text)` | Gives back the original | `Missing`, `Unreadable` |
 | `converter.passages(text)` | Lists a source's foreign passages, each with its `position`, `text` and `is_attached` | `Missing` |
@@ -45,8 +47,9 @@ fn main() {
 - **Missing characters.** `Missing.characters` lists all of them with their positions, which count
   characters (not bytes) from 0. Spaces, digits and punctuation need a row or a place in `keep`.
 - **Capitals.** The row ж → zh also gives Жук → Zhuk and ЖУК → ZHUK. A capital's own row wins. If a
-  replacement can't show a capital, as with ь → ', that capital is missing until you give it a row.
-  Apostrophes and combining marks don't break a word of capitals, so ДАР'Я gives DAR'YA.
+  replacement can't show a capital, as with ь → ', that capital is missing until you give it a row
+  or ask for signs' capitals. Apostrophes and combining marks don't break a word of capitals, so
+  ДАР'Я gives DAR'YA.
 - **Separators.** One goes between two letters if some other reading of the text would run across
   them. A long replacement is always read whole, so "sh" is ш and "s·h" is сх.
 - **Changing a table.** Restore a text with the rows, `all_caps` and separator that converted it.
@@ -80,6 +83,35 @@ fn main() {
 - **Stored text.** Turning this on changes nothing that converted or restored before. Once passages
   are stored, keep the same brackets, and don't take characters off the list.
 
+## Ь and Ъ in headings of capitals
+```stet
+import scope/translit
+
+fn main() {
+  rows: List<(Char, Str)> = [('о', "o"), ('б', "b"), ('ш', "sh"), ('ю', "yu"), ('ь', "ʹ")]
+  converter = translit.Table(rows, keep: " ,").reversible().with_sign_capitals()
+
+  stored = converter.convert("Обь, ОБЬ, ШЬЮ")
+  Console.print(stored)  // Obʹ, OBʹ, SHʹYU
+  Console.print(converter.restore(stored))  // Обь, ОБЬ, ШЬЮ
+
+  _ = converter.convert("обЬ, ОБь") catch missing {
+    Console.print("{missing}")  // missing from the table: "Ь" (U+042C) at 2, "ь" (U+044C) at 7
+    return
+  }
+}
+```
+
+- **Signs.** A small letter is a *sign* if its replacement has no letter with case, and the table
+  doesn't cover its capital. That capital is written just as the sign is, as the standards do.
+- **Among capitals.** A sign's capital is stored, and restored, where a capital comes before it and
+  no small letter comes next. Anywhere else it's missing. NOTES.md has the exact rules.
+- **A small sign among capitals is missing,** as in "ОБь" or a lone "Вь", since it would come back
+  as a capital. If you need those, give the capital a row of its own.
+- **Foreign passages.** Ask for the two in either order. A sign's capital is never foreign.
+- **Stored text.** Restore a text as it was converted, asked or not. Otherwise an "ОБь" that you
+  stored before asking comes back as "ОБЬ", with no error, and a passage that holds Ь is refused.
+
 ## When a table has no all caps
 A *false clash* is two texts that would collide only with "ZH" written for "Zh", or the other way
 round. If two texts really collide, a table keeps its all caps and is ambiguous, whatever false
@@ -101,7 +133,8 @@ don't otherwise use, such as ① → # and ② → ##.
 ## What's proved
 - **The round trip.** For every table that's accepted as reversible, with or without a separator or
   all caps, `convert` succeeds on any text of covered and foreign characters, and `restore` then
-  gives the original (proved.stet).
+  gives the original (proved.stet). Once you've asked for signs' capitals, that takes in those that
+  are among capitals, and leaves out small signs there. Whatever is converted is restored.
 - **Your rows.** A table covers just the letters that have a row or are kept, and the capitals that
   those rows give. Each letter is replaced as its row says. A table is refused just if it gives
   some letter two different replacements, and `RepeatedLetter` names such a letter.
@@ -119,22 +152,29 @@ don't otherwise use, such as ① → # and ② → ##.
 - **Separators.** `convert` puts one between two letters exactly where some reading of the
   unseparated text has a replacement lying across the boundary. Without them, its output is that of
   `convert_one_way`. If there are passages, each stretch outside them is separated as if it stood
-  alone, and its capitals are spelled by the whole source.
+  alone, and its capitals are spelled by the whole source. Signs' capitals, which `convert_one_way`
+  doesn't take, are separated by the same rule.
 - **Missing characters.** Converting, or listing passages, fails exactly when the text has a
   character that's neither covered nor foreign, and the failure lists each such character once, in
-  order, with its position. `restore` does the same for characters that aren't the separator, a
-  bracket, foreign or in any replacement.
+  order, with its position. Once you've asked, a sign or its capital is missing just where it's in
+  the wrong case for its place. `restore` lists in the same way the characters that aren't the
+  separator, a bracket, foreign or in any replacement.
 - **Unreadable text.** `restore` succeeds just if the text is made of replacements, separators and
   closed passages of foreign and plain characters. The position in `Unreadable` is the furthest that
   any reading gets, with a passage as one piece.
 - **Refusing brackets.** `with_foreign` succeeds just if neither bracket is the separator, foreign
   or in a replacement, and the separator isn't foreign. A `Conflict` names a character at fault,
-  with a reason that's true of it. The foreign characters are just those listed and not covered.
+  with a reason that's true of it. The foreign characters are just those listed and not covered,
+  less any signs' capitals that you ask for, before or after.
 - **Passages.** Where each begins and ends, and whether it's attached, follow the rules in NOTES.md,
   which src/passage_rules.stet states apart from the code. Every foreign character is in a listed
   passage, and the brackets hold exactly those passages, in order.
 - **Stored text.** A text that converted or restored with no foreign characters gives the same
   answer after `with_foreign`.
+- **Signs' capitals.** Which letters are signs, and when one is among capitals, follow the rules in
+  NOTES.md, which src/sign_rules.stet states apart from the code. A sign's capital among capitals is
+  written with the sign's replacement, and other letters are spelled by the same rules as before.
+  `restore` gives the capital for just those signs that it reads among capitals.
 - **No call panics, and every call ends,** unless it runs out of memory.
 
 The proofs take Stet's standard library as given, and its `unicode` package for which characters are
@@ -144,7 +184,7 @@ capitals, and of what, and which are letters or marks.
 - That a table whose clashes are all false does lose its all caps. Generated tables that mix cases
   or keep capitals are compared with a model.
 - That the rules for capitals make sense in every script. Each small or capital letter of Unicode is
-  tried, as a letter and at the start of a replacement.
+  tried, as a letter, as a sign and at the start of a replacement.
 - Which pair is shown when a table has several ambiguities, which `Conflict` is given when there are
   several, and the wording of messages.
 
@@ -154,4 +194,5 @@ and 4 s with a table of emoji names. The ambiguity test can be quadratic in the 
 3 s for 70,000 rows. `Table`, `ambiguity()` and `reversible()` may each run it. If the first
 clash that it finds is false, a second search follows, which has taken up to 3 s more at that size.
 With foreign characters, converting, restoring and listing have each taken up to about 0.1 s for a
-million characters, even where every other one is a passage.
+million characters, even where every other one is a passage. Asking for signs' capitals has added
+about 0.02 s for a million characters, however long the runs of signs.

@@ -55,4 +55,8 @@ fn main() {
   with_numerals = converter.with_foreign("IVXLCDM", '{', '}')
   title = with_numerals.convert("Россия в XIX-XX веках")
   Console.print("{title} -> {with_numerals.restore(title)}")
+
+  with_signs = converter.with_sign_capitals()
+  heading = with_signs.convert("ГОРЬКИЙ, Максим")
+  Console.print("{heading} -> {with_signs.restore(heading)}")
 }
