@@ -86,9 +86,7 @@ pub proof fn cases_come_back(signs: Signs, source: [Char], read: [Char]) {
   require every at in 0..source.size { not is_misplaced(signs, source, at) }
   claim recased(signs, read) == source
 
-  prove read.size == source.size
   prove every at in 0..source.size { recased(signs, read)[at] == source[at] } by {
-    prove lowered(signs, read)[at] == lowered(signs, source)[at]
     same_neighbors(signs, source[..at], read[..at])
     same_neighbors(signs, source[at + 1..], read[at + 1..])
   }
@@ -99,13 +97,7 @@ proof fn same_neighbors(signs: Signs, a: [Char], b: [Char]) {
   decreases a.size
   claim neighbors_in(signs, a) == neighbors_in(signs, b)
 
-  prove a.size == b.size
-
-  if a.size > 0 {
-    prove lowered(signs, a)[0] == lowered(signs, b)[0]
-    same_neighbors(signs, a[1..], b[1..])
-    prove a == [a[0]] + a[1..] and b == [b[0]] + b[1..]
-  }
+  if a.size > 0 { same_neighbors(signs, a[1..], b[1..]) }
 }
 
 pub proof fn neighbors_around(signs: Signs, letters: [Char], at: Int) {
@@ -114,7 +106,4 @@ pub proof fn neighbors_around(signs: Signs, letters: [Char], at: Int) {
     == neighbors_in(signs, letters[..at]) + neighbors_in(signs, [letters[at]])
   claim neighbors_in(signs, letters)
     == neighbors_in(signs, letters[..at + 1]) + neighbors_in(signs, letters[at + 1..])
-
-  prove letters[..at + 1] == letters[..at] + [letters[at]]
-  prove letters == letters[..at + 1] + letters[at + 1..]
 }
