@@ -131,51 +131,58 @@ caps and now loses them. To read its old text, add two rows that collide and who
 don't otherwise use, such as ① → # and ② → ##.
 
 ## What's proved
-- **The round trip.** For every table that's accepted as reversible, with or without a separator or
-  all caps, `convert` succeeds on any text of covered and foreign characters, and `restore` then
-  gives the original (proved.stet). Once you've asked for signs' capitals, that takes in those that
-  are among capitals, and leaves out small signs there. Whatever is converted is restored.
+- **The round trip.** A converter converts any text that has no missing characters, and the same
+  converter restores the original. That holds with or without a separator, all caps, foreign
+  passages and signs' capitals. Nothing checks that you restore with the same converter, and another
+  may give a different text with no error.
+- **Missing characters.** Converting, or listing passages, fails exactly when a character is
+  missing, and the failure gives every place where one is, in order. A character is missing if it's
+  neither covered nor foreign. After `with_sign_capitals`, signs go by where they stand: among
+  capitals, Ь is accepted and ь is missing, even in "Дь." or "Въ", and elsewhere it's the other way
+  round. `restore` lists in the same way the characters that aren't the separator, a bracket,
+  foreign or in any replacement.
 - **Your rows.** A table covers just the letters that have a row or are kept, and the capitals that
-  those rows give. Each letter is replaced as its row says. A table is refused just if it gives
-  some letter two different replacements, and `RepeatedLetter` names such a letter.
-  The same rows and kept characters make the same table, in any order.
+  those rows give. Each letter is replaced as its row says. `Table` fails exactly when some letter
+  has two different replacements, and `RepeatedLetter` names such a letter. The same rows and kept
+  characters make the same table, in any order.
 - **Capitals.** Which capitals a row gives, how each is spelled, and where "ZH" takes the place of
-  "Zh", all follow the rules in NOTES.md, which src/rules.stet states apart from the code. A table
-  has either all of its all-caps spellings or none. It has none if you ask for that. Otherwise it
-  does without them only if it has a false clash and no two texts, of any length, really collide
-  with all caps. Where it has them, it uses them throughout a word of two or more capitals, wherever
-  that word's apostrophes and marks are.
-- **Ambiguities.** `ambiguity()` is none just if no two texts convert alike, and `reversible()`
-  accepts just those tables. The two sources of any `Ambiguity` differ, and both give its output.
-- **Refusing a separator.** `reversible(separator)` succeeds just if no replacement is empty, shared
-  by two letters, or has the separator in it. That counts the capitals' replacements too.
+  "Zh", all follow the rules in NOTES.md. A table with all caps uses them throughout a word of two or
+  more capitals, wherever that word's apostrophes and marks are. But only a small letter's row gives
+  an all-caps spelling, so Ж → Zh stays "Zh" unless the table has ж → zh too.
+- **Doing without all caps.** A table has either all of its all-caps spellings or none. It has none
+  if you pass `all_caps: false`. Otherwise it loses them only if it has a false clash and no two
+  texts, of any length, really collide with all caps.
+- **Ambiguities.** `ambiguity()` is none exactly when no two texts get the same output from
+  `convert_one_way`, and `reversible()` accepts just those tables. The two sources of any `Ambiguity`
+  differ, and both give its output.
+- **Refusing a separator.** `reversible(separator)` succeeds exactly when no replacement is empty,
+  shared by two letters, or has the separator in it.
 - **Separators.** `convert` puts one between two letters exactly where some reading of the
-  unseparated text has a replacement lying across the boundary. Without them, its output is that of
-  `convert_one_way`. If there are passages, each stretch outside them is separated as if it stood
-  alone, and its capitals are spelled by the whole source. Signs' capitals, which `convert_one_way`
-  doesn't take, are separated by the same rule.
-- **Missing characters.** Converting, or listing passages, fails exactly when the text has a
-  character that's neither covered nor foreign, and the failure lists each such character once, in
-  order, with its position. Once you've asked, a sign or its capital is missing just where it's in
-  the wrong case for its place. `restore` lists in the same way the characters that aren't the
-  separator, a bracket, foreign or in any replacement.
-- **Unreadable text.** `restore` succeeds just if the text is made of replacements, separators and
-  closed passages of foreign and plain characters. The position in `Unreadable` is the furthest that
-  any reading gets, with a passage as one piece.
-- **Refusing brackets.** `with_foreign` succeeds just if neither bracket is the separator, foreign
-  or in a replacement, and the separator isn't foreign. A `Conflict` names a character at fault,
-  with a reason that's true of it. The foreign characters are just those listed and not covered,
-  less any signs' capitals that you ask for, before or after.
-- **Passages.** Where each begins and ends, and whether it's attached, follow the rules in NOTES.md,
-  which src/passage_rules.stet states apart from the code. Every foreign character is in a listed
-  passage, and the brackets hold exactly those passages, in order.
-- **Stored text.** A text that converted or restored with no foreign characters gives the same
-  answer after `with_foreign`.
+  unseparated text has a replacement lying across the boundary. Apart from separators, passages and
+  signs' capitals, it writes what `convert_one_way` does. Each stretch outside the passages is
+  separated as if it stood alone, though a foreign neighbor still counts in choosing "Zh" or "ZH".
+- **Unreadable text.** `restore` succeeds exactly when the text is made of replacements, separators
+  and closed passages. A passage may hold foreign characters, and any that the table replaces with
+  themselves. The position in `Unreadable` is the furthest that any reading gets, so a bad passage
+  is reported at its opening bracket.
+- **Refusing brackets.** `with_foreign` succeeds exactly when neither bracket is the separator,
+  foreign or in a replacement, and the separator isn't foreign. A `Conflict` names a character at
+  fault, with a reason that's true of it.
+- **Passages.** The foreign characters are just those in your latest list that aren't covered. Where
+  each passage begins and ends, and whether it's attached, follow the rules in NOTES.md. Every
+  foreign character is in a listed passage, and the brackets hold exactly those passages, in order.
+- **Stored text.** A text that converted or restored before your first `with_foreign` gives the same
+  answer after it. That doesn't hold for a second call, whose list and brackets replace the first's,
+  or for `with_sign_capitals`.
 - **Signs' capitals.** Which letters are signs, and when one is among capitals, follow the rules in
-  NOTES.md, which src/sign_rules.stet states apart from the code. A sign's capital among capitals is
-  written with the sign's replacement, and other letters are spelled by the same rules as before.
+  NOTES.md. After `with_sign_capitals`, a sign's capital is never foreign, and among capitals it's
+  written with the sign's replacement. Other letters are spelled by the same rules as before.
   `restore` gives the capital for just those signs that it reads among capitals.
 - **No call panics, and every call ends,** unless it runs out of memory.
+
+Throughout, the replacements include those of capitals and kept characters. The main claims are in
+translit.stet and proved.stet. The rules from NOTES.md are stated apart from the code, in
+src/rules.stet, src/passage_rules.stet and src/sign_rules.stet.
 
 The proofs take Stet's standard library as given, and its `unicode` package for which characters are
 capitals, and of what, and which are letters or marks.
