@@ -14,6 +14,17 @@ test "a letter that is dropped is shown beside the empty text" {
   expect Table([('ь', "")]).ambiguity() == Ambiguity { first: "ь", second: "", output: "" }
 }
 
+test "a dropped letter is shown ahead of two letters with one replacement" {
+  rows: List<(Char, Str)> = [('и', "i"), ('й', "i")]
+  expect Table(rows).ambiguity() == Ambiguity { first: "и", second: "й", output: "i" }
+
+  dropped: Char = each('ь', 'Ь')
+  table = Table(rows + [(dropped, "")])
+  expected = Ambiguity { first: "{dropped}", second: "", output: "" }
+  expect table.ambiguity() == expected
+  expect table.reversible(each(none, some('·'))) fails Ambiguity(found) and found == expected
+}
+
 test "a kept character can clash with a replacement" {
   expect Table([('ь', "'")], keep: "'").ambiguity()
     == Ambiguity { first: "ь", second: "'", output: "'" }
