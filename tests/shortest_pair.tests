@@ -1,0 +1,64 @@
+// The pair that's shown has as few letters as any two sources that convert alike.
+
+import translit { Ambiguity, Table }
+import ./samples { texts_of }
+
+// Pairs with more letters than this between them aren't tried.
+const most_letters = 4
+
+// The fewest letters that two sources with one output have between them.
+fn fewest_letters(table: Table, candidates: Str) -> Int? {
+  letters = candidates.char_list().filter(letter => is_covered(table, letter))
+  var shortest = Map<Text, Int>(), totals = List<Int>()
+  for source in texts_of(Text.from_chars(letters), most_letters - 1) {
+    output = table.convert_one_way(source)
+    if shortest.get(output) is some(other) {
+      totals.push(other + source.char_count())
+    } else {
+      shortest[output] = source.char_count()
+    }
+  }
+
+  totals.filter(total => total <= most_letters).min()
+}
+
+fn is_covered(table: Table, letter: Char) -> Bool {
+  _ = table.convert_one_way("{letter}") catch _ { return false }
+  true
+}
+
+fn expect_shortest_pair(letters: Str, replacements: [Text]) {
+  table = Table(List.filled_by(replacements.size, i => (Char(letters[i]), replacements[i][..])))
+  fewest = fewest_letters(table, "xyXYZ12")
+  found = table.ambiguity() else {
+    expect fewest is none
+    return
+  }
+
+  total = found.first.char_count() + found.second.char_count()
+  expect fewest == if total <= most_letters { some(total) } else { none }
+  for separator in [none, some('-')] {
+    _ = table.reversible(separator) catch Ambiguity(refusal) {
+      expect refusal == found
+      continue
+    }
+  }
+}
+
+test "every table of three short rows shows a pair with the fewest letters" {
+  texts = texts_of("aA", 2)
+  for x in texts {
+    for digit in texts {
+      for z in texts { expect_shortest_pair("x1Z", [x, digit, z]) }
+    }
+  }
+}
+
+type Mark = a | b | big_a | big_b
+type Marks = List<Mark> where it.size <= 3
+type Replacements = List<Marks> where it.size <= 5
+
+test "so does a larger table" (replacements: Replacements) {
+  texts = replacements.map(marks => Text.from_chars(marks.map(mark => Char("abAB"[Int(mark)]))))
+  expect_shortest_pair("x1y2Z", texts)
+}
