@@ -43,7 +43,8 @@
   Later in a replacement, such a letter stays as it is, so "dǰ" is "Dǰ" even in all caps.
 - Nor is a capital derived from a kept character, or from a small letter that isn't the capital's
   own pair, such as ς.
-- The test finds one of the clashes with the fewest letters. It starts from small letters and leaves
+- The test finds one of the clashes with the fewest letters, counting both texts, so a letter whose
+  replacement is empty comes before any other. Among equals it starts from small letters and leaves
   capitals till last, and otherwise goes by code point.
 - That clash is the pair shown, if it's real. If it's false, some real pair is shown in its place.
   So a table that's refused for sharing an all-caps spelling, as with ш → sh and § → SH, may be shown

@@ -70,6 +70,13 @@ pub fn Codebook.of(alphabet: Alphabet) -> Codebook fails Clash {
 
   claim if fails clash { clash.is_possible(alphabet) }
 
+  // A letter that's spelled as nothing makes the shortest clash of all, so it's looked for first.
+  for letter, spelling in alphabet.spellings {
+    if spelling.is_empty() {
+      fail Clash { first: Source([letter], spelling), second: Source {} }
+    }
+  }
+
   var book = Codebook {}
   for letter, spelling in alphabet.spellings {
     invariant book.reads_only(alphabet, none)
@@ -95,9 +102,7 @@ pub fn Codebook.of(alphabet: Alphabet) -> Codebook fails Clash {
 }
 
 fn Codebook.add_letter(edit self, letter: Char, spelling: [Char]) fails Clash {
-  if spelling.is_empty() {
-    fail Clash { first: Source([letter], spelling), second: Source {} }
-  }
+  proved require spelling.size > 0
 
   if @readings.get(spelling) is some(other) {
     fail Clash { first: Source(other, spelling), second: Source([letter], spelling) }
