@@ -1,6 +1,7 @@
 // Large tables of short codes, which leave about as many dangling suffixes as they have rows. A
 // search that tries every row on each of those runs far past a test's limit.
 
+import random
 import translit { Ambiguity, Table }
 
 const row_count = 70_000
@@ -31,4 +32,46 @@ test "a large table of codes in order is accepted" {
 test "a row that's made of two of those codes is found" {
   expect table_of(codes_in_order(), [('§', "_a_b")]).ambiguity()
     == Ambiguity { first: "§", second: "\u{20000}\u{20001}", output: "_a_b" }
+}
+
+// Each code is "_" and then one to five letters.
+fn random_codes(edit rng: random.Rng) -> List<Text> {
+  var codes = Set<Text>()
+  while codes.size < row_count {
+    codes.add("_" + List.filled_by(1 + rng.below(5), _ => code_at(rng.below(25))).join(""))
+  }
+
+  codes.keys()
+}
+
+// No code ends with another, as in a reversed Huffman code. Many begin with a dangling suffix.
+fn reversed_tree_codes(edit rng: random.Rng) -> List<Text> {
+  var codes: List<Text> = [""]
+  while codes.size < row_count {
+    ending = codes.swap_remove(rng.below(codes.size))
+    for i in 0..8 { codes.push(code_at(i) + ending) }
+  }
+
+  codes
+}
+
+// Each dangling suffix leads to one more, so the search takes many rounds.
+fn chained_codes() -> List<Text> {
+  List.filled_by(row_count, i => {
+    if i % 20 == 0 { "{code_at(i)};" } else { "{code_at(i - 1)};{code_at(i)};" }
+  })
+}
+
+type Shape = random | reversed_tree | chained
+
+test "large tables of codes of other shapes are accepted" {
+  var rng = random.new(1)
+  table = table_of(match each(Shape.all) {
+    :random => random_codes(edit rng)
+    :reversed_tree => reversed_tree_codes(edit rng)
+    :chained => chained_codes()
+  })
+
+  expect table.ambiguity() is none
+  expect table.reversible() succeeds
 }
