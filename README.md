@@ -197,9 +197,11 @@ capitals, and of what, and which are letters or marks.
 
 Speed is only measured. Converting and restoring take time in proportion to the text, and more if
 the replacements have many lengths. A million letters have taken about 0.15 s with a Russian table,
-and 4 s with a table of emoji names. The ambiguity test can be quadratic in the table, and has taken
-3 s for 70,000 rows. `Table`, `ambiguity()` and `reversible()` may each run it. If the first
-clash that it finds is false, a second search follows, which has taken up to 3 s more at that size.
+and 4 s with a table of emoji names. `Table`, `ambiguity()` and `reversible()` may each run the
+ambiguity test. For short codes its time grows about in proportion to the rows, and the three calls
+have taken 0.3 to 0.6 s in all for 70,000. It can still be quadratic if the search has to follow
+sources of thousands of letters: a chain of 20,000 rows has taken 1 s. If the first clash that it
+finds is false, a second search follows, which has taken up to 3 s more for 70,000 rows.
 With foreign characters, converting, restoring and listing have each taken up to about 0.1 s for a
 million characters, even where every other one is a passage. Asking for signs' capitals has added
 about 0.02 s for a million characters, however long the runs of signs.

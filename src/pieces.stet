@@ -22,10 +22,16 @@ pub spec fn Pieces.are_of(self, alphabet: Alphabet) -> Bool {
 pub fn Pieces.of(alphabet: Alphabet) -> Pieces {
   claim result.are_of(alphabet)
 
-  all = pieces_in(alphabet.spellings) + pieces_in(alphabet.all_caps)
+  Pieces(pieces_in(alphabet.spellings) + pieces_in(alphabet.all_caps))
+}
+
+pub fn Pieces.new(take all: List<Piece>) -> Pieces {
+  claim every piece: Piece { result.all.has(piece) == (old all).has(piece) }
+
   var sizes = List<Size>()
   for piece in all { sizes.push_unique(piece.spelling.size) }
-  Pieces { all: all.sorted_by(piece => piece.spelling[..]), sizes }
+  all.sort_by(piece => piece.spelling[..])
+  Pieces { all, sizes }
 }
 
 fn pieces_in(spellings: Map<Char, List<Char>>) -> List<Piece> {

@@ -8,7 +8,7 @@
 import ./clashes { Clash, Source }
 import ./codebook { Codebook }
 import ./meaning { AnyText, can_start, first_size, has_one_start, is_readable, is_unambiguous }
-
+import ./pieces { Piece, Pieces }
 import ./round_trip { spells }
 
 part proofs/sardinas_patterson
@@ -18,6 +18,10 @@ type Sources { ahead: Source, behind: Source }
 
 // The dangling suffixes in the order that they were found, each with the first sources to leave it.
 type Suffixes = Map<List<Char>, Sources>
+
+// Sorting the spellings costs about as much as trying them all on this many suffixes. Most searches
+// end sooner, so they're only sorted once a search has got that far.
+const suffixes_before_sorting = 200
 
 // The sources differ, and the book reads one text as either of them.
 pub spec fn is_read_both_ways(book: Codebook, clash: Clash) -> Bool {
@@ -34,10 +38,11 @@ pub fn find_clash(book: Codebook) -> Clash? {
   claim if result is none { is_unambiguous(book) }
   claim if result is some(clash) { is_read_both_ways(book, clash) }
 
-  var found = first_suffixes(book), next: Size = 0
+  var found = first_suffixes(book), next: Size = 0, sorted: Pieces? = none
   while next < found.size {
     invariant every i in 0..next { is_followed(book, found, found.key_at(i)) }
     invariant are_dangling(book, found)
+    invariant if sorted is some(pieces) { has_spellings_of(pieces, book) }
     decreases all_endings(book).size - next
 
     proof only_so_many(book, found)
@@ -47,7 +52,8 @@ pub fn find_clash(book: Codebook) -> Clash? {
       return Clash { first: sources.ahead, second: sources.behind.then(last, suffix) }
     }
 
-    follow(edit found, book, suffix, sources)
+    if next == suffixes_before_sorting { sorted = sorted_spellings(book) }
+    follow(edit found, book, sorted, suffix, sources)
     next += 1
   }
 
@@ -99,7 +105,8 @@ fn start(edit found: Suffixes, book: Codebook, spelling: [Char], source: [Char])
 }
 
 // Adds what's left dangling after each spelling that the reading that's behind could take next.
-fn follow(edit found: Suffixes, book: Codebook, suffix: [Char], sources: Sources) {
+fn follow(edit found: Suffixes, book: Codebook, sorted: Pieces?, suffix: [Char], sources: Sources) {
+  proved require if sorted is some(pieces) { has_spellings_of(pieces, book) }
   proved require book.is_of_letters() and leaves(book, sources, suffix) and is_ending(book, suffix)
   proved require are_dangling(book, found)
   claim are_dangling(book, found)
@@ -107,9 +114,15 @@ fn follow(edit found: Suffixes, book: Codebook, suffix: [Char], sources: Sources
   claim every spelling, _ in book.readings { has_leftover(found, suffix, spelling) }
 
   Sources { ahead, behind } = sources
-  for spelling, source in book.readings {
+  positions = matching_positions(book, sorted, suffix)
+  for tried, at in positions {
     invariant are_dangling(book, found)
+    invariant every done in positions[..tried] {
+      has_leftover(found, suffix, book.readings.key_at(done))
+    }
 
+    spelling = book.readings.key_at(at)
+    source = book.readings.value_at(at)
     if extends(suffix, spelling) {
       next = Sources { ahead, behind: behind.then(source, spelling) }
       prove leaves(book, next, suffix[spelling.size..])
@@ -120,6 +133,39 @@ fn follow(edit found: Suffixes, book: Codebook, suffix: [Char], sources: Sources
       add(edit found, spelling[suffix.size..], next)
     }
   }
+}
+
+fn sorted_spellings(book: Codebook) -> Pieces {
+  proved require book.is_of_letters()
+  claim has_spellings_of(result, book)
+
+  Pieces(book.readings.map((spelling, reading) => Piece { letter: reading[0], spelling }))
+}
+
+// Returns where the book has each spelling that begins with the suffix, or that the suffix begins
+// with. They're in the book's order, since that decides which of several clashes is found.
+fn matching_positions(book: Codebook, sorted: Pieces?, suffix: [Char]) -> List<Int> {
+  proved require if sorted is some(pieces) { has_spellings_of(pieces, book) }
+  claim every at in result { 0 <= at < book.readings.size }
+  claim every at in 0..book.readings.size {
+    if extends(suffix, book.readings.key_at(at)) or extends(book.readings.key_at(at), suffix) {
+      result.has(at)
+    }
+  }
+
+  if sorted is some(pieces) {
+    return pieces.matching(suffix)
+      .filter_map(piece => book.readings.position(piece.spelling))
+      .sorted()
+  }
+
+  var positions = List<Int>()
+  for at in 0..book.readings.size {
+    spelling = book.readings.key_at(at)
+    if extends(suffix, spelling) or extends(spelling, suffix) { positions.push(at) }
+  }
+
+  positions
 }
 
 fn add(edit found: Suffixes, suffix: [Char], take sources: Sources) {

@@ -34,6 +34,11 @@ test "a row that's made of two of those codes is found" {
     == Ambiguity { first: "§", second: "\u{20000}\u{20001}", output: "_a_b" }
 }
 
+test "so is one that the search only gets to after thousands of other suffixes" {
+  expect table_of(codes_in_order(), [('\u{10fffd}', "_a_b_c")]).ambiguity()
+    == Ambiguity { first: "\u{10fffd}", second: "\u{20000}\u{20001}\u{20002}", output: "_a_b_c" }
+}
+
 // Each code is "_" and then one to five letters.
 fn random_codes(edit rng: random.Rng) -> List<Text> {
   var codes = Set<Text>()
