@@ -1,6 +1,6 @@
 // Compares signs' capitals with a slow model, which is written from the rules in NOTES.md.
 
-import translit { Reversible, Table }
+import translit { MissingCharacter, Reversible, Table }
 import ./samples { separate_slowly, texts_of }
 
 const rows: List<(Char, Str)> = [('ш', "sh"), ('ь', "'"), ('ъ', "''"), ('’', "`")]
@@ -87,5 +87,31 @@ test "passages are as they'd be if the capital had a row, whichever is asked for
     output = checked_output(converter, source) else continue
     expect output.replace("-", "") == with_row.convert(source).replace("#", "'")
     expect converter.passages(source) == with_row.passages(source)
+  }
+}
+
+fn place_of(found: MissingCharacter) -> Text {
+  "\"{found.character}\" (U+{Int(found.character).hex(4).upper_ascii()}) at {found.position}"
+}
+
+test "a message calls a character missing from the table just if it has no row" {
+  converter = each(unasked(), unasked().with_foreign("QЬ", '<', '>')).with_sign_capitals()
+  for source in texts_of("шШьЬъ ’Q#", 4) {
+    _ = converter.convert(source) catch missing {
+      letters = source.char_list()
+      with_row = missing.characters.filter(found => rows.any(row => row.0 == found.character))
+      without = missing.characters.filter(found => not with_row.has(found))
+      for found in with_row {
+        expect is_in("ьъ", found.character) and is_among_capitals(letters, found.position)
+      }
+
+      var reasons = with_row.map(found => "{place_of(found)} is a small sign among capitals")
+      if not without.is_empty() {
+        reasons.push("missing from the table: {without.map(place_of).join(", ")}")
+      }
+
+      expect "{missing}" == reasons.join("; ")
+      continue
+    }
   }
 }
