@@ -1,12 +1,11 @@
 # Notes
 
 ## Open questions about the spec
-- **What should become of a small sign among capitals, as in "ОБь" or a lone "Вь"?** The ticket
-  stores "ОБЬ" as "OBʹ" and restores that as "ОБЬ". "ОБь" would be stored alike, and come back with
-  a capital, against rules 1 and 4. A separator to tell them apart would break rule 5, and a
-  converter needn't have one. So a converter that's been asked for signs' capitals refuses such a
-  sign as missing, with its position, though it converted before. One that was stored before asking
-  is restored as a capital, as the ticket says.
+- **May fault 3 stop a few of today's programs from compiling?** The ticket asks for different
+  messages from failures that have the same kind, character and position, so a failure has to carry
+  its reason. It also says that today's programs compile unchanged, and Stet has no way to do both.
+  So `MissingCharacter` has a new field, with a default. Code that builds one or reads its fields
+  still compiles, but a pattern that names every field now needs `..` at its end.
 
 ## Rules that must always hold
 1. If my table was accepted as reversible, converting a text and converting back gives my text, with
@@ -22,6 +21,7 @@
    passages that the converter lists.
 9. Listing foreign characters changes nothing that I've stored. A text that converted or restored
    without failing gives the same answer.
+10. A message never gives a reason that's untrue.
 
 ## Other rules that a user would notice
 - A letter of the source is one Unicode character. Only a replacement may be several.
@@ -93,6 +93,8 @@ These are for a converter that I've asked. Asking again changes nothing.
   included. It passes over apostrophes, combining marks, and other signs and their capitals.
 - A sign's capital among capitals is written with the sign's replacement, and is separated as the
   sign would be. Anywhere else it's missing. A small sign is missing just if it's among capitals.
+- A message calls each such small sign "a small sign among capitals". Those come first, and then any
+  other characters, which it calls "missing from the table".
 - A sign's capital counts as a capital when "Zh" or "ZH" is chosen for its neighbors. The exception,
   here as everywhere, is a Greek title-case letter such as ᾼ, which is neither capital nor small.
 - `restore` gives the capital for a sign that's read among capitals, whether "Zh" or "ZH" was read.

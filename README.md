@@ -96,7 +96,8 @@ fn main() {
   Console.print(converter.restore(stored))  // Обь, ОБЬ, ШЬЮ
 
   _ = converter.convert("обЬ, ОБь") catch missing {
-    Console.print("{missing}")  // missing from the table: "Ь" (U+042C) at 2, "ь" (U+044C) at 7
+    // "ь" (U+044C) at 7 is a small sign among capitals; missing from the table: "Ь" (U+042C) at 2
+    Console.print("{missing}")
     return
   }
 }
@@ -106,8 +107,9 @@ fn main() {
   doesn't cover its capital. That capital is written just as the sign is, as the standards do.
 - **Among capitals.** A sign's capital is stored, and restored, where a capital comes before it and
   no small letter comes next. Anywhere else it's missing. NOTES.md has the exact rules.
-- **A small sign among capitals is missing,** as in "ОБь" or a lone "Вь", since it would come back
-  as a capital. If you need those, give the capital a row of its own.
+- **A small sign among capitals is refused,** as in "ОБь" or a lone "Вь", since it would come back
+  as a capital. It's listed in `Missing`, with `is_small_sign` set. If you need those, give the
+  capital a row of its own.
 - **Foreign passages.** Ask for the two in either order. A sign's capital is never foreign.
 - **Stored text.** Restore a text as it was converted, asked or not. Otherwise an "ОБь" that you
   stored before asking comes back as "ОБЬ", with no error, and a passage that holds Ь is refused.

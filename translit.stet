@@ -23,7 +23,9 @@ import ./src/round_trip { can_read_back, reads_all_lowered, reads_as, spells, st
 import ./src/rules { characters_of, is_repeated }
 import ./src/sardinas_patterson
 import ./src/separators
-import ./src/sign_rules { are_signs_of, is_misplaced, lowered, lowered_letter, recased }
+import ./src/sign_rules {
+  are_signs_of, is_among_capitals, is_misplaced, lowered, lowered_letter, recased,
+}
 import ./src/signs { Signs }
 
 pub type RepeatedLetter = problems.RepeatedLetter
@@ -51,6 +53,7 @@ pub type Reversible {
 }
   claim reads_all_lowered(@book, @alphabet, @signs) and @book.reads_only(@alphabet, @separator)
   claim can_read_back(@book, @separator)
+  claim every sign in @signs.small { @alphabet.covers(sign) }
   claim if @foreign is some(foreign) {
     foreign.goes_with(@alphabet) and foreign.has_clear_brackets(@book)
   }
@@ -276,6 +279,18 @@ internal spec fn Reversible.accepts_all(self, letters: [Char]) -> Bool {
   every at in 0..letters.size { @accepts_at(letters, at) }
 }
 
+// What's called a small sign is one, among capitals. Any other character is neither covered nor
+// foreign, or else it's a sign's capital, which the table itself doesn't cover.
+spec fn Reversible.gives_true_reasons(self, missing: Missing, letters: [Char]) -> Bool {
+  every found in missing.characters {
+    if found.is_small_sign {
+      @signs.small.has(found.character) and is_among_capitals(@signs, letters, found.position)
+    } else {
+      not @accepts(found.character) or @signs.capitals.has(found.character)
+    }
+  }
+}
+
 fn Reversible.can_convert(self, letter: Char) -> Bool {
   claim result == @accepts(letter)
 
@@ -287,6 +302,8 @@ fn Reversible.check_source(self, letters: [Char]) fails Missing {
   claim if fails missing {
     missing.is_exact(letters, (at, _) => @accepts_at(letters, at))
   }
+
+  claim if fails missing { @gives_true_reasons(missing, letters) }
 
   if @signs.is_empty() {
     proof filter_same(
@@ -301,6 +318,7 @@ fn Reversible.check_source(self, letters: [Char]) fails Missing {
     problems.check_known(
       letters,
       (at, letter) => @can_convert(letter) and restored.get(at) == letter,
+      @signs.small,
     )
   }
 }
@@ -314,6 +332,8 @@ pub fn Reversible.convert(self, text: Str) -> Text fails Missing {
   claim if fails missing {
     missing.is_exact(text.char_list(), (at, _) => @accepts_at(text.char_list(), at))
   }
+
+  claim if fails missing { @gives_true_reasons(missing, text.char_list()) }
 
   claim if succeeds and @foreign is none {
     reads_as(@book, result.char_list(), lowered(@signs, text.char_list()))
@@ -369,6 +389,8 @@ pub fn Reversible.passages(self, text: Str) -> List<Passage> fails Missing {
   claim if fails missing {
     missing.is_exact(text.char_list(), (at, _) => @accepts_at(text.char_list(), at))
   }
+
+  claim if fails missing { @gives_true_reasons(missing, text.char_list()) }
 
   claim if succeeds {
     match @foreign {

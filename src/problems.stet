@@ -47,15 +47,35 @@ pub Conflict is Shown {
 }
 
 // A position counts characters, and not bytes, from 0.
-pub data MissingCharacter { character: Char, position: Size }
+pub data MissingCharacter {
+  character: Char,
+  position: Size,
+  // It has a row, but it's a small sign among capitals, and would come back as a capital.
+  is_small_sign: Bool = false,
+}
 
-// Every character of a text that the table doesn't have, in order.
+fn MissingCharacter.place(self) -> Text { "{describe(@character)} at {@position}" }
+
+// Every character of a text that the table doesn't have, or can't take where it stands, in order.
 pub data Missing { characters: List<MissingCharacter> }
 
 pub Missing is Shown {
   fn text(self) -> Text {
-    places = @characters.map(missing => "{describe(missing.character)} at {missing.position}")
-    "missing from the table: {places.join(", ")}"
+    var reasons = List<Text>(), places = List<Text>()
+    for missing in @characters {
+      if missing.is_small_sign {
+        reasons.push("{missing.place()} is a small sign among capitals")
+      } else {
+        places.push(missing.place())
+      }
+    }
+
+    // A report that a caller made with no characters still gets a heading.
+    if reasons.is_empty() or not places.is_empty() {
+      reasons.push("missing from the table: {places.join(", ")}")
+    }
+
+    reasons.join("; ")
   }
 }
 
@@ -76,14 +96,22 @@ pub spec fn Missing.is_exact(self, text: [Char], is_known: pure fn(Int, Char) ->
     and every missing in @characters { text.get(missing.position) == missing.character }
 }
 
-pub fn check_known(text: [Char], is_known: pure fn(Int, Char) -> Bool) fails Missing {
+pub fn check_known(
+  text: [Char],
+  is_known: pure fn(Int, Char) -> Bool,
+  small_signs: Set<Char> = Set(),
+) fails Missing {
   claim succeeds == every at in 0..text.size { is_known(at, text[at]) }
   claim if fails missing { missing.is_exact(text, is_known) }
+  claim if fails missing {
+    every found in missing.characters { found.is_small_sign == small_signs.has(found.character) }
+  }
 
   var characters = List<MissingCharacter>()
   for position, character in text {
     if not is_known(position, character) {
-      characters.push(MissingCharacter { character, position })
+      is_small_sign = small_signs.has(character)
+      characters.push(MissingCharacter { character, position, is_small_sign })
     }
   }
 
