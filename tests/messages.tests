@@ -1,6 +1,6 @@
 // A message gives the reason that's true of each place that it names.
 
-import translit { Reversible, Table }
+import translit { Reversible, Table, Unreadable }
 
 fn with_signs() -> Reversible {
   Table([('о', "o"), ('б', "b"), ('ь', "ʹ")], keep: " ").reversible().with_sign_capitals()
@@ -21,4 +21,23 @@ test "a character that has no row is still called missing, even in the same mess
     "ОБь β",
     `"ь" (U+044C) at 2 is a small sign among capitals; missing from the table: "β" (U+03B2) at 4`,
   )
+}
+
+fn expect_unreadable(text: Str, position: Int, message: Str) {
+  converter = Table([('т', "t"), ('о', "o"), ('м', "m"), ('ж', "zh")], keep: " ")
+    .reversible()
+    .with_foreign("IV", '{', '}')
+  expect converter.restore(text) fails Unreadable(found)
+    and found.position == position
+    and "{found}" == message
+}
+
+test "a faulty passage isn't blamed on the replacements" {
+  message = "the passage at 4 is unclosed, or holds a character that it can't"
+  expect_unreadable(each(`tom {I`, `tom {It}`), 4, message)
+}
+
+test "text that no replacement matches is reported as that, even before a faulty passage" {
+  message = "no replacement in the table matches the text at 4"
+  expect_unreadable(each("tom z", `tom z{I`, "tom }"), 4, message)
 }
