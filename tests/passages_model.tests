@@ -129,6 +129,30 @@ test "every short stored text is readable just as far as the model says" {
   }
 }
 
+// Returns the message that's true of a text that no reading gets any further into.
+fn reason_at(text: [Char], at: Int, closing: Char) -> Text {
+  rest = Text.from_chars(text[at..])
+  if rest.strip_prefix("<") is some(opened) {
+    (inside, after) = opened.cut_text("{closing}")
+    expect after is none or inside.char_list().any(c => not is_in(foreign + plain, c))
+    return "the passage at {at} is unclosed, or holds a character that it can't"
+  }
+
+  expect not replacements.any(replacement => rest.starts_with(replacement))
+  "no replacement in the table matches the text at {at}"
+}
+
+test "every short stored text that's unreadable is given a reason that's true of it" {
+  closing = each('>', '<')
+  converter = converter_with(closing)
+  for text in texts_of("shQ -<{closing}", 5) {
+    _ = converter.restore(text) catch Unreadable(found) {
+      expect "{found}" == reason_at(text.char_list(), found.position, closing)
+      continue
+    }
+  }
+}
+
 test "whatever converted or restored without foreign characters gives the same answer with them" {
   before = Table(rows, keep: plain).reversible(separator: '-')
   after = converter_with('>')
