@@ -4,8 +4,12 @@
 - **May fault 3 stop a few of today's programs from compiling?** The ticket asks for different
   messages from failures that have the same kind, character and position, so a failure has to carry
   its reason. It also says that today's programs compile unchanged, and Stet has no way to do both.
-  So `MissingCharacter` has a new field, with a default. Code that builds one or reads its fields
-  still compiles, but a pattern that names every field now needs `..` at its end.
+  So `MissingCharacter` and `Unreadable` each have a new field, with a default. Code that builds one
+  or reads its fields still compiles, but a pattern such as `Unreadable { position }` now needs `..`
+  at its end. The only way around that is one message for both reasons, against cases 4 and 5.
+- **Should `restore` still say "missing from the table" of a letter that has a row?** Restoring
+  "том" says so of т, since it's in no replacement. That's near to fault 3, but the ticket says that
+  all other messages stay as they are, so it does.
 
 ## Rules that must always hold
 1. If my table was accepted as reversible, converting a text and converting back gives my text, with
@@ -76,7 +80,8 @@
   would need alone, so there's none in a passage or beside a bracket.
 - In stored text, a passage runs from an opening bracket to the next closing one. It may hold any
   foreign and plain characters, or none. One that's unclosed, or holds anything else, is unreadable
-  at its opening bracket, if a reading gets that far.
+  at its opening bracket, if a reading gets that far. The message then blames the passage, in one
+  wording for both faults. A stray closing bracket is text that no replacement matches.
 - `restore` first reports the characters that aren't foreign, a bracket, the separator or in any
   replacement, wherever they stand.
 - A passage is *attached* if the source character just before or just after it is a letter (category

@@ -80,6 +80,8 @@ fn main() {
   replacement, and the separator can't be foreign. `Conflict` has the `character` and the `reason`.
 - **Typing mistakes.** A Latin "o" in Толстой is no longer missing once it's foreign. To find it,
   look for passages that are *attached*, which have a letter just before or after them.
+- **Faulty passages.** A stored one that's unclosed, or holds a character that it can't, is
+  `Unreadable` at its opening bracket, with `is_passage` set.
 - **Stored text.** Turning this on changes nothing that converted or restored before. Once passages
   are stored, keep the same brackets, and don't take characters off the list.
 
@@ -132,6 +134,11 @@ The opposite is rare. If a table's only real collisions needed a spelling like "
 caps and now loses them. To read its old text, add two rows that collide and whose characters you
 don't otherwise use, such as ① → # and ② → ##.
 
+## Matching failures
+`MissingCharacter` has gained the field `is_small_sign`, and `Unreadable` has gained `is_passage`.
+A pattern has to name every field or end in `..`, so change an older `Unreadable { position }` to
+`Unreadable { position, .. }`. Both fields are false unless you set them, and count in `==`.
+
 ## What's proved
 - **The round trip.** A converter converts any text that has no missing characters, and the same
   converter restores the original. That holds with or without a separator, all caps, foreign
@@ -142,7 +149,8 @@ don't otherwise use, such as ① → # and ② → ##.
   neither covered nor foreign. After `with_sign_capitals`, signs go by where they stand: among
   capitals, Ь is accepted and ь is missing, even in "Дь." or "Въ", and elsewhere it's the other way
   round. `restore` lists in the same way the characters that aren't the separator, a bracket,
-  foreign or in any replacement.
+  foreign or in any replacement. When converting or listing, a character has `is_small_sign` set
+  just if it's a small sign among capitals.
 - **Your rows.** A table covers just the letters that have a row or are kept, and the capitals that
   those rows give. Each letter is replaced as its row says. `Table` fails exactly when some letter
   has two different replacements, and `RepeatedLetter` names such a letter. The same rows and kept
@@ -166,7 +174,7 @@ don't otherwise use, such as ① → # and ② → ##.
 - **Unreadable text.** `restore` succeeds exactly when the text is made of replacements, separators
   and closed passages. A passage may hold foreign characters, and any that the table replaces with
   themselves. The position in `Unreadable` is the furthest that any reading gets, so a bad passage
-  is reported at its opening bracket.
+  is reported at its opening bracket. `is_passage` is set just if an opening bracket is there.
 - **Refusing brackets.** `with_foreign` succeeds exactly when neither bracket is the separator,
   foreign or in a replacement, and the separator isn't foreign. A `Conflict` names a character at
   fault, with a reason that's true of it.

@@ -426,7 +426,7 @@ pub fn Reversible.restore(self, text: Str) -> Text fails Missing | Unreadable {
         result.char_list() == recased(@signs, source_of(@book, text.char_list()))
       })
       and if fails Unreadable(unreadable) {
-        reads_up_to(@book, text.char_list(), unreadable.position)
+        reads_up_to(@book, text.char_list(), unreadable.position) and not unreadable.is_passage
       }
   }
 
@@ -437,6 +437,8 @@ pub fn Reversible.restore(self, text: Str) -> Text fails Missing | Unreadable {
       })
       and if fails Unreadable(unreadable) {
         restores_up_to(@book, foreign, text.char_list(), unreadable.position)
+          and unreadable.is_passage
+            == (text.char_list().get(unreadable.position) == foreign.opening)
       }
   }
 

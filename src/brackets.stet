@@ -46,6 +46,9 @@ pub fn read_back(book: Codebook, foreign: Foreign, text: [Char]) -> List<Char> f
   claim succeeds == is_restorable(book, foreign, text)
   claim if succeeds { result == original_of(book, foreign, text) }
   claim if fails unreadable { restores_up_to(book, foreign, text, unreadable.position) }
+  claim if fails unreadable {
+    unreadable.is_passage == (text.get(unreadable.position) == foreign.opening)
+  }
 
   var source = List<Char>(), at: Size = 0
   loop {
@@ -67,7 +70,7 @@ pub fn read_back(book: Codebook, foreign: Foreign, text: [Char]) -> List<Char> f
 
     closing = find_closing(foreign, rest, opening) else {
       proof bracket_meaning.stops_in_stretch(book, foreign, rest, opening, opening)
-      fail Unreadable { position: at + opening }
+      fail Unreadable { position: at + opening, is_passage: true }
     }
 
     proof bracket_meaning.reads_on(book, foreign, rest, opening, closing)

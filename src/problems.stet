@@ -81,11 +81,19 @@ pub Missing is Shown {
 
 // The table has all of the text's characters, but no source gives them in this order. No reading
 // gets past `position`.
-pub data Unreadable { position: Size }
+pub data Unreadable {
+  position: Size,
+  // A passage opens there, and it's unclosed or holds a character that it can't.
+  is_passage: Bool = false,
+}
 
 pub Unreadable is Shown {
   fn text(self) -> Text {
-    "no replacement in the table matches the text at {@position}"
+    if @is_passage {
+      "the passage at {@position} is unclosed, or holds a character that it can't"
+    } else {
+      "no replacement in the table matches the text at {@position}"
+    }
   }
 }
 

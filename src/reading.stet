@@ -11,7 +11,9 @@ import ./problems { Unreadable }
 pub fn read_back(book: Codebook, text: [Char]) -> List<Char> fails Unreadable {
   claim succeeds == is_readable(book, text)
   claim if succeeds { result == source_of(book, text) }
-  claim if fails unreadable { reads_up_to(book, text, unreadable.position) }
+  claim if fails unreadable {
+    reads_up_to(book, text, unreadable.position) and not unreadable.is_passage
+  }
 
   sizes = first_sizes(book, text)
   if not can_go_on(sizes, 0) { fail Unreadable { position: furthest_reading(book, text) } }

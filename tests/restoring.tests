@@ -30,9 +30,12 @@ test "missing characters are reported in both directions" {
 
 test "known characters in an impossible order are reported where reading stops" {
   converter = Table(small).reversible()
-  expect converter.restore("hu") fails Unreadable { position: 0 }
-  expect converter.restore("zhukhu") fails Unreadable { position: 4 }
-  expect numbered(["abc"]).reversible().restore("abcab") fails Unreadable { position: 3 }
+  expect converter.restore("hu") fails Unreadable { position: 0, is_passage: false }
+  expect converter.restore("zhukhu") fails Unreadable { position: 4, is_passage: false }
+  expect numbered(["abc"]).reversible().restore("abcab") fails Unreadable {
+    position: 3,
+    is_passage: false,
+  }
 }
 
 test "an accepted table reads back what it writes, and nothing else" (code: Code) {

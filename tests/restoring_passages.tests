@@ -10,7 +10,7 @@ test "a passage is copied, and may hold any foreign and plain characters, or non
 test "no reading runs across a bracket, and a needless separator beside one is skipped" {
   expect catalog().restore(`s{}h`) == "сх"
   expect catalog().restore(`s·{q}·h`) == "сqх"
-  expect catalog().restore(`y{}a`) fails Unreadable { position: 0 }
+  expect catalog().restore(`y{}a`) fails Unreadable { position: 0, is_passage: false }
 }
 
 test "a faulty passage is unreadable at its opening bracket, if a reading gets that far" {
@@ -31,7 +31,10 @@ test "a faulty passage is unreadable at its opening bracket, if a reading gets t
 }
 
 test "a bracket that both opens and closes has to come in pairs" {
-  expect catalog(opening: '|', closing: '|').restore("|I| i |V") fails Unreadable { position: 6 }
+  expect catalog(opening: '|', closing: '|').restore("|I| i |V") fails Unreadable {
+    position: 6,
+    is_passage: true,
+  }
 }
 
 test "missing characters are reported first, wherever they stand" {
@@ -44,5 +47,5 @@ test "missing characters are reported first, wherever they stand" {
 test "a character is plain if it's kept, replaced with itself, or the capital of one that is" {
   converter = Table([('x', "x"), ('a', "b")], keep: "1").reversible().with_foreign("q", '<', '>')
   expect converter.restore("<1xX>") == "1xX"
-  expect converter.restore("<b>") fails Unreadable { position: 0 }
+  expect converter.restore("<b>") fails Unreadable { position: 0, is_passage: true }
 }

@@ -64,7 +64,7 @@ test "a separator in the source is an ordinary letter, which needs a row" {
 test "a needless separator is skipped, but not one inside a replacement" {
   converter = Table(russian).reversible(separator: '·')
   expect converter.restore("·d··a·") == "да"
-  expect converter.restore("dac·ha") fails Unreadable { position: 2 }
+  expect converter.restore("dac·ha") fails Unreadable { position: 2, is_passage: false }
 }
 
 test "separators go just where some reading runs across, and the text reads back" (code: Code) {
