@@ -26,6 +26,8 @@
 9. Listing foreign characters changes nothing that I've stored. A text that converted or restored
    without failing gives the same answer.
 10. A message never gives a reason that's untrue.
+11. A table that derives no capitals covers only my rows and kept characters, and writes each as its
+    row says. All of these rules hold for it.
 
 ## Other rules that a user would notice
 - A letter of the source is one Unicode character. Only a replacement may be several.
@@ -53,7 +55,10 @@
 - That clash is the pair shown, if it's real. If it's false, some real pair is shown in its place.
   So a table that's refused for sharing an all-caps spelling, as with ш → sh and § → SH, may be shown
   a pair of other letters.
-- A table can't insist on all caps.
+- A table can't insist on all caps. One that derives no capitals has none, whatever `all_caps` is,
+  and even if it has rows for both ж → zh and Ж → Zh.
+- In such a table, a capital with no row is like any other character that isn't covered. It may be
+  foreign, it isn't plain, and it's stored as a sign's capital if I ask for those.
 - A table whose clashes are all false loses its all caps, even if that makes it ambiguous. With
   а → a, ш → sh and § → ShA, ША is written "ShA", and then collides with §.
 - A table that does without all caps has the ambiguities of that way of writing.
