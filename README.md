@@ -34,6 +34,7 @@ fn main() {
 |-|-|-|
 | `Table(rows, keep)` | Makes a table. Each character of `keep`, if you give it, stands for itself | `RepeatedLetter` |
 | `Table(rows, keep, all_caps: false)` | Makes a table with no all caps, which writes ЖУК as ZhUK and doesn't read "ZH" as Ж | `RepeatedLetter` |
+| `Table(rows, keep, derive_capitals: false)` | Makes a table that covers just your rows and kept characters, and has no all caps | `RepeatedLetter` |
 | `table.ambiguity()` | Returns two sources with the same output, or none, by the Sardinas-Patterson test | |
 | `table.convert_one_way(text)` | Converts with no separators, even by a table that can't be reversed | `Missing` |
 | `table.reversible()` | Returns a converter, if the table has no ambiguity | `Ambiguity` |
@@ -52,8 +53,33 @@ fn main() {
   ДАР'Я gives DAR'YA.
 - **Separators.** One goes between two letters if some other reading of the text would run across
   them. A long replacement is always read whole, so "sh" is ш and "s·h" is сх.
-- **Changing a table.** Restore a text with the rows, `all_caps` and separator that converted it.
+- **Changing a table.** Restore a text with the rows, options and separator that converted it.
   One more row or kept character can change how other letters are read, with no error.
+
+## Capitals as extra letters
+Harvard-Kyoto writes ā as "A". That would clash with the capital that a → a gives, so ask for a
+table that derives no capitals.
+```stet
+import scope/translit
+
+fn main() {
+  rows: List<(Char, Str)> =
+    [('a', "a"), ('ā', "A"), ('m', "m"), ('n', "n"), ('ṇ', "N"), ('r', "r"), ('y', "y")]
+  converter = translit.Table(rows, derive_capitals: false).reversible()
+
+  stored = converter.convert("rāmāyaṇa")
+  Console.print(stored)  // rAmAyaNa
+  Console.print(converter.restore(stored))  // rāmāyaṇa
+
+  _ = converter.convert("Rāma") catch missing {
+    Console.print("{missing}")  // missing from the table: "R" (U+0052) at 0
+    return
+  }
+}
+```
+Such a table covers just your rows and kept characters. Give a row to each capital that you need. It's
+always written as that row says, so with Ж → Zh and У → U, ЖУ gives "ZhU". Separators, foreign
+passages and signs' capitals work as they do for any table.
 
 ## Foreign passages
 ```stet

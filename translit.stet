@@ -6,7 +6,7 @@ pub module
 must not panic
 must terminate
 
-import ./src/alphabet { Alphabet }
+import ./src/alphabet { Alphabet, is_in_order }
 import ./src/ambiguity
 import ./src/bracket_meaning { is_restorable, original_of, restores_up_to }
 import ./src/bracket_round_trip { bracketed, restores_like, stored_from, texts_at }
@@ -61,26 +61,40 @@ pub type Reversible {
 // Each row is a letter and its replacement, and each character of `keep` stands for itself.
 // A small letter's row covers its capital too, if its replacement can be capitalized.
 // With `all_caps: false`, a capital is "Zh" even in a word of capitals, and "ZH" isn't read as it.
-pub fn Table.new(rows: [(Char, Str)], keep: Str = "", all_caps: Bool = true) -> Table
-    fails RepeatedLetter {
+// With `derive_capitals: false`, a row covers only its own letter, and there's no all caps either.
+pub fn Table.new(
+  rows: [(Char, Str)],
+  keep: Str = "",
+  all_caps: Bool = true,
+  derive_capitals: Bool = true,
+) -> Table fails RepeatedLetter {
   claim fails == any letter: Char { is_repeated(rows, keep, letter) }
   claim if fails repeated { is_repeated(rows, keep, repeated.letter) }
-  claim if succeeds { result.alphabet.has_usual_spellings(rows, keep) }
-  claim if succeeds and all_caps {
+  claim if succeeds and not derive_capitals {
+    result.alphabet.is_as_listed(rows, keep) and is_in_order(result.alphabet.spellings)
+  }
+
+  claim if succeeds and derive_capitals { result.alphabet.has_usual_spellings(rows, keep) }
+  claim if succeeds and derive_capitals and all_caps {
     result.alphabet.has_all_caps_spellings(rows, keep)
       or (not result.has_all_caps() and has_false_clash(Alphabet(rows, keep)))
   }
 
   // A table in which two texts really collide never loses its all caps unasked.
-  claim if succeeds and all_caps and not is_one_to_one(Alphabet(rows, keep)) {
+  claim if succeeds and derive_capitals and all_caps and not is_one_to_one(Alphabet(rows, keep)) {
     result.alphabet.has_all_caps_spellings(rows, keep)
   }
 
-  claim if succeeds and all_caps { ambiguity.is_settled(result.alphabet, Alphabet(rows, keep)) }
-  claim if succeeds and not all_caps {
+  claim if succeeds and derive_capitals and all_caps {
+    ambiguity.is_settled(result.alphabet, Alphabet(rows, keep))
+  }
+
+  claim if succeeds and derive_capitals and not all_caps {
     not result.has_all_caps()
       and identical(result.alphabet.spellings, Alphabet(rows, keep).spellings)
   }
+
+  if not derive_capitals { return Table { alphabet: Alphabet.as_listed(rows, keep) } }
 
   var alphabet = Alphabet.new(rows, keep)
   spec given = alphabet

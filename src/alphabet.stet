@@ -30,6 +30,23 @@ pub spec fn Alphabet.has_all_caps_spellings(self, rows: [(Char, Str)], keep: Str
   every letter: Char { @all_caps.get(letter) == in_all_caps(rows, keep, letter) }
 }
 
+// The alphabet covers just the letters that have a row or are kept, and has no all caps.
+pub spec fn Alphabet.is_as_listed(self, rows: [(Char, Str)], keep: Str) -> Bool {
+  @all_caps.is_empty()
+    and every letter: Char { @spellings.get(letter) == listed(rows, keep, letter) }
+}
+
+// Makes an alphabet that derives no capitals.
+pub fn Alphabet.as_listed(rows: [(Char, Str)], keep: Str) -> Alphabet fails RepeatedLetter {
+  claim fails == any letter: Char { is_repeated(rows, keep, letter) }
+  claim if fails repeated { is_repeated(rows, keep, repeated.letter) }
+  claim if succeeds {
+    result.is_as_listed(rows, keep) and is_in_order(result.spellings)
+  }
+
+  Alphabet { spellings: in_order(listed_spellings(rows, keep)) }
+}
+
 pub fn Alphabet.new(rows: [(Char, Str)], keep: Str) -> Alphabet fails RepeatedLetter {
   claim fails == any letter: Char { is_repeated(rows, keep, letter) }
   claim if fails repeated { is_repeated(rows, keep, repeated.letter) }
