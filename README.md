@@ -167,9 +167,9 @@ A pattern has to name every field or end in `..`, so change an older `Unreadable
 
 ## What's proved
 - **The round trip.** A converter converts any text that has no missing characters, and the same
-  converter restores the original. That holds with or without a separator, all caps, foreign
-  passages and signs' capitals. Nothing checks that you restore with the same converter, and another
-  may give a different text with no error.
+  converter restores the original. That holds with or without a separator, derived capitals,
+  all caps, foreign passages and signs' capitals. Nothing checks that you restore with the same
+  converter, and another may give a different text with no error.
 - **Missing characters.** Converting, or listing passages, fails exactly when a character is
   missing, and the failure gives every place where one is, in order. A character is missing if it's
   neither covered nor foreign. After `with_sign_capitals`, signs go by where they stand: among
@@ -181,13 +181,16 @@ A pattern has to name every field or end in `..`, so change an older `Unreadable
   those rows give. Each letter is replaced as its row says. `Table` fails exactly when some letter
   has two different replacements, and `RepeatedLetter` names such a letter. The same rows and kept
   characters make the same table, in any order.
+- **No derived capitals.** With `derive_capitals: false`, rows give no capitals and there's no all
+  caps. The table covers just the letters that have a row or are kept, and writes each as its own
+  row says, whatever is beside it.
 - **Capitals.** Which capitals a row gives, how each is spelled, and where "ZH" takes the place of
   "Zh", all follow the rules in NOTES.md. A table with all caps uses them throughout a word of two or
   more capitals, wherever that word's apostrophes and marks are. But only a small letter's row gives
   an all-caps spelling, so Ж → Zh stays "Zh" unless the table has ж → zh too.
 - **Doing without all caps.** A table has either all of its all-caps spellings or none. It has none
-  if you pass `all_caps: false`. Otherwise it loses them only if it has a false clash and no two
-  texts, of any length, really collide with all caps.
+  if you pass `all_caps: false` or `derive_capitals: false`. Otherwise it loses them only if it has
+  a false clash and no two texts, of any length, really collide with all caps.
 - **Ambiguities.** `ambiguity()` is none exactly when no two texts get the same output from
   `convert_one_way`, and `reversible()` accepts just those tables. The two sources of any `Ambiguity`
   differ, and both give its output.

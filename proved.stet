@@ -185,6 +185,24 @@ pub fn by_the_rows(rows: [(Char, Str)], keep: Str, all_caps: Bool, text: Str) ->
   table.convert_one_way(text)
 }
 
+// A table that derives no capitals converts a text just if each letter has a row or is kept, and
+// then each is replaced as its own row says, whatever is beside it.
+pub fn by_the_rows_alone(rows: [(Char, Str)], keep: Str, all_caps: Bool, text: Str) -> Text {
+  spec letters = text.char_list()
+  spec replacements = letters.map(letter => rules.listed(rows, keep, letter) else [])
+
+  claim succeeds
+    == (every letter: Char { not is_repeated(rows, keep, letter) }
+      and every letter in letters { rules.listed(rows, keep, letter) is not none })
+  claim if succeeds {
+    result.char_list() == replacements.flat_map(replacement => replacement)
+  }
+
+  table = Table(rows, keep, all_caps, derive_capitals: false)
+  prove table.alphabet.written_each(letters) == replacements
+  table.convert_one_way(text)
+}
+
 // In a word of two or more capitals, each is in all caps, wherever its apostrophes and marks are.
 pub proof fn heading_stays_in_capitals(word: [Char], at: Int) {
   require without_marks(word).size >= 2
@@ -217,13 +235,14 @@ pub fn in_any_order(
   others: [(Char, Str)],
   other_keep: Str,
   all_caps: Bool,
+  derive_capitals: Bool,
 ) -> ProofOnly<Bool> {
   proved require have_same_rows(rows, keep, others, other_keep)
   claim succeeds == every letter: Char { not is_repeated(rows, keep, letter) }
   claim if succeeds { result }
 
-  first = Table(rows, keep, all_caps)
-  second = Table(others, other_keep, all_caps)
+  first = Table(rows, keep, all_caps, derive_capitals)
+  second = Table(others, other_keep, all_caps, derive_capitals)
 
   // The tables begin as the same alphabet, and so keep or drop their all caps alike.
   given = Alphabet(rows, keep)
@@ -231,5 +250,9 @@ pub fn in_any_order(
   proof rules.order_is_ignored(rows, keep, others, other_keep)
   proof only_one_order(given.spellings, other_given.spellings)
   proof only_one_order(given.all_caps, other_given.all_caps)
+  proof if not derive_capitals {
+    only_one_order(first.alphabet.spellings, second.alphabet.spellings)
+  }
+
   proof_only(identical(first, second))
 }

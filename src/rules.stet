@@ -158,6 +158,10 @@ pub proof fn order_is_ignored(
   require have_same_rows(rows, keep, others, other_keep)
   require every letter: Char { not is_repeated(rows, keep, letter) }
   claim every letter: Char {
+    listed(rows, keep, letter) == listed(others, other_keep, letter)
+  }
+
+  claim every letter: Char {
     usual(rows, keep, letter) == usual(others, other_keep, letter)
   }
 

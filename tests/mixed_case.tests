@@ -13,25 +13,28 @@ data Draft { x: Marks, y: Marks?, big_x: Marks?, big_z: Marks?, digit: Marks?, k
 
 fn text_of(marks: [Mark]) -> Text { marks.map(mark => "{Char("abAB'"[Int(mark)])}").join("") }
 
-data Model { rows: Map<Char, Text>, keep: Text, all_caps: Bool }
+data Model { rows: Map<Char, Text>, keep: Text, all_caps: Bool, derive_capitals: Bool = true }
 
-fn Draft.model(self, all_caps: Bool) -> Model {
+// Each test tries the draft with and without all caps, and with no derived capitals.
+fn Draft.each_model(self) -> Model {
+  (all_caps, derive_capitals) = each((true, true), (false, true), (true, false))
   var rows = Map<Char, Text>()
   if @big_x is some(marks) { rows['X'] = text_of(marks) }
   rows['x'] = text_of(@x)
   if @y is some(marks) { rows['y'] = text_of(marks) }
   if @big_z is some(marks) { rows['Z'] = text_of(marks) }
   if @digit is some(marks) { rows['1'] = text_of(marks) }
-  Model { rows, keep: text_of(@keep), all_caps }
+  Model { rows, keep: text_of(@keep), all_caps, derive_capitals }
 }
 
 fn Model.table(self) -> Table {
-  Table(List.filled_by(@rows.size, i => (@rows.key_at(i), @rows.value_at(i)[..])), @keep, @all_caps)
+  rows = List.filled_by(@rows.size, i => (@rows.key_at(i), @rows.value_at(i)[..]))
+  Table(rows, @keep, @all_caps, @derive_capitals)
 }
 
 // What the row of this capital's small letter would give it.
 fn Model.inherited(self, letter: Char) -> Text? {
-  if letter is not 'A'..='Z' { return none }
+  if not @derive_capitals or letter is not 'A'..='Z' { return none }
   small = try @rows.get(letter.lower_ascii())
   at = try small.bytes.find_where(c => c.is_letter())
   if small[at] is 'A'..='Z' { return none }
@@ -172,7 +175,7 @@ fn Model.has_collision(self) -> Bool {
 fn Model.has_all_caps(self) -> Bool { is_code(@words(true)) or @has_collision() }
 
 test "a table keeps all caps unless all its clashes are false" (draft: Draft) {
-  model = draft.model(all_caps: each(true, false))
+  model = draft.each_model()
   table = model.table()
   has_all_caps = model.has_all_caps()
   for source in texts_of(Text.from_chars(model.letters()), 3) {
@@ -181,7 +184,7 @@ test "a table keeps all caps unless all its clashes are false" (draft: Draft) {
 }
 
 test "a table that mixes cases covers just the letters that the model does" (draft: Draft) {
-  model = draft.model(all_caps: each(true, false))
+  model = draft.each_model()
   table = model.table()
   for letter in "xyzXYZ1abAB'".chars {
     output: Text? = table.convert_one_way("{letter}") catch _ { none }
@@ -196,13 +199,13 @@ fn Model.words(self, has_all_caps: Bool) -> List<Text> {
 }
 
 test "a table that mixes cases is ambiguous just when the textbook test says so" (draft: Draft) {
-  model = draft.model(all_caps: each(true, false))
+  model = draft.each_model()
   table = model.table()
   expect (table.ambiguity() is none) == is_code(model.words(model.has_all_caps()))
 }
 
 test "a table that mixes cases gets separators just where some reading runs across" (draft: Draft) {
-  model = draft.model(all_caps: each(true, false))
+  model = draft.each_model()
   table = model.table()
   has_all_caps = model.has_all_caps()
   words = model.words(has_all_caps)

@@ -51,10 +51,12 @@ test "no answer depends on the order of the rows, or of the kept characters" (
   texts = replacements.map(marks => Text.from_chars(characters_of(marks)))
   var rows = List.filled_by(texts.size, i => (Char("x1y2Z"[i]), texts[i][..]))
   var keep = characters_of(kept)
-  expected = answers_of(Table(rows, Text.from_chars(keep)))
+  derive_capitals = each(true, false)
+  expected = answers_of(Table(rows, Text.from_chars(keep), derive_capitals: derive_capitals))
 
   var rng = random.new(seed)
   rng.shuffle(edit rows)
   rng.shuffle(edit keep)
-  expect answers_of(Table(rows, Text.from_chars(keep))) == expected
+  expect answers_of(Table(rows, Text.from_chars(keep), derive_capitals: derive_capitals))
+    == expected
 }
