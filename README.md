@@ -42,7 +42,7 @@ fn main() {
 | `converter.with_foreign(characters, opening, closing)` | Returns a converter that also copies passages of those characters, between the two brackets | `Conflict` |
 | `converter.with_sign_capitals()` | Returns a converter that also stores capitals such as Ь and Ъ, where they're among capitals | |
 | `converter.convert(text)` | Converts a text so that it can be restored | `Missing` |
-| `converter.restore(text)` | Gives back the original | `Missing`, `Unreadable` |
+| `converter.restore(text)` | Gives back the original of a text that's exactly as `convert` wrote it | `Missing`, `Unreadable` |
 | `converter.passages(text)` | Lists a source's foreign passages, each with its `position`, `text` and `is_attached` | `Missing` |
 
 - **Missing characters.** `Missing.characters` lists all of them with their positions, which count
@@ -55,6 +55,17 @@ fn main() {
   them. A long replacement is always read whole, so "sh" is ш and "s·h" is сх.
 - **Changing a table.** Restore a text with the rows, options and separator that converted it.
   One more row or kept character can change how other letters are read, with no error.
+
+## Keep stored text exactly as it was written
+**Only text that's exactly as the converter wrote it is sure to come back.** Text that was
+normalized, joined from pieces or written one way can restore as something else, with no error.
+Nothing in such a text shows that it happened, so `restore` can't warn you.
+- **Normalized.** With е → e, э → è (U+00E8) and the stress mark U+0300 kept, "все" with that mark is
+  stored as "vse" and the mark. If a database normalizes that to "vsè", it restores as "всэ".
+- **Written one way.** With т → t, с → s and ц → ts, `convert` stores "детство" as "det·stvo". But
+  `convert_one_way` writes "detstvo", which restores as "децтво".
+- **Joined from pieces.** "дет" and "ство", converted apart and then joined, also make "detstvo".
+  Join the sources first, or restore each piece by itself.
 
 ## Capitals as extra letters
 Harvard-Kyoto writes ā as "A". That would clash with the capital that a → a gives, so ask for a

@@ -427,7 +427,8 @@ spec fn Reversible.knows(self, character: Char) -> Bool {
       and (character == foreign.opening or character == foreign.closing or foreign.has(character)))
 }
 
-// Converts a text back to its original.
+// Converts a text back to its original. That's only sure for a text that's exactly as `convert`
+// wrote it. One that was normalized, joined from pieces or written one way may be misread.
 pub fn Reversible.restore(self, text: Str) -> Text fails Missing | Unreadable {
   claim (fails Missing) == any character in text.char_list() { not @knows(character) }
   claim if fails Missing(missing) {

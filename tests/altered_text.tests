@@ -1,0 +1,34 @@
+// Only text that's exactly as the converter wrote it is sure to come back. These are README.md's
+// examples of what becomes of other text.
+
+import translit { Table }
+
+const rows: List<(Char, Str)> = [
+  ('в', "v"),
+  ('с', "s"),
+  ('е', "e"),
+  ('э', "\u{e8}"),
+  ('д', "d"),
+  ('т', "t"),
+  ('ц', "ts"),
+  ('о', "o"),
+]
+
+fn table() -> Table { Table(rows, keep: "\u{300}") }
+
+test "text that was written one way, or joined from pieces, can be misread" {
+  converter = table().reversible(separator: '·')
+  expect converter.convert("детство") == "det·stvo"
+  expect converter.restore("det·stvo") == "детство"
+
+  expect table().convert_one_way("детство") == "detstvo"
+  expect converter.convert("дет") + converter.convert("ство") == "detstvo"
+  expect converter.restore("detstvo") == "децтво"
+}
+
+test "so can text that was normalized" {
+  converter = table().reversible(separator: '·')
+  expect converter.convert("все\u{300}") == "vse\u{300}"
+  expect converter.restore("vse\u{300}") == "все\u{300}"
+  expect converter.restore("vs\u{e8}") == "всэ"
+}
