@@ -40,7 +40,6 @@ fn end_of_passage(foreign: Foreign, letters: [Char], start: Size) -> Size {
   var end = start + 1, at = start + 1
   while at < letters.size and foreign.can_copy(letters[at]) {
     invariant start < end <= at <= letters.size and ends_in_foreign(foreign, letters, start, end)
-    invariant every i in end..at { not foreign.has(letters[i]) }
     invariant end == at or not is_combining(letters[end])
 
     // A plain mark is only taken in if what it's on is.

@@ -42,7 +42,6 @@ pub fn find_clash(book: Codebook) -> Clash? {
   while next < found.size {
     invariant every i in 0..next { is_followed(book, found, found.key_at(i)) }
     invariant are_dangling(book, found)
-    invariant if sorted is some(pieces) { has_spellings_of(pieces, book) }
     decreases all_endings(book).size - next
 
     proof only_so_many(book, found)

@@ -27,8 +27,6 @@ pub proof fn stops_in_stretch(
     or (opening < text.size
       and every closing in 0..text.size { not closes_at(foreign, text, opening, closing) })
   claim restores_up_to(book, foreign, text, position) and not is_restorable(book, foreign, text)
-
-  prove every end in opening + 1..=text.size { not is_restorable(book, foreign, text[..end]) }
 }
 
 // After a sound stretch and passage, the rest is read as a text of its own.

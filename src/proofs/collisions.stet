@@ -156,7 +156,9 @@ proof fn never_collides(
         never_collides(alphabet, found, next, ahead, rest)
       }
     } else {
+      // Both sources have ended, so they'd collide here.
       prove ahead.size == 0
+      // But a state that's been followed is never a collision.
       prove state.is_collision()
     }
   }
