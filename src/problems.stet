@@ -61,22 +61,18 @@ pub data Missing { characters: List<MissingCharacter> }
 
 pub Missing is Shown {
   fn text(self) -> Text {
-    var reasons = List<Text>(), places = List<Text>()
-    for missing in @characters {
-      if missing.is_small_sign {
-        reasons.push("{missing.place()} is a small sign among capitals")
-      } else {
-        places.push(missing.place())
-      }
-    }
+    if not @characters.any(missing => missing.is_small_sign) { return list_as_missing(@characters) }
 
-    // A report that a caller made with no characters still gets a heading.
-    if reasons.is_empty() or not places.is_empty() {
-      reasons.push("missing from the table: {places.join(", ")}")
-    }
-
+    signs = @characters.filter(missing => missing.is_small_sign)
+    others = @characters.filter(missing => not missing.is_small_sign)
+    var reasons = signs.map(sign => "{sign.place()} is a small sign among capitals")
+    if not others.is_empty() { reasons.push(list_as_missing(others)) }
     reasons.join("; ")
   }
+}
+
+fn list_as_missing(characters: [MissingCharacter]) -> Text {
+  "missing from the table: {characters.map(missing => missing.place()).join(", ")}"
 }
 
 // The table has all of the text's characters, but no source gives them in this order. No reading
