@@ -60,8 +60,8 @@ fn main() {
 **Only text that's exactly as the converter wrote it is sure to come back.** Text that was
 normalized, joined from pieces or written one way can restore as something else, with no error.
 Nothing in such a text shows that it happened, so `restore` can't warn you.
-- **Normalized.** With е → e, э → è (U+00E8) and the stress mark U+0300 kept, "все" with that mark is
-  stored as "vse" and the mark. If a database normalizes that to "vsè", it restores as "всэ".
+- **Normalized.** With е → e, э → è (U+00E8) and the stress mark U+0300 kept, "все" with that mark
+  is stored as "vse" and the mark. If a database normalizes that to "vsè", it restores as "всэ".
 - **Written one way.** With т → t, с → s and ц → ts, `convert` stores "детство" as "det·stvo". But
   `convert_one_way` writes "detstvo", which restores as "децтво".
 - **Joined from pieces.** "дет" and "ство", converted apart and then joined, also make "detstvo".
@@ -88,8 +88,8 @@ fn main() {
   }
 }
 ```
-Such a table covers just your rows and kept characters. Give a row to each capital that you need. It's
-always written as that row says, so with Ж → Zh and У → U, ЖУ gives "ZhU". Separators, foreign
+Such a table covers just your rows and kept characters. Give a row to each capital that you need.
+It's always written as that row says, so with Ж → Zh and У → U, ЖУ gives "ZhU". Separators, foreign
 passages and signs' capitals work as they do for any table.
 
 ## Foreign passages
@@ -242,8 +242,10 @@ capitals, and of what, and which are letters or marks.
   or keep capitals are compared with a model.
 - That the rules for capitals make sense in every script. Each small or capital letter of Unicode is
   tried, as a letter, as a sign and at the start of a replacement.
-- Which pair is shown when a table has several ambiguities, which `Conflict` is given when there are
-  several, and the wording of messages.
+- That the pair shown for an ambiguity has the fewest letters. Small tables are compared with a
+  search of every short text.
+- Which of several equally short pairs is shown, which `Conflict` is given when there are several,
+  and the wording of messages.
 
 Speed is only measured. Converting and restoring take time in proportion to the text, and more if
 the replacements have many lengths. A million letters have taken about 0.15 s with a Russian table,

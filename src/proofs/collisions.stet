@@ -158,6 +158,7 @@ proof fn never_collides(
     } else {
       // Both sources have ended, so they'd collide here.
       prove ahead.size == 0
+
       // But a state that's been followed is never a collision.
       prove state.is_collision()
     }
