@@ -1,16 +1,5 @@
 # Notes
 
-## Open questions about the spec
-- **May fault 3 stop a few of today's programs from compiling?** The ticket asks for different
-  messages from failures that have the same kind, character and position, so a failure has to carry
-  its reason. It also says that today's programs compile unchanged, and Stet has no way to do both.
-  So `MissingCharacter` and `Unreadable` each have a new field, with a default. Code that builds one
-  or reads its fields still compiles, but a pattern such as `Unreadable { position }` now needs `..`
-  at its end. The only way around that is one message for both reasons, against cases 4 and 5.
-- **Should `restore` still say "missing from the table" of a letter that has a row?** Restoring
-  "том" says so of т, since it's in no replacement. That's near to fault 3, but the ticket says that
-  all other messages stay as they are, so it does.
-
 ## Rules that must always hold
 1. If my table was accepted as reversible, converting a text and converting back gives my text, with
    or without all caps. That holds for any text of covered and foreign characters. Once I've asked

@@ -47,6 +47,8 @@ fn main() {
 
 - **Missing characters.** `Missing.characters` lists all of them with their positions, which count
   characters (not bytes) from 0. Spaces, digits and punctuation need a row or a place in `keep`.
+  From `restore`, "missing from the table" means that no replacement has the character, even if it
+  has a row.
 - **Capitals.** The row ж → zh also gives Жук → Zhuk and ЖУК → ZHUK. A capital's own row wins. If a
   replacement can't show a capital, as with ь → ', that capital is missing until you give it a row
   or ask for signs' capitals. Apostrophes and combining marks don't break a word of capitals, so
