@@ -1,5 +1,5 @@
-// Only text that's exactly as the converter wrote it is sure to come back. These are README.md's
-// examples of what becomes of other text.
+// Only text that's exactly as the same converter wrote it is sure to come back. These are
+// README.md's examples of what becomes of other text.
 
 import translit { Table }
 
@@ -31,4 +31,17 @@ test "so can text that was normalized" {
   expect converter.convert("все\u{300}") == "vse\u{300}"
   expect converter.restore("vse\u{300}") == "все\u{300}"
   expect converter.restore("vs\u{e8}") == "всэ"
+}
+
+test "text that was stored before a row was added can be misread" {
+  before: List<(Char, Str)> = [('с', "s"), ('х', "h")]
+  expect Table(before).reversible(separator: '·').convert("сх") == "sh"
+  expect Table(before + [('ш', "sh")]).reversible(separator: '·').restore("sh") == "ш"
+}
+
+test "text that was stored before signs' capitals were asked for can be misread" {
+  converter = Table([('о', "o"), ('б', "b"), ('ь', "ʹ")]).reversible()
+  expect converter.convert("ОБь") == "OBʹ"
+  expect converter.restore("OBʹ") == "ОБь"
+  expect converter.with_sign_capitals().restore("OBʹ") == "ОБЬ"
 }

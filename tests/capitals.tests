@@ -29,6 +29,12 @@ test "the capital never moves past a letter that can't take it" {
     and characters == [MissingCharacter { character: 'Џ', position: 0 }]
 }
 
+test "a later letter that has no capital stays as it is, even in all caps" {
+  converter = Table([('џ', "d\u{1f0}"), ('а', "a")]).reversible()
+  expect converter.convert("ЏА") == "D\u{1f0}A"
+  expect converter.restore("D\u{1f0}A") == "ЏА"
+}
+
 test "a final sigma doesn't decide the capital" {
   expect Table([('ς', "c"), ('σ', "s")]).convert_one_way("Σσς") == "Ssc"
 }

@@ -8,6 +8,16 @@ test "a Latin letter mistyped in a word is attached, and a numeral after a space
   ]
 }
 
+test "a mistyped word of one letter isn't attached" {
+  converter = Table([('д', "d"), ('а', "a"), ('м', "m"), ('с', "s")], keep: " ")
+    .reversible()
+    .with_foreign("\u{63}", '{', '}')
+  expect converter.convert("Дама \u{63}") == `Dama {c}`
+  expect converter.passages("Дама \u{63}")
+    == [Passage { position: 5, text: "c", is_attached: false }]
+  expect converter.passages("Дама\u{63}") == [Passage { position: 4, text: "c", is_attached: true }]
+}
+
 test "a passage is attached by a letter on either side, past apostrophes and marks" {
   (source, position, text, is_attached) = each(
     ("Web-сайт", 0, "Web", false),

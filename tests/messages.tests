@@ -23,6 +23,22 @@ test "a character that has no row is still called missing, even in the same mess
   )
 }
 
+test "a letter with two replacements is named" {
+  expect Table([('я', "ya"), ('я', "ia")]) fails repeated
+    and "{repeated}" == `the table has two different replacements for "я" (U+044F)`
+}
+
+test "a separator that's in use is named, with a replacement that has it" {
+  expect Table([('ж', "zh")]).reversible(separator: 'Z') fails refusal
+    and "{refusal}" == `the separator "Z" (U+005A) is part of the replacement "Zh"`
+}
+
+test "restoring calls a character missing if no replacement has it, even if it has a row" {
+  converter = Table([('т', "t"), ('о', "o"), ('м', "m")]).reversible()
+  expect converter.restore("\u{442}om") fails missing
+    and "{missing}" == `missing from the table: "т" (U+0442) at 0`
+}
+
 fn expect_unreadable(text: Str, position: Int, message: Str) {
   converter = Table([('т', "t"), ('о', "o"), ('м', "m"), ('ж', "zh")], keep: " ")
     .reversible()

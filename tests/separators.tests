@@ -67,6 +67,12 @@ test "a needless separator is skipped, but not one inside a replacement" {
   expect converter.restore("dac·ha") fails Unreadable { position: 2, is_passage: false }
 }
 
+test "text that has several readings is read by the longest replacement first" {
+  rows: List<(Char, Str)> = [('с', "s"), ('х', "h"), ('ш', "sh"), ('т', "t"), ('ц', "ts")]
+  (text, source) = each(("tsh", "цх"), ("t·sh", "тш"), ("t·s·h", "тсх"))
+  expect Table(rows).reversible(separator: '·').restore(text) == source
+}
+
 test "separators go just where some reading runs across, and the text reads back" (code: Code) {
   replacements = Set.of(replacements_of(code)).keys()
   converter = numbered(replacements.map(text => text[..])).reversible(separator: '-')

@@ -1,6 +1,6 @@
 // Storing the capitals of signs, such as Ь and Ъ.
 
-import translit { Missing, Passage, Reversible, Table }
+import translit { Conflict, Missing, Passage, Reversible, Table }
 
 const letter_rows: List<(Char, Str)> = [
   ('а', "a"),
@@ -63,6 +63,12 @@ test "a sign's capital counts as a capital for its neighbors" {
   expect_stored(asked(), "ШЬЮ", "SHʹYU")
   expect_stored(asked(), "Шью", "Shʹyu")
   expect_stored(asked(), "СХЬЮ", "S·HʹYU")
+}
+
+test "a sign's capital that's a Greek title-case letter doesn't count as one for its neighbors" {
+  (sign, source, output) = each(('ь', "ШЬ", "SH#"), ('\u{1fb3}', "Ш\u{1fbc}", "Sh#"))
+  converter = Table([('ш', "sh"), (sign, "#")]).reversible().with_sign_capitals()
+  expect_stored(converter, source, output)
 }
 
 test "marks, apostrophes and other signs are passed over" {
@@ -148,4 +154,14 @@ test "a foreign capital puts a sign among capitals, and the sign ends its passag
 
 test "a sign's capital can still be foreign for a converter that hasn't been asked" {
   expect_stored(unasked().with_foreign("Ь", '{', '}'), "ОБЬ", `OB{Ь}`)
+}
+
+test "a listed sign's capital can be a bracket only if signs' capitals were asked for first" {
+  converter = Table([('о', "o"), ('б', "b"), ('ь', "ʹ")]).reversible()
+  expect converter.with_foreign("ЬI", 'Ь', '}') fails Conflict {
+    character: 'Ь',
+    reason: :bracket_is_foreign,
+  }
+
+  expect_stored(converter.with_sign_capitals().with_foreign("ЬI", 'Ь', '}'), "ОБЬI", "OBʹЬI}")
 }
