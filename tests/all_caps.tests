@@ -1,6 +1,7 @@
 // When a table writes "ZH" in a word of capitals, and when it does without.
 
 import translit { Ambiguity, Missing, Table }
+import ./helpers { expect_collision, expect_stored }
 import ./samples { russian }
 
 const a_to_z = "ABCDEFGHIJKLMNOPQRSTUVWXYZ"
@@ -8,9 +9,7 @@ const a_to_z = "ABCDEFGHIJKLMNOPQRSTUVWXYZ"
 // The table shows a pair that really collides, and is refused with it if there's no separator.
 fn expect_real_ambiguity(table: Table) {
   found = table.ambiguity() else panic("the table has no ambiguity")
-  expect found.first != found.second
-  expect table.convert_one_way(found.first) == found.output
-  expect table.convert_one_way(found.second) == found.output
+  expect_collision(table, found)
   expect table.reversible() fails Ambiguity(refusal) and refusal == found
 }
 
@@ -18,8 +17,7 @@ test "a table whose shortest clash is false keeps its all caps if another is rea
   table = Table([('ü', "ue")], keep: a_to_z)
   (source, output) = each(("MÜLLER", "MUELLER"), ("MUELLER", "MU·ELLER"), ("Ü", "Ue"))
   converter = table.reversible(separator: '·')
-  expect converter.convert(source) == output
-  expect converter.restore(output) == source
+  expect_stored(converter, source, output)
   expect_real_ambiguity(table)
 }
 
@@ -27,8 +25,7 @@ test "one letter's false clash doesn't cost the others their all caps" {
   table = Table([('ш', "sh"), ('ж', "zh"), ('з', "z"), ('у', "u"), ('к', "k")], keep: "SH")
   (source, output) = each(("ЖУК", "ZHUK"), ("ЗHУК", "Z·HUK"))
   converter = table.reversible(separator: '·')
-  expect converter.convert(source) == output
-  expect converter.restore(output) == source
+  expect_stored(converter, source, output)
 }
 
 test "no separator makes up for an all-caps spelling that another letter has" {
@@ -80,15 +77,13 @@ test "a table that's made with no all caps may need no separator" {
 
   (source, output) = each(("MÜLLER", "MUeLLER"), ("MUELLER", "MUELLER"))
   converter = table.reversible(separator: each(none, some('·')))
-  expect converter.convert(source) == output
-  expect converter.restore(output) == source
+  expect_stored(converter, source, output)
 }
 
 test "with no all caps, another letter may have the all-caps spelling" {
   table = Table([('ш', "sh"), ('§', "SH")], all_caps: false)
   converter = table.reversible(separator: each(none, some('·')))
-  expect converter.convert("ШШ§") == "ShShSH"
-  expect converter.restore("ShShSH") == "ШШ§"
+  expect_stored(converter, "ШШ§", "ShShSH")
 }
 
 test "a table with no clash can be made with no all caps, and then doesn't read them" {

@@ -2,6 +2,7 @@
 // README.md's examples of what becomes of other text.
 
 import translit { Table }
+import ./helpers { expect_stored }
 
 const rows: List<(Char, Str)> = [
   ('в', "v"),
@@ -18,8 +19,7 @@ fn table() -> Table { Table(rows, keep: "\u{300}") }
 
 test "text that was written one way, or joined from pieces, can be misread" {
   converter = table().reversible(separator: '·')
-  expect converter.convert("детство") == "det·stvo"
-  expect converter.restore("det·stvo") == "детство"
+  expect_stored(converter, "детство", "det·stvo")
 
   expect table().convert_one_way("детство") == "detstvo"
   expect converter.convert("дет") + converter.convert("ство") == "detstvo"
@@ -28,8 +28,7 @@ test "text that was written one way, or joined from pieces, can be misread" {
 
 test "so can text that was normalized" {
   converter = table().reversible(separator: '·')
-  expect converter.convert("все\u{300}") == "vse\u{300}"
-  expect converter.restore("vse\u{300}") == "все\u{300}"
+  expect_stored(converter, "все\u{300}", "vse\u{300}")
   expect converter.restore("vs\u{e8}") == "всэ"
 }
 
@@ -41,7 +40,6 @@ test "text that was stored before a row was added can be misread" {
 
 test "text that was stored before signs' capitals were asked for can be misread" {
   converter = Table([('о', "o"), ('б', "b"), ('ь', "ʹ")]).reversible()
-  expect converter.convert("ОБь") == "OBʹ"
-  expect converter.restore("OBʹ") == "ОБь"
+  expect_stored(converter, "ОБь", "OBʹ")
   expect converter.with_sign_capitals().restore("OBʹ") == "ОБЬ"
 }

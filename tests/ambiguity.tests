@@ -1,4 +1,5 @@
 import translit { Ambiguity, Table }
+import ./helpers { expect_collision }
 import ./samples { Code, digits, numbered, replacements_of, russian, texts_of }
 
 test "letters that run together are shown" {
@@ -60,9 +61,7 @@ test "the test agrees with converting every short text" (code: Code) {
   }
 
   if table.ambiguity() is some(found) {
-    expect found.first != found.second
-    expect table.convert_one_way(found.first) == found.output
-    expect table.convert_one_way(found.second) == found.output
+    expect_collision(table, found)
   } else {
     expect not has_short_pair
   }

@@ -2,6 +2,7 @@
 
 import translit { Table }
 import unicode
+import ./helpers { expect_stored }
 
 const rows: List<(Char, Str)> = [
   ('а', "a"),
@@ -35,8 +36,7 @@ test "a capital is spelled by what lies beyond the apostrophes and marks beside 
   )
 
   converter = Table(rows, keep).reversible()
-  expect converter.convert(source) == output
-  expect converter.restore(output) == source
+  expect_stored(converter, source, output)
 }
 
 test "a heading that was stored with a small letter after its apostrophe still restores" {

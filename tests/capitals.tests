@@ -1,5 +1,6 @@
 import translit { Ambiguity, Missing, MissingCharacter, Table }
 import unicode
+import ./helpers { expect_collision, expect_stored }
 import ./samples { Code, replacements_of, russian, texts_of }
 
 test "a capital's replacement begins with a capital" {
@@ -31,8 +32,7 @@ test "the capital never moves past a letter that can't take it" {
 
 test "a later letter that has no capital stays as it is, even in all caps" {
   converter = Table([('џ', "d\u{1f0}"), ('а', "a")]).reversible()
-  expect converter.convert("ЏА") == "D\u{1f0}A"
-  expect converter.restore("D\u{1f0}A") == "ЏА"
+  expect_stored(converter, "ЏА", "D\u{1f0}A")
 }
 
 test "a final sigma doesn't decide the capital" {
@@ -54,8 +54,7 @@ test "a word of capitals stays in capitals" {
   )
 
   converter = Table(russian, keep: " ,.").reversible(separator: '·')
-  expect converter.convert(source) == output
-  expect converter.restore(output) == source
+  expect_stored(converter, source, output)
 }
 
 test "either spelling of a capital is read anywhere" {
@@ -64,8 +63,7 @@ test "either spelling of a capital is read anywhere" {
 
 test "a row lets a letter without case appear in a word of capitals" {
   converter = Table(russian + [('Ь', "^")]).reversible(separator: '·')
-  expect converter.convert("МЫШЬ") == "MYSH^"
-  expect converter.restore("MYSH^") == "МЫШЬ"
+  expect_stored(converter, "МЫШЬ", "MYSH^")
 }
 
 test "a table that lists its capitals first works like one that leaves them out" {
@@ -111,9 +109,7 @@ test "with any mix of cases, a table reads back or has a real ambiguity" (code: 
   table =
     lettered("xyzZ", code.map(marks => marks.map(mark => "{Char("abAB'"[Int(mark)])}").join("")))
   converter = table.reversible(separator: each(none, some('-'))) catch Ambiguity(found) {
-    expect found.first != found.second
-    expect table.convert_one_way(found.first) == found.output
-    expect table.convert_one_way(found.second) == found.output
+    expect_collision(table, found)
     return
   }
 
@@ -190,7 +186,6 @@ test "in every script, a sign and its own capital are stored alike, and each rea
     converter = Table([('ж', "z"), (letter, "#")]).reversible().with_sign_capitals()
     capital = unicode.upper_char(letter)
     source = "ж{letter}Ж{if unicode.lower_char(capital) == letter { capital } else { letter }}"
-    expect converter.convert(source) == "z#Z#"
-    expect converter.restore("z#Z#") == source
+    expect_stored(converter, source, "z#Z#")
   }
 }

@@ -1,10 +1,6 @@
-import translit { Missing, MissingCharacter, Reversible, Table }
+import translit { Missing, MissingCharacter, Table }
+import ./helpers { expect_stored }
 import ./samples { catalog, catalog_table, latin }
-
-fn expect_stored(converter: Reversible, source: Str, output: Str) {
-  expect converter.convert(source) == output
-  expect converter.restore(output) == source
-}
 
 test "a foreign passage is copied between brackets" {
   (source, output) = each(

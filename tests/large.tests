@@ -1,4 +1,5 @@
 import translit { Table }
+import ./helpers { expect_stored }
 import ./samples { catalog, russian }
 
 test "a long text reads back" {
@@ -58,6 +59,5 @@ test "a long run of signs takes its case from the letters at its ends" {
     ("Ш" + "ь".repeat(100_000) + "ш", "Sh{ticks}sh"),
   )
 
-  expect converter.convert(source) == output
-  expect converter.restore(output) == source
+  expect_stored(converter, source, output)
 }

@@ -1,6 +1,7 @@
 // Tables that use capitals as extra letters, and so derive none.
 
 import translit { Ambiguity, Missing, RepeatedLetter, Reversible, Table, Unreadable }
+import ./helpers { expect_stored, places }
 
 const harvard_kyoto: List<(Char, Str)> = [
   ('a', "a"),
@@ -26,15 +27,6 @@ const cyrillic: List<(Char, Str)> = [
 
 fn separated() -> Reversible {
   Table(cyrillic, derive_capitals: false).reversible(separator: '·')
-}
-
-fn expect_stored(converter: Reversible, source: Str, output: Str) {
-  expect converter.convert(source) == output
-  expect converter.restore(output) == source
-}
-
-fn places(missing: Missing) -> Text {
-  missing.characters.map(found => "{found.character} at {found.position}").join(", ")
 }
 
 test "a scheme that uses capitals as extra letters is accepted" {

@@ -1,6 +1,7 @@
 // Compares foreign passages with a slow model, which is written from the rules in NOTES.md.
 
 import translit { Passage, Reversible, Table, Unreadable }
+import ./helpers { is_in }
 import ./samples { separate_slowly, texts_of }
 
 const rows: List<(Char, Str)> = [('с', "s"), ('х', "h"), ('ш', "sh"), ('’', "`")]
@@ -8,8 +9,6 @@ const plain = " '\u{301}"
 const foreign = "hQ\u{300}"
 const marks = "\u{300}\u{301}"
 const replacements: List<Text> = ["s", "S", "h", "H", "sh", "Sh", "SH", "`", " ", "'", "\u{301}"]
-
-fn is_in(characters: Str, c: Char) -> Bool { characters.char_list().has(c) }
 
 fn converter_with(closing: Char) -> Reversible {
   Table(rows, keep: plain).reversible(separator: '-').with_foreign(foreign, '<', closing)

@@ -1,12 +1,12 @@
 import translit { Ambiguity, Missing, MissingCharacter, Table, Unreadable }
+import ./helpers { expect_stored }
 import ./samples { Code, digits, numbered, replacements_of, russian, texts_of }
 
 const small: List<(Char, Str)> = [('ж', "zh"), ('з', "z"), ('у', "u"), ('к', "k")]
 
 test "a reversible table converts both ways" {
   converter = Table(small, keep: " ").reversible()
-  expect converter.convert("Жук Зуз") == "Zhuk Zuz"
-  expect converter.restore("Zhuk Zuz") == "Жук Зуз"
+  expect_stored(converter, "Жук Зуз", "Zhuk Zuz")
   expect converter.restore("") == ""
 }
 

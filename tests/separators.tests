@@ -1,4 +1,5 @@
 import translit { Ambiguity, Missing, SeparatorInUse, Table, Unreadable }
+import ./helpers { expect_stored }
 import ./samples { Code, digits, numbered, replacements_of, russian, separate_slowly, texts_of }
 
 test "letters that would run together are separated" {
@@ -11,14 +12,12 @@ test "letters that would run together are separated" {
   )
 
   converter = Table(russian).reversible(separator: '·')
-  expect converter.convert(source) == output
-  expect converter.restore(output) == source
+  expect_stored(converter, source, output)
 }
 
 test "a long replacement is read whole" {
   converter = Table(russian, keep: " ").reversible(separator: '·')
-  expect converter.convert("Щукин шьёт цепь") == "Shchukin sh'yot tsep'"
-  expect converter.restore("Shchukin sh'yot tsep'") == "Щукин шьёт цепь"
+  expect_stored(converter, "Щукин шьёт цепь", "Shchukin sh'yot tsep'")
 }
 
 test "replacements that overlap are separated either way round" {

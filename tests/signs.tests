@@ -1,6 +1,7 @@
 // Storing the capitals of signs, such as Ь and Ъ.
 
 import translit { Conflict, Missing, Passage, Reversible, Table }
+import ./helpers { expect_stored, places }
 
 const letter_rows: List<(Char, Str)> = [
   ('а', "a"),
@@ -30,15 +31,6 @@ fn unasked() -> Reversible { table_with(sign_rows).reversible(separator: '·') }
 
 fn asked(rows: [(Char, Str)] = sign_rows) -> Reversible {
   table_with(rows).reversible(separator: '·').with_sign_capitals()
-}
-
-fn expect_stored(converter: Reversible, source: Str, output: Str) {
-  expect converter.convert(source) == output
-  expect converter.restore(output) == source
-}
-
-fn places(missing: Missing) -> Text {
-  missing.characters.map(found => "{found.character} at {found.position}").join(", ")
 }
 
 fn expect_missing(converter: Reversible, source: Str, expected: Str) {

@@ -1,6 +1,7 @@
 // Compares signs' capitals with a slow model, which is written from the rules in NOTES.md.
 
 import translit { MissingCharacter, Reversible, Table }
+import ./helpers { is_in }
 import ./samples { separate_slowly, texts_of }
 
 const rows: List<(Char, Str)> = [('ш', "sh"), ('ь', "'"), ('ъ', "''"), ('’', "`")]
@@ -9,8 +10,6 @@ const replacements: List<Text> = ["sh", "Sh", "SH", "'", "''", "`", " ", "\u{301
 const source_letters = "шШьЬъЪ’ \u{301}"
 
 fn unasked() -> Reversible { Table(rows, keep: kept).reversible(separator: '-') }
-
-fn is_in(characters: Str, c: Char?) -> Bool { characters.char_list().any(other => c == other) }
 
 fn is_among_capitals(source: [Char], at: Int) -> Bool {
   before = source[..at].last_where(c => not is_in("ьЬъЪ’\u{301}", c))
