@@ -53,7 +53,7 @@ test "an empty table is unambiguous" { expect Table([]).ambiguity() is none }
 
 test "the test agrees with converting every short text" (code: Code) {
   replacements = replacements_of(code)
-  table = numbered(replacements.map(text => text[..]))
+  table = numbered(replacements)
 
   var outputs = Set<Text>(), has_short_pair = false
   for text in texts_of(digits[..code.size], 4) {

@@ -1,7 +1,7 @@
 import translit { Ambiguity, Missing, MissingCharacter, Table }
 import unicode
 import ./helpers { expect_collision, expect_stored }
-import ./samples { Code, replacements_of, russian, texts_of }
+import ./samples { Code, MixedWord, replacements_of, rows_of, russian, text_of, texts_of }
 
 test "a capital's replacement begins with a capital" {
   expect Table(russian, keep: " .").convert_one_way("Ю. Щукин") == "Yu. Shchukin"
@@ -84,13 +84,8 @@ test "a table does without all caps if they clash only where they'd never be wri
   expect converter.restore(converter.convert("Ш§ША")) == "Ш§ША"
 }
 
-// Gives the replacements to the first few of these letters.
-fn lettered(letters: Str, replacements: [Text]) -> Table {
-  Table(List.filled_by(replacements.size, i => (letters.char_list()[i], replacements[i][..])))
-}
-
 test "a table of small letters keeps the case of whole words" (code: Code) {
-  table = lettered("vwxyz", replacements_of(code))
+  table = Table(rows_of("vwxyz", replacements_of(code)))
   for word in texts_of("vwxyz"[..code.size], 2) {
     if word.size < 2 { continue }
     output = table.convert_one_way(word)
@@ -101,13 +96,10 @@ test "a table of small letters keeps the case of whole words" (code: Code) {
   }
 }
 
-type Mixed = a | b | big_a | big_b | tick
-type MixedMarks = List<Mixed> where 1 <= it.size <= 3
-type MixedCode = List<MixedMarks> where it.size <= 4
+type MixedCode = List<MixedWord> where it.size <= 4
 
 test "with any mix of cases, a table reads back or has a real ambiguity" (code: MixedCode) {
-  table =
-    lettered("xyzZ", code.map(marks => marks.map(mark => "{Char("abAB'"[Int(mark)])}").join("")))
+  table = Table(rows_of("xyzZ", code.map(word => text_of(word))))
   converter = table.reversible(separator: each(none, some('-'))) catch Ambiguity(found) {
     expect_collision(table, found)
     return

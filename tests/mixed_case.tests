@@ -2,16 +2,19 @@
 // model only knows ASCII, and shares no code with the package.
 
 import translit { Ambiguity, Table }
-import ./samples { separate_slowly, texts_of }
+import ./samples { Mixed, MixedWord, rows_of, separate_slowly, text_of, texts_of }
 
-type Mark = a | b | big_a | big_b | tick
-type Marks = List<Mark> where 1 <= it.size <= 3
-type Kept = List<Mark> where it.size <= 2
+type Kept = List<Mixed> where it.size <= 2
 
 // A replacement for each letter that has a row, and the characters to keep.
-data Draft { x: Marks, y: Marks?, big_x: Marks?, big_z: Marks?, digit: Marks?, keep: Kept }
-
-fn text_of(marks: [Mark]) -> Text { marks.map(mark => "{Char("abAB'"[Int(mark)])}").join("") }
+data Draft {
+  x: MixedWord,
+  y: MixedWord?,
+  big_x: MixedWord?,
+  big_z: MixedWord?,
+  digit: MixedWord?,
+  keep: Kept,
+}
 
 data Model { rows: Map<Char, Text>, keep: Text, all_caps: Bool, derive_capitals: Bool = true }
 
@@ -19,17 +22,16 @@ data Model { rows: Map<Char, Text>, keep: Text, all_caps: Bool, derive_capitals:
 fn Draft.each_model(self) -> Model {
   (all_caps, derive_capitals) = each((true, true), (false, true), (true, false))
   var rows = Map<Char, Text>()
-  if @big_x is some(marks) { rows['X'] = text_of(marks) }
+  if @big_x is some(word) { rows['X'] = text_of(word) }
   rows['x'] = text_of(@x)
-  if @y is some(marks) { rows['y'] = text_of(marks) }
-  if @big_z is some(marks) { rows['Z'] = text_of(marks) }
-  if @digit is some(marks) { rows['1'] = text_of(marks) }
+  if @y is some(word) { rows['y'] = text_of(word) }
+  if @big_z is some(word) { rows['Z'] = text_of(word) }
+  if @digit is some(word) { rows['1'] = text_of(word) }
   Model { rows, keep: text_of(@keep), all_caps, derive_capitals }
 }
 
 fn Model.table(self) -> Table {
-  rows = List.filled_by(@rows.size, i => (@rows.key_at(i), @rows.value_at(i)[..]))
-  Table(rows, @keep, @all_caps, @derive_capitals)
+  Table(rows_of(Text.from_chars(@rows.keys()), @rows.values()), @keep, @all_caps, @derive_capitals)
 }
 
 // What the row of this capital's small letter would give it.

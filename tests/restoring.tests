@@ -39,7 +39,7 @@ test "known characters in an impossible order are reported where reading stops" 
 }
 
 test "an accepted table reads back what it writes, and nothing else" (code: Code) {
-  table = numbered(replacements_of(code).map(text => text[..]))
+  table = numbered(replacements_of(code))
   converter = table.reversible() catch Ambiguity(found) {
     expect table.ambiguity() == found
     return

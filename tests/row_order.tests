@@ -2,7 +2,7 @@
 
 import random
 import translit { Table }
-import ./samples { texts_of }
+import ./samples { MixedLetter, rows_of, text_of, texts_of }
 
 test "stored text reads back after the table's rows have been reordered" {
   letters: List<(Char, Str)> = [('с', "s"), ('х', "h"), ('ш', "sh"), ('д', "d"), ('у', "u")]
@@ -18,12 +18,9 @@ test "the order of the rows doesn't decide whether a table is accepted" {
   expect Table(rows, keep: "aBC").ambiguity() == Table(rows.reversed(), keep: "aBC").ambiguity()
 }
 
-type Mark = a | b | big_a | big_b
-type Marks = List<Mark> where 1 <= it.size <= 3
-type Replacements = List<Marks> where it.size <= 5
-type Kept = List<Mark> where it.size <= 3
-
-fn characters_of(marks: [Mark]) -> List<Char> { marks.map(mark => Char("abAB"[Int(mark)])) }
+type Word = List<MixedLetter> where 1 <= it.size <= 3
+type Replacements = List<Word> where it.size <= 5
+type Kept = List<MixedLetter> where it.size <= 3
 
 // All that a caller can find out about a table, as far as short texts show it.
 fn answers_of(table: Table) -> List<Text> {
@@ -48,9 +45,9 @@ test "no answer depends on the order of the rows, or of the kept characters" (
   kept: Kept,
   seed: Int,
 ) {
-  texts = replacements.map(marks => Text.from_chars(characters_of(marks)))
-  var rows = List.filled_by(texts.size, i => (Char("x1y2Z"[i]), texts[i][..]))
-  var keep = characters_of(kept)
+  texts = replacements.map(word => text_of(word))
+  var rows = rows_of("x1y2Z", texts)
+  var keep = text_of(kept).char_list()
   derive_capitals = each(true, false)
   expected = answers_of(Table(rows, Text.from_chars(keep), derive_capitals: derive_capitals))
 

@@ -71,22 +71,40 @@ pub fn catalog(opening: Char = '{', closing: Char = '}') -> Reversible {
   catalog_table().reversible(separator: '·').with_foreign(latin, opening, closing)
 }
 
+// Returns rows that give the first replacement to the first letter, the second to the second, and
+// so on. Any other letters get no row.
+pub fn rows_of(letters: Str, replacements: [Text]) -> List<(Char, Str)> {
+  characters = letters.char_list()
+  List.filled_by(replacements.size, i => (characters[i], replacements[i][..]))
+}
+
 // The letters of `numbered` tables. They have no capitals.
 pub const digits = "0123456789"
 
-// Returns a table that replaces 0 with the first text, 1 with the second, and so on.
-pub fn numbered(replacements: [Str]) -> Table {
-  Table(List.filled_by(replacements.size, i => (Char(digits[i]), replacements[i])))
-}
+pub fn numbered(replacements: [Text]) -> Table { Table(rows_of(digits, replacements)) }
 
 // A generated table has short replacements made of few characters, so that they often overlap.
-pub type Mark = a | b | c
-pub type Marks = List<Mark> where 1 <= it.size <= 3
-pub type Code = List<Marks> where it.size <= 5
+pub type Small = a | b | c
+pub type SmallWord = List<Small> where 1 <= it.size <= 3
+pub type Code = List<SmallWord> where it.size <= 5
 
 pub fn replacements_of(code: Code) -> List<Text> {
-  code.map(marks => marks.map(mark => mark.name).join(""))
+  code.map(word => word.map(letter => letter.name).join(""))
 }
+
+// The characters of generated replacements that mix cases.
+pub table Mixed | character: Char {
+  a             | 'a'
+  b             | 'b'
+  big_a         | 'A'
+  big_b         | 'B'
+  tick          | '\''
+}
+
+pub type MixedWord = List<Mixed> where 1 <= it.size <= 3
+pub type MixedLetter = Mixed where it is not :tick
+
+pub fn text_of(word: [Mixed]) -> Text { Text.from_chars(word.map(mixed => mixed.character)) }
 
 // Returns every text of up to `max_size` of these letters, shortest first.
 pub fn texts_of(letters: Str, max_size: Int) -> List<Text> {

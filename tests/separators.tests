@@ -74,7 +74,7 @@ test "text that has several readings is read by the longest replacement first" {
 
 test "separators go just where some reading runs across, and the text reads back" (code: Code) {
   replacements = Set.of(replacements_of(code)).keys()
-  converter = numbered(replacements.map(text => text[..])).reversible(separator: '-')
+  converter = numbered(replacements).reversible(separator: '-')
   for source in texts_of(digits[..replacements.size], 3) {
     output = converter.convert(source)
     pieces = source.bytes.map(digit => replacements[digit - '0'])

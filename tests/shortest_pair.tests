@@ -1,7 +1,7 @@
 // The pair that's shown has as few letters as any two sources that convert alike.
 
 import translit { Ambiguity, Table }
-import ./samples { texts_of }
+import ./samples { MixedLetter, rows_of, text_of, texts_of }
 
 // Pairs with more letters than this between them aren't tried.
 const most_letters = 4
@@ -28,7 +28,7 @@ fn is_covered(table: Table, letter: Char) -> Bool {
 }
 
 fn expect_shortest_pair(letters: Str, replacements: [Text]) {
-  table = Table(List.filled_by(replacements.size, i => (Char(letters[i]), replacements[i][..])))
+  table = Table(rows_of(letters, replacements))
   fewest = fewest_letters(table, "xyXYZ12")
   found = table.ambiguity() else {
     expect fewest is none
@@ -54,11 +54,9 @@ test "every table of three short rows shows a pair with the fewest letters" {
   }
 }
 
-type Mark = a | b | big_a | big_b
-type Marks = List<Mark> where it.size <= 3
-type Replacements = List<Marks> where it.size <= 5
+type Word = List<MixedLetter> where it.size <= 3
+type Replacements = List<Word> where it.size <= 5
 
 test "so does a larger table" (replacements: Replacements) {
-  texts = replacements.map(marks => Text.from_chars(marks.map(mark => Char("abAB"[Int(mark)]))))
-  expect_shortest_pair("x1y2Z", texts)
+  expect_shortest_pair("x1y2Z", replacements.map(word => text_of(word)))
 }
