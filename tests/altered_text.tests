@@ -26,7 +26,7 @@ test "text that was written one way, or joined from pieces, can be misread" {
   expect converter.restore("detstvo") == "децтво"
 }
 
-test "so can text that was normalized" {
+test "text that was normalized can be misread" {
   converter = table().reversible(separator: '·')
   expect_stored(converter, "все\u{300}", "vse\u{300}")
   expect converter.restore("vs\u{e8}") == "всэ"

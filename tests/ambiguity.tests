@@ -51,7 +51,7 @@ test "a replacement may begin with another, as long as the rest of the text deci
 
 test "an empty table is unambiguous" { expect Table([]).ambiguity() is none }
 
-test "the test agrees with converting every short text" (code: Code) {
+test "the ambiguity test agrees with converting every short text" (code: Code) {
   replacements = replacements_of(code)
   table = numbered(replacements)
 

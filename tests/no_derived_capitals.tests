@@ -35,7 +35,7 @@ test "a scheme that uses capitals as extra letters is accepted" {
   expect_stored(table.reversible(), "rāmāyaṇa", "rAmAyaNa")
 }
 
-test "it's ambiguous unless I ask" {
+test "a scheme that uses capitals as extra letters is ambiguous if capitals are derived" {
   expect Table(harvard_kyoto).ambiguity() == Ambiguity { first: "ā", second: "A", output: "A" }
 }
 
@@ -46,7 +46,7 @@ test "a capital that has no row is missing, both ways" {
   expect separated().convert("сС") fails missing and places(missing) == "С at 1"
 }
 
-test "letters that would run together are separated" {
+test "a table with no derived capitals separates letters that would run together" {
   expect_stored(separated(), "шс", "Ss")
   expect_stored(separated(), "зх", "z·h")
 }

@@ -84,7 +84,7 @@ fn expect_as_modeled(converter: Reversible, source: Str, closing: Char) {
 
 const source_letters = "схШ’ '\u{301}hQ\u{300}"
 
-test "every short source is converted and listed as the model says, and restores" {
+test "every short source with passages is converted and listed as the model says, and restores" {
   closing = each('>', '<')
   converter = converter_with(closing)
   for source in texts_of(source_letters, 4) { expect_as_modeled(converter, source, closing) }
@@ -93,7 +93,9 @@ test "every short source is converted and listed as the model says, and restores
 type Choice = Int where 0 <= it < 10
 type Choices = List<Choice> where it.size <= 14
 
-test "so is a longer source" (choices: Choices) {
+test "a longer source with passages is converted and listed as the model says, and restores" (
+  choices: Choices,
+) {
   source = Text.from_chars(choices.map(choice => source_letters.char_list()[choice]))
   expect_as_modeled(converter_with('>'), source, '>')
 }

@@ -57,6 +57,8 @@ test "every table of three short rows shows a pair with the fewest letters" {
 type Word = List<MixedLetter> where it.size <= 3
 type Replacements = List<Word> where it.size <= 5
 
-test "so does a larger table" (replacements: Replacements) {
+test "a table of up to five rows shows a pair with the fewest letters" (
+  replacements: Replacements,
+) {
   expect_shortest_pair("x1y2Z", replacements.map(word => text_of(word)))
 }

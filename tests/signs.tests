@@ -63,13 +63,13 @@ test "a sign's capital that's a Greek title-case letter doesn't count as one for
   expect_stored(converter, source, output)
 }
 
-test "marks, apostrophes and other signs are passed over" {
+test "a sign looks past marks, apostrophes and other signs for its neighbors" {
   expect_stored(asked(), "А\u{301}ЬЪ", "A\u{301}ʹ\u{2ba}")
   expect_stored(asked(), "Вьъ\u{301}ю", "Vʹ\u{2ba}\u{301}yu")
   expect_stored(asked(sign_rows + [('’', "`")]), "В’Ь, Вь’ю", "V`ʹ, Vʹ`yu")
 }
 
-test "a sign's capital is missing anywhere else" {
+test "a sign's capital that isn't among capitals is missing" {
   expect_missing(asked(), "Ь", "Ь at 0")
   expect_missing(asked(), "горЬкий", "Ь at 3")
   expect_missing(asked(), "ВЬюга", "Ь at 1")
@@ -94,7 +94,7 @@ test "a letter whose capital is covered is no sign" {
   expect_stored(converter, "ОБьъ, ЬЪ", "OBʹ\u{2ba}, #\u{2ba}")
 }
 
-test "nor is one whose replacement has case, or that has no capital of its own" {
+test "a letter is no sign if its replacement has case, or it has no capital of its own" {
   expect_missing(asked([('ь', each("Q", "ʹß"))]), "ОБЬ, ОБь", "Ь at 2")
   expect_stored(asked([('ß', "#"), ('ς', "$")]), "Аß, Аς", "A#, A$")
   expect_missing(asked([('ς', "$")]), "АΣ", "Σ at 1")
@@ -106,7 +106,7 @@ test "a converter that hasn't been asked, and one-way conversion, still miss a s
     and places(missing) == "Ь at 3"
 }
 
-test "asking again changes nothing" {
+test "asking for signs' capitals again changes nothing" {
   expect_stored(asked().with_sign_capitals(), "Обь, ОБЬ", "Obʹ, OBʹ")
   expect_missing(asked().with_sign_capitals(), "Ь", "Ь at 0")
 }

@@ -60,7 +60,7 @@ fn expect_as_modeled(converter: Reversible, source: Str) {
   expect output == convert_slowly(source.char_list())
 }
 
-test "every short source is stored or refused as the model says, and what's stored restores" {
+test "every short source with signs is stored or refused as the model says" {
   converter = unasked().with_sign_capitals()
   for source in texts_of(source_letters, 4) { expect_as_modeled(converter, source) }
 }
@@ -68,7 +68,7 @@ test "every short source is stored or refused as the model says, and what's stor
 type Choice = Int where 0 <= it < 9
 type Choices = List<Choice> where it.size <= 10
 
-test "so is a longer source" (choices: Choices) {
+test "a longer source with signs is stored or refused as the model says" (choices: Choices) {
   source = Text.from_chars(choices.map(choice => source_letters.char_list()[choice]))
   expect_as_modeled(unasked().with_sign_capitals(), source)
 }
