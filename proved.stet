@@ -10,7 +10,7 @@ import ./src/passage_rules
 import ./src/passages
 import ./src/rules {
   characters_of, have_same_rows, is_in_word_of_capitals, is_passed_over, is_repeated, replaced,
-  usual, without_marks,
+  usual, neighbors_in,
 }
 import ./src/sign_rules { is_among_capitals, is_sign_capital_in, is_sign_in }
 import ./translit { Passage, Reversible, Table }
@@ -205,7 +205,7 @@ pub fn by_the_rows_alone(rows: [(Char, Str)], keep: Str, all_caps: Bool, text: S
 
 // In a word of two or more capitals, each is in all caps, wherever its apostrophes and marks are.
 pub proof fn heading_stays_in_capitals(word: [Char], at: Int) {
-  require without_marks(word).size >= 2
+  require neighbors_in(word).size >= 2
   require every c in word { is_passed_over(c) or unicode.is_upper(c) }
   require 0 <= at < word.size
   claim is_in_word_of_capitals(word, at)

@@ -19,7 +19,7 @@ import ./src/passage_rules { describe_all }
 import ./src/passages
 import ./src/problems
 import ./src/reading
-import ./src/round_trip { can_read_back, reads_all_lowered, reads_as, spells, stripped }
+import ./src/round_trip { can_read_back, reads_all_lowered, reads_as, reads_each, stripped }
 import ./src/rules { characters_of, is_repeated }
 import ./src/sardinas_patterson
 import ./src/separators
@@ -53,7 +53,7 @@ pub type Reversible {
 }
   claim reads_all_lowered(@book, @alphabet, @signs) and @book.reads_only(@alphabet, @separator)
   claim can_read_back(@book, @separator)
-  claim every sign in @signs.small { @alphabet.covers(sign) }
+  claim every sign in @signs.small_letters { @alphabet.covers(sign) }
   claim if @foreign is some(foreign) {
     foreign.goes_with(@alphabet) and foreign.has_clear_brackets(@book)
   }
@@ -150,7 +150,7 @@ pub fn Table.reversible(self, separator: Char? = none) -> Reversible
   claim if separator is none { succeeds == is_one_to_one(@alphabet) }
   claim if separator is some(chosen) {
     (fails Ambiguity) == not @alphabet.has_distinct_spellings()
-      and succeeds == (@alphabet.has_distinct_spellings() and not @alphabet.writes(chosen))
+      and succeeds == (@alphabet.has_distinct_spellings() and not @alphabet.has_character(chosen))
   }
 
   claim if fails SeparatorInUse(found) {
@@ -188,7 +188,7 @@ spec fn Reversible.is_foreign_in(self, listed: Str, character: Char) -> Bool {
 spec fn Reversible.can_be_bracket(self, listed: Str, character: Char) -> Bool {
   @separator != character
     and not @is_foreign_in(listed, character)
-    and not @alphabet.writes(character)
+    and not @alphabet.has_character(character)
 }
 
 // Returns a converter that also copies passages of these characters, between the two brackets. A
@@ -205,7 +205,7 @@ pub fn Reversible.with_foreign(self, characters: Str, opening: Char, closing: Ch
     match conflict.reason {
       :bracket_is_separator => is_bracket and @separator == character
       :bracket_is_foreign => is_bracket and @is_foreign_in(characters, character)
-      :bracket_in_replacement => is_bracket and @alphabet.writes(character)
+      :bracket_in_replacement => is_bracket and @alphabet.has_character(character)
       :separator_is_foreign => @separator == character and @is_foreign_in(characters, character)
     }
   }
@@ -224,7 +224,8 @@ pub fn Reversible.with_foreign(self, characters: Str, opening: Char, closing: Ch
   }
 
   prove every character: Char {
-    @book.has_character(character) == (@separator == character or @alphabet.writes(character))
+    @book.has_character(character)
+      == (@separator == character or @alphabet.has_character(character))
   }
 
   foreign = Foreign(@alphabet, characters.char_list(), opening, closing)
@@ -262,7 +263,7 @@ pub fn Reversible.with_sign_capitals(self) -> Reversible {
 
   signs = Signs.of(@alphabet)
   var alphabet = @alphabet
-  alphabet.spell_as_small(signs.capitals)
+  alphabet.spell_as_small(signs.capital_letters)
   prove reads_all_lowered(@book, alphabet, signs)
   prove @book.reads_only(alphabet, @separator)
 
@@ -298,9 +299,10 @@ internal spec fn Reversible.accepts_all(self, letters: [Char]) -> Bool {
 spec fn Reversible.gives_true_reasons(self, missing: Missing, letters: [Char]) -> Bool {
   every found in missing.characters {
     if found.is_small_sign {
-      @signs.small.has(found.character) and is_among_capitals(@signs, letters, found.position)
+      @signs.small_letters.has(found.character)
+        and is_among_capitals(@signs, letters, found.position)
     } else {
-      not @accepts(found.character) or @signs.capitals.has(found.character)
+      not @accepts(found.character) or @signs.capital_letters.has(found.character)
     }
   }
 }
@@ -332,7 +334,7 @@ fn Reversible.check_source(self, letters: [Char]) fails Missing {
     problems.check_known(
       letters,
       (at, letter) => @can_convert(letter) and restored.get(at) == letter,
-      @signs.small,
+      @signs.small_letters,
     )
   }
 }
@@ -392,7 +394,7 @@ pub fn Reversible.convert(self, text: Str) -> Text fails Missing {
   }
 
   spellings = @alphabet.spell_each(letters)
-  prove spells(@book, spellings, lowered(@signs, letters))
+  prove reads_each(@book, spellings, lowered(@signs, letters))
   proof round_trip.stretch_reads_back(@book, spellings, lowered(@signs, letters), @separator)
   Text.from_chars(separators.join(@book, spellings, @separator))
 }
@@ -422,7 +424,7 @@ pub fn Reversible.passages(self, text: Str) -> List<Passage> fails Missing {
 // The character is the separator, part of some letter's replacement, a bracket or foreign.
 spec fn Reversible.knows(self, character: Char) -> Bool {
   @separator == character
-    or @alphabet.writes(character)
+    or @alphabet.has_character(character)
     or (@foreign is some(foreign)
       and (character == foreign.opening or character == foreign.closing or foreign.has(character)))
 }
@@ -476,5 +478,6 @@ pub fn Reversible.restore(self, text: Str) -> Text fails Missing | Unreadable {
 fn Reversible.can_read(self, character: Char) -> Bool {
   claim result == @knows(character)
 
-  @book.has_character(character) or (@foreign is some(foreign) and foreign.writes(character))
+  @book.has_character(character)
+    or (@foreign is some(foreign) and foreign.is_foreign_or_bracket(character))
 }

@@ -229,7 +229,7 @@ pub spec fn Alphabet.is_own(self, letter: Char, spelling: [Char]) -> Bool {
 }
 
 // Some spelling has this character in it.
-pub spec fn Alphabet.writes(self, character: Char) -> Bool {
+pub spec fn Alphabet.has_character(self, character: Char) -> Bool {
   (any _, spelling in @spellings { spelling.has(character) })
     or any _, spelling in @all_caps { spelling.has(character) }
 }
@@ -283,7 +283,7 @@ inline fn Alphabet.spelling_at(self, letters: [Char], at: Size) -> [Char] {
   proved require at < letters.size and @covers(letters[at])
   claim result == @written_at(letters, at)
 
-  if @all_caps.get(letters[at]) is some(spelling) and capitals.is_among_capitals(letters, at) {
+  if @all_caps.get(letters[at]) is some(spelling) and capitals.is_in_word_of_capitals(letters, at) {
     return spelling
   }
 

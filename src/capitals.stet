@@ -1,7 +1,7 @@
 // Works out the capitals of letters and of their spellings.
 
 import unicode
-import ./rules { is_capital_of, is_in_word_of_capitals, with_capital }
+import ./rules { is_capital_of, with_capital }
 
 // Returns none unless the two are each other's only pair. So Σ is the capital of σ, and not of ς.
 pub fn capital_of(letter: Char) -> Char? {
@@ -51,9 +51,9 @@ pub fn calls_for_all_caps(follows_capital: Bool, next: Case) -> Bool {
 
 // Returns true if the capital at this position is part of a word of capitals. One that stands
 // alone, such as an initial, isn't.
-pub fn is_among_capitals(letters: [Char], at: Size) -> Bool {
+pub fn is_in_word_of_capitals(letters: [Char], at: Size) -> Bool {
   proved require at < letters.size
-  claim result == is_in_word_of_capitals(letters, at)
+  claim result == rules.is_in_word_of_capitals(letters, at)
 
   next = letters[at + 1..].first_where(is_neighbor).map(case_of) else :neither
 

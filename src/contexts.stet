@@ -3,7 +3,7 @@
 import ./alphabet { Alphabet }
 import ./capitals { Case, calls_for_all_caps, case_of, is_neighbor }
 import ./pieces { Piece }
-import ./rules { is_in_word_of_capitals, without_marks }
+import ./rules { is_in_word_of_capitals, neighbors_in }
 
 part proofs/contexts
 
@@ -32,14 +32,14 @@ pub fn Context.then(self, alphabet: Alphabet, piece: Piece) -> Context {
     } else {
       @follows_capital
     },
-    allows_capital: @writes(alphabet, piece, :capital),
-    allows_small: @writes(alphabet, piece, :small),
-    allows_neither: @writes(alphabet, piece, :neither),
+    allows_capital: @allows_piece(alphabet, piece, :capital),
+    allows_small: @allows_piece(alphabet, piece, :small),
+    allows_neither: @allows_piece(alphabet, piece, :neither),
   }
 }
 
 // Returns true if the piece's letter may come here, before `next`, and is then spelled that way.
-fn Context.writes(self, alphabet: Alphabet, piece: Piece, next: Case) -> Bool {
+fn Context.allows_piece(self, alphabet: Alphabet, piece: Piece, next: Case) -> Bool {
   is_all_caps = alphabet.all_caps.get(piece.letter) == piece.spelling
   @allows(if is_neighbor(piece.letter) { case_of(piece.letter) } else { next })
     and is_all_caps

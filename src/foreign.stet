@@ -36,8 +36,8 @@ pub fn Foreign.is_plain(self, character: Char) -> Bool { @plain.has(character) }
 
 pub fn Foreign.can_copy(self, character: Char) -> Bool { @has(character) or @is_plain(character) }
 
-// Returns true if the character is foreign or a bracket, so that a stored text may have it.
-pub fn Foreign.writes(self, character: Char) -> Bool {
+// A stored text may have these characters, though no replacement does.
+pub fn Foreign.is_foreign_or_bracket(self, character: Char) -> Bool {
   character == @opening or character == @closing or @has(character)
 }
 

@@ -3,7 +3,7 @@
 import unicode
 import ./foreign { Foreign }
 import ./passages { Passage, Span }
-import ./rules { characters_of, is_combining, without_marks }
+import ./rules { characters_of, is_combining, neighbors_in }
 
 pub spec fn is_passage(foreign: Foreign, letters: [Char], start: Int, end: Int) -> Bool {
   0 <= start < end <= letters.size
@@ -73,8 +73,8 @@ pub spec fn passage_with(
 // Apostrophes and marks aside, the character just before the span or just after it is a letter.
 pub spec fn is_attached(letters: [Char], span: Span) -> Bool {
   span.start <= span.end <= letters.size
-    and ((without_marks(letters[..span.start]).last() is some(before) and unicode.is_letter(before))
-      or (without_marks(letters[span.end..]).first() is some(after) and unicode.is_letter(after)))
+    and ((neighbors_in(letters[..span.start]).last() is some(before) and unicode.is_letter(before))
+      or (neighbors_in(letters[span.end..]).first() is some(after) and unicode.is_letter(after)))
 }
 
 pub spec fn describes(passage: Passage, letters: [Char], span: Span) -> Bool {

@@ -6,7 +6,7 @@ import ./foreign { Foreign }
 import ./passage_rules {
   are_passages, describe_all, ends_in_foreign, is_passage, is_stretch, stretch_start,
 }
-import ./rules { characters_of, is_combining, without_marks }
+import ./rules { characters_of, is_combining, neighbors_in }
 
 // `position` counts the source's characters from 0. A passage is attached if it has a letter on
 // either side, apostrophes and combining marks aside, as a mistyped letter in a word does.
@@ -55,12 +55,12 @@ pub fn list(foreign: Foreign, letters: [Char]) -> List<Passage> {
 
   // Looking outward from each passage could cross the same long run of marks again and again.
   neighbors = letters.filter(capitals.is_neighbor)
-  prove neighbors == without_marks(letters)
+  prove neighbors == neighbors_in(letters)
   var passages = List<Passage>(), at: Size = 0, passed: Size = 0
   spans = find(foreign, letters)
   for done, span in spans {
     invariant at == stretch_start(spans, done) and at <= letters.size
-    invariant passed == without_marks(letters[..at]).size
+    invariant passed == neighbors_in(letters[..at]).size
     invariant describe_all(passages, letters, spans[..done])
 
     proof neighbors_around(letters, at, span.start)
@@ -86,9 +86,9 @@ fn is_letter_at(characters: [Char], at: Int) -> Bool {
 
 proof fn neighbors_around(letters: [Char], from: Int, to: Int) {
   require 0 <= from <= to <= letters.size
-  claim without_marks(letters[..to]).size
-    == without_marks(letters[..from]).size + letters[from..to].count(capitals.is_neighbor)
-  claim without_marks(letters) == without_marks(letters[..to]) + without_marks(letters[to..])
+  claim neighbors_in(letters[..to]).size
+    == neighbors_in(letters[..from]).size + letters[from..to].count(capitals.is_neighbor)
+  claim neighbors_in(letters) == neighbors_in(letters[..to]) + neighbors_in(letters[to..])
 
   prove letters[..to] == letters[..from] + letters[from..to]
 }

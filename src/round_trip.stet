@@ -10,7 +10,7 @@ import ./sign_rules { lowered_letter }
 import ./signs { Signs }
 
 // Each spelling is read as the letter in the same place.
-pub spec fn spells(book: Codebook, spellings: [[Char]], letters: [Char]) -> Bool {
+pub spec fn reads_each(book: Codebook, spellings: [[Char]], letters: [Char]) -> Bool {
   spellings.size == letters.size
     and every i in 0..letters.size { book.reads(spellings[i], letters[i]) }
 }
@@ -47,7 +47,7 @@ pub proof fn stretch_reads_back(
   letters: [Char],
   separator: Char?,
 ) {
-  require can_read_back(book, separator), spells(book, spellings, letters)
+  require can_read_back(book, separator), reads_each(book, spellings, letters)
   claim reads_as(book, stretch_of(book, spellings, separator), letters)
   claim if separator is some(chosen) {
     stripped(stretch_of(book, spellings, separator), chosen) == joined(spellings)
@@ -61,7 +61,7 @@ pub proof fn stretch_reads_back(
 }
 
 proof fn joined_reads_back(book: Codebook, spellings: [[Char]], letters: [Char]) {
-  require is_unambiguous(book), spells(book, spellings, letters)
+  require is_unambiguous(book), reads_each(book, spellings, letters)
   decreases letters.size
   claim reads_as(book, joined(spellings), letters)
 
@@ -132,7 +132,7 @@ proof fn separated_reads_back(
   letters: [Char],
   separator: Char,
 ) {
-  require book.has_separator(separator), spells(book, spellings, letters)
+  require book.has_separator(separator), reads_each(book, spellings, letters)
   require 0 <= at <= plain.size
     and is_readable(book, plain[..at])
     and plain[at..] == joined(spellings)

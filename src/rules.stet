@@ -81,14 +81,15 @@ pub spec fn is_passed_over(c: Char) -> Bool {
   c is '\u{27}' | '\u{2019}' | '\u{2bc}' or is_combining(c)
 }
 
-pub spec fn without_marks(letters: [Char]) -> [Char] { letters.filter(c => not is_passed_over(c)) }
+// The characters that aren't passed over.
+pub spec fn neighbors_in(letters: [Char]) -> [Char] { letters.filter(c => not is_passed_over(c)) }
 
 // Apostrophes and marks aside, the next character is a capital, or else the previous one is and the
 // next isn't a small letter.
 pub spec fn is_in_word_of_capitals(letters: [Char], at: Int) -> Bool {
   if not (0 <= at < letters.size) { return false }
-  before = without_marks(letters[..at])
-  after = without_marks(letters[at + 1..])
+  before = neighbors_in(letters[..at])
+  after = neighbors_in(letters[at + 1..])
   (after.size > 0 and unicode.is_upper(after[0]))
     or (before.size > 0
       and unicode.is_upper(before[before.size - 1])

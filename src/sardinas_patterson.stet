@@ -9,7 +9,7 @@ import ./clashes { Clash, Source }
 import ./codebook { Codebook }
 import ./meaning { AnyText, can_start, first_size, has_one_start, is_readable, is_unambiguous }
 import ./pieces { Piece, Pieces }
-import ./round_trip { spells }
+import ./round_trip { reads_each }
 
 part proofs/sardinas_patterson
 
@@ -27,8 +27,8 @@ const suffixes_before_sorting = 200
 pub spec fn is_read_both_ways(book: Codebook, clash: Clash) -> Bool {
   Clash { first, second } = clash
   first.letters != second.letters
-    and spells(book, first.spellings, first.letters)
-    and spells(book, second.spellings, second.letters)
+    and reads_each(book, first.spellings, first.letters)
+    and reads_each(book, second.spellings, second.letters)
     and first.output() == second.output()
 }
 

@@ -20,20 +20,24 @@ pub spec fn is_sign_capital_in(alphabet: Alphabet, letter: Char) -> Bool {
 }
 
 pub spec fn are_signs_of(signs: Signs, alphabet: Alphabet) -> Bool {
-  (every c: Char { signs.small.has(c) == is_sign_in(alphabet, c) })
-    and every c: Char { signs.capitals.has(c) == is_sign_capital_in(alphabet, c) }
+  (every c: Char { signs.small_letters.has(c) == is_sign_in(alphabet, c) }) and every c: Char {
+    signs.capital_letters.has(c) == is_sign_capital_in(alphabet, c)
+  }
 }
 
 // The characters that aren't apostrophes, marks, signs or their capitals.
-pub spec fn neighbors_in(signs: Signs, letters: [Char]) -> [Char] {
-  letters.filter(c => not (is_passed_over(c) or signs.small.has(c) or signs.capitals.has(c)))
+pub spec fn sign_neighbors_in(signs: Signs, letters: [Char]) -> [Char] {
+  letters.filter(
+    c => not (is_passed_over(c) or signs.small_letters.has(c) or signs.capital_letters.has(c))
+  )
 }
 
 // The neighbor before is a capital, and the one after, if any, isn't a small letter.
 pub spec fn is_among_capitals(signs: Signs, letters: [Char], at: Int) -> Bool {
   0 <= at < letters.size
-    and (neighbors_in(signs, letters[..at]).last() is some(before) and unicode.is_upper(before))
-    and not (neighbors_in(signs, letters[at + 1..]).first() is some(after)
+    and (sign_neighbors_in(signs, letters[..at]).last() is some(before)
+      and unicode.is_upper(before))
+    and not (sign_neighbors_in(signs, letters[at + 1..]).first() is some(after)
       and unicode.is_lower(after))
 }
 
@@ -41,14 +45,14 @@ pub spec fn is_among_capitals(signs: Signs, letters: [Char], at: Int) -> Bool {
 pub spec fn is_misplaced(signs: Signs, letters: [Char], at: Int) -> Bool {
   letter = letters.get(at) else return false
   if is_among_capitals(signs, letters, at) {
-    signs.small.has(letter)
+    signs.small_letters.has(letter)
   } else {
-    signs.capitals.has(letter)
+    signs.capital_letters.has(letter)
   }
 }
 
 pub spec fn lowered_letter(signs: Signs, letter: Char) -> Char {
-  if signs.capitals.has(letter) { unicode.lower_char(letter) } else { letter }
+  if signs.capital_letters.has(letter) { unicode.lower_char(letter) } else { letter }
 }
 
 // The text with each sign's capital made small.
@@ -58,7 +62,7 @@ pub spec fn lowered(signs: Signs, letters: [Char]) -> [Char] {
 
 pub spec fn recased_at(signs: Signs, letters: [Char], at: Int, letter: Char) -> Char {
   small = lowered_letter(signs, letter)
-  if signs.small.has(small) and is_among_capitals(signs, letters, at) {
+  if signs.small_letters.has(small) and is_among_capitals(signs, letters, at) {
     unicode.upper_char(small)
   } else {
     small
@@ -87,23 +91,23 @@ pub proof fn cases_come_back(signs: Signs, source: [Char], read: [Char]) {
   claim recased(signs, read) == source
 
   prove every at in 0..source.size { recased(signs, read)[at] == source[at] } by {
-    same_neighbors(signs, source[..at], read[..at])
-    same_neighbors(signs, source[at + 1..], read[at + 1..])
+    same_sign_neighbors(signs, source[..at], read[..at])
+    same_sign_neighbors(signs, source[at + 1..], read[at + 1..])
   }
 }
 
-proof fn same_neighbors(signs: Signs, a: [Char], b: [Char]) {
+proof fn same_sign_neighbors(signs: Signs, a: [Char], b: [Char]) {
   require lowered(signs, a) == lowered(signs, b)
   decreases a.size
-  claim neighbors_in(signs, a) == neighbors_in(signs, b)
+  claim sign_neighbors_in(signs, a) == sign_neighbors_in(signs, b)
 
-  if a.size > 0 { same_neighbors(signs, a[1..], b[1..]) }
+  if a.size > 0 { same_sign_neighbors(signs, a[1..], b[1..]) }
 }
 
-pub proof fn neighbors_around(signs: Signs, letters: [Char], at: Int) {
+pub proof fn sign_neighbors_around(signs: Signs, letters: [Char], at: Int) {
   require 0 <= at < letters.size
-  claim neighbors_in(signs, letters[..at + 1])
-    == neighbors_in(signs, letters[..at]) + neighbors_in(signs, [letters[at]])
-  claim neighbors_in(signs, letters)
-    == neighbors_in(signs, letters[..at + 1]) + neighbors_in(signs, letters[at + 1..])
+  claim sign_neighbors_in(signs, letters[..at + 1])
+    == sign_neighbors_in(signs, letters[..at]) + sign_neighbors_in(signs, [letters[at]])
+  claim sign_neighbors_in(signs, letters)
+    == sign_neighbors_in(signs, letters[..at + 1]) + sign_neighbors_in(signs, letters[at + 1..])
 }

@@ -5,14 +5,18 @@ import unicode
 import ./alphabet { Alphabet }
 import ./capitals
 import ./rules { is_capital_of }
-import ./sign_rules { are_signs_of, is_sign_in, neighbors_in, recased, recased_at }
+import ./sign_rules { are_signs_of, is_sign_in, sign_neighbors_in, recased, recased_at }
 
-pub type Signs { pub readonly small: Set<Char> = Set(), pub readonly capitals: Set<Char> = Set() }
-  claim every sign in @small {
-    is_capital_of(unicode.upper_char(sign), sign) and not @capitals.has(sign)
+pub type Signs {
+  pub readonly small_letters: Set<Char> = Set(),
+  pub readonly capital_letters: Set<Char> = Set(),
+}
+  claim every sign in @small_letters {
+    is_capital_of(unicode.upper_char(sign), sign) and not @capital_letters.has(sign)
   }
-  claim every capital in @capitals {
-    is_capital_of(capital, unicode.lower_char(capital)) and @small.has(unicode.lower_char(capital))
+  claim every capital in @capital_letters {
+    is_capital_of(capital, unicode.lower_char(capital))
+      and @small_letters.has(unicode.lower_char(capital))
   }
 
 // A converter that hasn't been asked has no signs.
@@ -28,7 +32,7 @@ pub fn Signs.of(alphabet: Alphabet) -> Signs {
     alphabet.covers(sign) and not alphabet.covers(unicode.upper_char(sign))
   }
 
-  Signs { small: Set.of(small), capitals: Set.of(small.map(unicode.upper_char)) }
+  Signs { small_letters: Set.of(small), capital_letters: Set.of(small.map(unicode.upper_char)) }
 }
 
 fn is_sign(alphabet: Alphabet, letter: Char) -> Bool {
@@ -39,32 +43,35 @@ fn is_sign(alphabet: Alphabet, letter: Char) -> Bool {
   not spelling.any(capitals.has_case) and not alphabet.covers(capital)
 }
 
-pub fn Signs.is_empty(self) -> Bool { @small.is_empty() }
+pub fn Signs.is_empty(self) -> Bool { @small_letters.is_empty() }
 
 // Returns true for a sign or a sign's capital.
-pub fn Signs.has(self, letter: Char) -> Bool { @small.has(letter) or @capitals.has(letter) }
+pub fn Signs.has(self, letter: Char) -> Bool {
+  @small_letters.has(letter) or @capital_letters.has(letter)
+}
 
-fn Signs.is_neighbor(self, c: Char) -> Bool { capitals.is_neighbor(c) and not @has(c) }
+// A sign looks past what a capital does, and past other signs and their capitals too.
+fn Signs.is_sign_neighbor(self, c: Char) -> Bool { capitals.is_neighbor(c) and not @has(c) }
 
 // Makes each sign a capital if it's among capitals, and small if it isn't.
 pub fn Signs.recase(self, letters: [Char]) -> List<Char> {
   claim result == recased(self, letters)
 
   // Looking outward from each sign could cross the same long run of signs again and again.
-  neighbors = letters.filter(c => @is_neighbor(c))
-  prove neighbors == neighbors_in(self, letters)
+  neighbors = letters.filter(c => @is_sign_neighbor(c))
+  prove neighbors == sign_neighbors_in(self, letters)
   var output = List<Char>(), passed: Size = 0
   for at, letter in letters {
-    invariant passed == neighbors_in(self, letters[..at]).size
+    invariant passed == sign_neighbors_in(self, letters[..at]).size
     invariant output.size == at and every done in 0..at {
       output[done] == recased_at(self, letters, done, letters[done])
     }
 
-    proof sign_rules.neighbors_around(self, letters, at)
+    proof sign_rules.sign_neighbors_around(self, letters, at)
     if @has(letter) {
       follows_capital = neighbors.get(passed - 1) is some(previous) and unicode.is_upper(previous)
       precedes_small = neighbors.get(passed) is some(next) and unicode.is_lower(next)
-      sign = if @capitals.has(letter) { unicode.lower_char(letter) } else { letter }
+      sign = if @capital_letters.has(letter) { unicode.lower_char(letter) } else { letter }
       output.push(
         if follows_capital and not precedes_small { unicode.upper_char(sign) } else { sign }
       )

@@ -47,7 +47,7 @@ pub proof fn restorable_is_known(book: Codebook, foreign: Foreign, text: [Char])
 
   decreases text.size
   claim if is_restorable(book, foreign, text) {
-    every c in text { book.has_character(c) or foreign.writes(c) }
+    every c in text { book.has_character(c) or foreign.is_foreign_or_bracket(c) }
   }
 
   if cut_of(foreign, text) is some(cut) {

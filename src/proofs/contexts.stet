@@ -57,18 +57,18 @@ pub proof fn Context.can_end_after(
     == @can_end(alphabet, [piece.letter] + rest, piece.spelling + output)
 }
 
-proof fn first_case_is_unmarked(letters: [Char]) {
+proof fn first_case_is_of_neighbors(letters: [Char]) {
   claim first_case(letters)
-    == if without_marks(letters).size > 0 { case_of(without_marks(letters)[0]) } else { :neither }
+    == if neighbors_in(letters).size > 0 { case_of(neighbors_in(letters)[0]) } else { :neither }
 
-  if letters.size > 0 { first_case_is_unmarked(letters[1..]) }
+  if letters.size > 0 { first_case_is_of_neighbors(letters[1..]) }
 }
 
-proof fn last_case_is_unmarked(letters: [Char]) {
+proof fn last_case_is_of_neighbors(letters: [Char]) {
   claim ends_in_capital(letters)
-    == (without_marks(letters).last() is some(last) and case_of(last) is :capital)
+    == (neighbors_in(letters).last() is some(last) and case_of(last) is :capital)
 
-  if letters.size > 0 { last_case_is_unmarked(letters[..letters.size - 1]) }
+  if letters.size > 0 { last_case_is_of_neighbors(letters[..letters.size - 1]) }
 }
 
 proof fn spelled_between(alphabet: Alphabet, letters: [Char], at: Int) {
@@ -80,8 +80,8 @@ proof fn spelled_between(alphabet: Alphabet, letters: [Char], at: Int) {
     first_case(letters[at + 1..]),
   )
 
-  first_case_is_unmarked(letters[at + 1..])
-  last_case_is_unmarked(letters[..at])
+  first_case_is_of_neighbors(letters[at + 1..])
+  last_case_is_of_neighbors(letters[..at])
 }
 
 proof fn rest_is_written(alphabet: Alphabet, letters: [Char], at: Int) {

@@ -9,8 +9,8 @@ spec fn leaves(book: Codebook, sources: Sources, suffix: [Char]) -> Bool {
   ahead.letters.size > 0
     and behind.letters.size > 0
     and ahead.letters[0] != behind.letters[0]
-    and spells(book, ahead.spellings, ahead.letters)
-    and spells(book, behind.spellings, behind.letters)
+    and reads_each(book, ahead.spellings, ahead.letters)
+    and reads_each(book, behind.spellings, behind.letters)
     and ahead.output() == behind.output() + suffix
 }
 
