@@ -2,6 +2,7 @@
 
 import unicode
 import ./capitals
+import ./pieces { Piece, Pieces }
 import ./problems { RepeatedLetter }
 import ./rules {
   characters_of, in_all_caps, is_capital_of, is_in_word_of_capitals, is_repeated, listed, lists,
@@ -18,8 +19,6 @@ pub type Alphabet {
   claim every capital, spelling in @all_caps {
     @spellings.get(capital) is some(other) and other != spelling and other.size == spelling.size
   }
-
-type Row { letter: Char, spelling: List<Char> }
 
 // The alphabet covers just the letters that the rows do, and spells each as they say.
 pub spec fn Alphabet.has_usual_spellings(self, rows: [(Char, Str)], keep: Str) -> Bool {
@@ -84,7 +83,7 @@ pub fn Alphabet.new(rows: [(Char, Str)], keep: Str) -> Alphabet fails RepeatedLe
       if is_capital_of(other, letter) { small_spelling(rows, other) == characters_of(replacement) }
     }
 
-    alphabet.add_capital(Row { letter, spelling: replacement.char_list() })
+    alphabet.add_capital(Piece { letter, spelling: replacement.char_list() })
   }
 
   prove every other: Char {
@@ -135,47 +134,47 @@ fn listed_spellings(rows: [(Char, Str)], keep: Str) -> Map<Char, List<Char>> fai
     every letter: Char { result.get(letter) == listed(rows, keep, letter) }
   }
 
-  all = all_rows(rows, keep)
+  all = listed_pieces(rows, keep)
   var spellings = Map<Char, List<Char>>()
-  for done, row in all {
+  for done, piece in all {
     invariant every letter, spelling in spellings { lists(rows, keep, letter, spelling) }
     invariant every i in 0..done { spellings.get(all[i].letter) == all[i].spelling }
 
-    if spellings.get_or_insert(row.letter, row.spelling) != row.spelling {
+    if spellings.get_or_insert(piece.letter, piece.spelling) != piece.spelling {
       proof rules.two_spellings_are_repeated(
         rows,
         keep,
-        row.letter,
-        spellings[row.letter],
-        row.spelling,
+        piece.letter,
+        spellings[piece.letter],
+        piece.spelling,
       )
-      fail RepeatedLetter { letter: row.letter }
+      fail RepeatedLetter { letter: piece.letter }
     }
   }
 
   spellings
 }
 
-// Returns the rows, and one for each kept character.
-fn all_rows(rows: [(Char, Str)], keep: Str) -> List<Row> {
-  claim every row in result { lists(rows, keep, row.letter, row.spelling) }
-  claim every given in rows {
-    any row in result {
-      row.letter == given.0 and row.spelling == characters_of(given.1)
+// Returns a piece for each row, and one for each kept character.
+fn listed_pieces(rows: [(Char, Str)], keep: Str) -> List<Piece> {
+  claim every piece in result { lists(rows, keep, piece.letter, piece.spelling) }
+  claim every row in rows {
+    any piece in result {
+      piece.letter == row.0 and piece.spelling == characters_of(row.1)
     }
   }
 
   claim every letter in characters_of(keep) {
-    any row in result { row.letter == letter and row.spelling == [letter] }
+    any piece in result { piece.letter == letter and piece.spelling == [letter] }
   }
 
-  given = rows.map(((letter, replacement)) => Row { letter, spelling: replacement.char_list() })
-  kept = keep.char_list().map(letter => Row { letter, spelling: [letter] })
+  given = rows.map(((letter, replacement)) => Piece { letter, spelling: replacement.char_list() })
+  kept = keep.char_list().map(letter => Piece { letter, spelling: [letter] })
   given + kept
 }
 
 // Adds the capital of a small letter, unless a row of its own spells it some other way.
-fn Alphabet.add_capital(edit self, small: Row) {
+fn Alphabet.add_capital(edit self, small: Piece) {
   capital = capitals.capital_of(small.letter) else return
   capitalized = capitals.capitalized(small.spelling) else return
   if @spellings.get_or_insert(capital, capitalized) != capitalized { return }
@@ -212,6 +211,27 @@ pub fn Alphabet.spell_as_small(edit self, added: Set<Char>) {
 pub fn Alphabet.covers(self, letter: Char) -> Bool { @spellings.has(letter) }
 
 pub fn Alphabet.covers_all(self, letters: [Char]) -> Bool { letters.all(letter => @covers(letter)) }
+
+// These are all of the alphabet's pieces, and no others.
+pub spec fn Alphabet.has_pieces(self, pieces: Pieces) -> Bool {
+  every piece: Piece {
+    pieces.all.has(piece) == @spells(piece.letter, piece.spelling)
+  }
+}
+
+pub fn Alphabet.pieces(self) -> Pieces {
+  claim @has_pieces(result)
+
+  Pieces(pieces_in(@spellings) + pieces_in(@all_caps))
+}
+
+fn pieces_in(spellings: Map<Char, List<Char>>) -> List<Piece> {
+  claim every piece: Piece {
+    result.has(piece) == (spellings.get(piece.letter) == piece.spelling)
+  }
+
+  spellings.map((letter, spelling) => Piece { letter, spelling })
+}
 
 // This is one of the letter's spellings, whatever is beside it.
 pub spec fn Alphabet.spells(self, letter: Char, spelling: [Char]) -> Bool {

@@ -32,7 +32,7 @@ pub fn find(alphabet: Alphabet) -> Collision? {
   claim if result is some(found) { collide(alphabet, found.first, found.second) }
   claim if result is none { is_one_to_one(alphabet) }
 
-  pieces = Pieces.of(alphabet)
+  pieces = alphabet.pieces()
   if pieces.all.first_where(piece => piece.spelling.is_empty()) is some(dropped) {
     return Collision { first: [dropped.letter], second: [] }
   }
@@ -58,7 +58,7 @@ pub fn find(alphabet: Alphabet) -> Collision? {
 
 // Adds the state after each piece that the source that's behind could take next.
 fn follow(edit found: States, alphabet: Alphabet, pieces: Pieces, from: Size) {
-  proved require pieces.are_of(alphabet)
+  proved require alphabet.has_pieces(pieces)
     and drops_nothing(alphabet)
     and are_reached(alphabet, found)
   proved require from < found.size and not found.key_at(from).is_collision()

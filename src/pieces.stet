@@ -1,7 +1,5 @@
-// An alphabet's spellings in order, to find those that could match a text without trying them all.
-// Unlike a Codebook, this can hold a spelling that two letters share.
-
-import ./alphabet { Alphabet }
+// Letters and their spellings, sorted to find those that could match a text without trying them
+// all. They may come from an Alphabet or a Codebook, and two letters may share a spelling.
 
 // A letter with one of its spellings.
 pub data Piece { letter: Char, spelling: List<Char> }
@@ -12,19 +10,6 @@ pub type Pieces { pub readonly all: List<Piece>, sizes: List<Size> }
   }
   claim every piece in @all { @sizes.has(piece.spelling.size) }
 
-// These are all of the alphabet's pieces, and no others.
-pub spec fn Pieces.are_of(self, alphabet: Alphabet) -> Bool {
-  every piece: Piece {
-    @all.has(piece) == alphabet.spells(piece.letter, piece.spelling)
-  }
-}
-
-pub fn Pieces.of(alphabet: Alphabet) -> Pieces {
-  claim result.are_of(alphabet)
-
-  Pieces(pieces_in(alphabet.spellings) + pieces_in(alphabet.all_caps))
-}
-
 pub fn Pieces.new(take all: List<Piece>) -> Pieces {
   claim every piece: Piece { result.all.has(piece) == (old all).has(piece) }
 
@@ -32,14 +17,6 @@ pub fn Pieces.new(take all: List<Piece>) -> Pieces {
   for piece in all { sizes.push_unique(piece.spelling.size) }
   all.sort_by(piece => piece.spelling[..])
   Pieces { all, sizes }
-}
-
-fn pieces_in(spellings: Map<Char, List<Char>>) -> List<Piece> {
-  claim every piece: Piece {
-    result.has(piece) == (spellings.get(piece.letter) == piece.spelling)
-  }
-
-  spellings.map((letter, spelling) => Piece { letter, spelling })
 }
 
 // The text begins with the piece's spelling, or the spelling with the text.

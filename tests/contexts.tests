@@ -1,6 +1,5 @@
 import /src/alphabet { Alphabet }
 import /src/contexts { Context }
-import /src/pieces { Pieces }
 
 type Choice = Int where 0 <= it < 7
 type Choices = List<Choice> where it.size <= 6
@@ -9,7 +8,7 @@ test "a source can end just if each of its pieces is spelled as it's really writ
   choices: Choices,
 ) {
   alphabet = Alphabet([('ш', "sh"), ('а', "a")], "'.")
-  all = Pieces.of(alphabet).all
+  all = alphabet.pieces().all
   chosen = choices.map(choice => all[choice])
 
   var context = Context {}

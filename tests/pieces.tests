@@ -1,10 +1,9 @@
 import /src/alphabet { Alphabet }
-import /src/pieces { Pieces }
 import ./samples { Code, replacements_of, rows_of, texts_of }
 
 test "the pieces that match a text are those that trying them all finds" (code: Code) {
   alphabet = Alphabet(rows_of("xyz12", replacements_of(code)), "")
-  pieces = Pieces.of(alphabet)
+  pieces = alphabet.pieces()
   expect pieces.all.size == alphabet.spellings.size + alphabet.all_caps.size
 
   for text in texts_of("abAB", 4) {

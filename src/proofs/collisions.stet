@@ -8,7 +8,7 @@ spec fn drops_nothing(alphabet: Alphabet) -> Bool {
 }
 
 proof fn nothing_is_dropped(alphabet: Alphabet, pieces: Pieces) {
-  require pieces.are_of(alphabet), every piece in pieces.all { piece.spelling.size > 0 }
+  require alphabet.has_pieces(pieces), every piece in pieces.all { piece.spelling.size > 0 }
   claim drops_nothing(alphabet)
 
   prove every letter, spelling in alphabet.spellings { pieces.all.has(Piece { letter, spelling }) }
@@ -230,7 +230,7 @@ spec fn all_states(pieces: Pieces) -> [(([Char], Likeness), (Flags, Flags))] {
 }
 
 proof fn state_is_listed(alphabet: Alphabet, pieces: Pieces, state: State) {
-  require pieces.are_of(alphabet), is_possible(alphabet, state)
+  require alphabet.has_pieces(pieces), is_possible(alphabet, state)
   claim all_states(pieces).has(parts_of(state))
 
   suffix = state.suffix
@@ -256,7 +256,7 @@ proof fn state_is_listed(alphabet: Alphabet, pieces: Pieces, state: State) {
 
 // There are only so many states, and each is found only once.
 proof fn only_so_many(alphabet: Alphabet, pieces: Pieces, found: States) {
-  require pieces.are_of(alphabet), are_reached(alphabet, found)
+  require alphabet.has_pieces(pieces), are_reached(alphabet, found)
   claim found.size <= all_states(pieces).size
 
   prove every entry in found.entry_list() { all_states(pieces).has(parts_of(entry.key)) } by {
