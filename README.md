@@ -234,7 +234,7 @@ A pattern has to name every field or end in `..`, so change an older `Unreadable
 
 Throughout, the replacements include those of capitals and kept characters. The main claims are in
 translit.stet and proved.stet. The rules from NOTES.md are stated apart from the code, in
-src/rules.stet, src/passage_rules.stet and src/sign_rules.stet.
+src/definitions/.
 
 The proofs take Stet's standard library as given, and its `unicode` package for which characters are
 capitals, and of what, and which are letters or marks.

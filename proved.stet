@@ -3,16 +3,18 @@
 
 import unicode
 import ./src/alphabet { Alphabet, only_one_order }
-import ./src/bracket_meaning { original_of }
-import ./src/bracket_round_trip { bracketed }
-import ./src/meaning { source_of }
-import ./src/passage_rules
-import ./src/passages
-import ./src/rules {
-  characters_of, have_same_rows, is_in_word_of_capitals, is_passed_over, is_repeated, replaced,
-  usual, neighbors_in,
+import ./src/definitions/bracket_meaning { bracketed, original_of }
+import ./src/definitions/meaning { source_of }
+import ./src/definitions/passage_rules { passage_with }
+import ./src/definitions/rules {
+  characters_of, have_same_rows, is_in_word_of_capitals, is_passed_over, is_repeated, neighbors_in,
+  replaced, usual,
 }
-import ./src/sign_rules { is_among_capitals, is_sign_capital_in, is_sign_in }
+import ./src/definitions/sign_rules { is_among_capitals, is_sign_capital_in, is_sign_in }
+import ./src/passages
+import ./src/proofs/bracket_round_trip
+import ./src/proofs/listed_rows
+import ./src/proofs/sign_cases
 import ./translit { Passage, Reversible, Table }
 
 // Whatever a converter writes, it restores without failing, and the result is the original.
@@ -27,8 +29,8 @@ pub fn there_and_back(converter: Reversible, text: Str) -> Text? {
     none => source_of(converter.book, output.char_list())
   }
 
-  proof sign_rules.lowered_stays(converter.signs, text.char_list())
-  proof sign_rules.cases_come_back(converter.signs, text.char_list(), reading)
+  proof sign_cases.lowered_stays(converter.signs, text.char_list())
+  proof sign_cases.cases_come_back(converter.signs, text.char_list(), reading)
   proof utf8_back(restored, text)
   restored
 }
@@ -51,7 +53,7 @@ pub fn brackets_hold_the_passages(converter: Reversible, text: Str) -> ProofOnly
       any passage in listed { includes(passage, at) }
     }
   } by {
-    spec i = passage_rules.passage_with(foreign, letters, spans, at, 0)
+    spec i = passage_with(foreign, letters, spans, at, 0)
     prove includes(listed[i], at)
   }
 
@@ -247,7 +249,7 @@ pub fn in_any_order(
   // The tables begin as the same alphabet, and so keep or drop their all caps alike.
   given = Alphabet(rows, keep)
   other_given = Alphabet(others, other_keep)
-  proof rules.order_is_ignored(rows, keep, others, other_keep)
+  proof listed_rows.order_is_ignored(rows, keep, others, other_keep)
   proof only_one_order(given.spellings, other_given.spellings)
   proof only_one_order(given.all_caps, other_given.all_caps)
   proof if not derive_capitals {

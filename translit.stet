@@ -8,24 +8,31 @@ must terminate
 
 import ./src/alphabet { Alphabet, is_in_order }
 import ./src/ambiguity
-import ./src/bracket_meaning { is_restorable, original_of, restores_up_to }
-import ./src/bracket_round_trip { bracketed, restores_like, stored_from, texts_at }
 import ./src/brackets
 import ./src/clashes { has_false_clash }
 import ./src/codebook { Codebook }
-import ./src/foreign { Foreign }
-import ./src/meaning { is_one_to_one, is_readable, reads_up_to, separated, source_of }
-import ./src/passage_rules { describe_all }
-import ./src/passages
-import ./src/problems
-import ./src/reading
-import ./src/round_trip { can_read_back, reads_all_lowered, reads_as, reads_each, stripped }
-import ./src/rules { characters_of, is_repeated }
-import ./src/sardinas_patterson
-import ./src/separators
-import ./src/sign_rules {
+import ./src/definitions/bracket_meaning {
+  bracketed, is_restorable, original_of, restores_like, restores_up_to, stored_from, texts_at,
+}
+import ./src/definitions/meaning {
+  can_read_back, is_one_to_one, is_readable, reads_all_lowered, reads_as, reads_each, reads_up_to,
+  separated, source_of, stripped,
+}
+import ./src/definitions/passage_rules { describe_all }
+import ./src/definitions/rules { characters_of, is_repeated }
+import ./src/definitions/sign_rules {
   are_signs_of, is_among_capitals, is_misplaced, lowered, lowered_letter, recased,
 }
+import ./src/foreign { Foreign }
+import ./src/passages
+import ./src/problems
+import ./src/proofs/bracket_reading
+import ./src/proofs/bracket_round_trip
+import ./src/proofs/readable
+import ./src/proofs/round_trip
+import ./src/reading
+import ./src/sardinas_patterson
+import ./src/separators
 import ./src/signs { Signs }
 
 pub type RepeatedLetter = problems.RepeatedLetter
@@ -461,9 +468,9 @@ pub fn Reversible.restore(self, text: Str) -> Text fails Missing | Unreadable {
 
   characters = text.char_list()
   proof if @foreign is some(foreign) {
-    bracket_meaning.restorable_is_known(@book, foreign, characters)
+    bracket_reading.restorable_is_known(@book, foreign, characters)
   } else {
-    round_trip.readable_is_known(@book, characters)
+    readable.readable_is_known(@book, characters)
   }
 
   problems.check_known(characters, (_, character) => @can_read(character))

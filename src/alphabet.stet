@@ -2,12 +2,13 @@
 
 import unicode
 import ./capitals
-import ./pieces { Piece, Pieces }
-import ./problems { RepeatedLetter }
-import ./rules {
+import ./definitions/rules {
   characters_of, in_all_caps, is_capital_of, is_in_word_of_capitals, is_repeated, listed, lists,
   replaced, replacement_at, replacement_in, small_spelling, usual,
 }
+import ./pieces { Piece, Pieces }
+import ./problems { RepeatedLetter }
+import ./proofs/listed_rows
 
 // The order of the letters decides which clash is found first, and so which pair is shown.
 // It mustn't depend on the order of the rows.
@@ -141,7 +142,7 @@ fn listed_spellings(rows: [(Char, Str)], keep: Str) -> Map<Char, List<Char>> fai
     invariant every i in 0..done { spellings.get(all[i].letter) == all[i].spelling }
 
     if spellings.get_or_insert(piece.letter, piece.spelling) != piece.spelling {
-      proof rules.two_spellings_are_repeated(
+      proof listed_rows.two_spellings_are_repeated(
         rows,
         keep,
         piece.letter,

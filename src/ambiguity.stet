@@ -4,9 +4,9 @@ import ./alphabet { Alphabet }
 import ./clashes { Clash, has_false_clash }
 import ./codebook { Codebook }
 import ./collisions { Collision }
-import ./meaning { collide, is_one_to_one }
+import ./definitions/meaning { collide, is_one_to_one }
 import ./problems { Ambiguity }
-import ./round_trip
+import ./proofs/round_trip
 import ./sardinas_patterson
 
 pub fn find_clash(alphabet: Alphabet) -> Clash? {

@@ -2,13 +2,13 @@
 // outside the passages is a text of its own.
 
 import ./alphabet { Alphabet }
-import ./bracket_meaning { closes_at, is_restorable, original_of, restores_up_to, resumes_at }
-import ./bracket_round_trip { stored_from }
 import ./codebook { Codebook }
+import ./definitions/bracket_meaning { is_restorable, original_of, restores_up_to, stored_from }
+import ./definitions/passage_rules { stretch_start }
 import ./foreign { Foreign }
-import ./passage_rules { stretch_start }
 import ./passages
 import ./problems { Unreadable }
+import ./proofs/bracket_reading { closes_at, resumes_at }
 import ./reading
 import ./separators
 
@@ -58,22 +58,22 @@ pub fn read_back(book: Codebook, foreign: Foreign, text: [Char]) -> List<Char> f
     rest = text[at..]
     opening = rest.find(foreign.opening) else rest.size
     stretch = reading.read_back(book, rest[..opening]) catch unreadable {
-      proof bracket_meaning.stops_in_stretch(book, foreign, rest, opening, unreadable.position)
+      proof bracket_reading.stops_in_stretch(book, foreign, rest, opening, unreadable.position)
       fail Unreadable { position: at + unreadable.position }
     }
 
     source.append(stretch)
     if opening == rest.size {
-      proof bracket_meaning.has_no_cut(book, foreign, rest)
+      proof bracket_reading.has_no_cut(book, foreign, rest)
       return source
     }
 
     closing = find_closing(foreign, rest, opening) else {
-      proof bracket_meaning.stops_in_stretch(book, foreign, rest, opening, opening)
+      proof bracket_reading.stops_in_stretch(book, foreign, rest, opening, opening)
       fail Unreadable { position: at + opening, is_passage: true }
     }
 
-    proof bracket_meaning.reads_on(book, foreign, rest, opening, closing)
+    proof bracket_reading.reads_on(book, foreign, rest, opening, closing)
     source.extend(rest[opening + 1..closing])
     at += closing + 1
   }

@@ -1,7 +1,7 @@
 // Works out the capitals of letters and of their spellings.
 
 import unicode
-import ./rules { is_capital_of, with_capital }
+import ./definitions/rules { is_capital_of, with_capital }
 
 // Returns none unless the two are each other's only pair. So Σ is the capital of σ, and not of ς.
 pub fn capital_of(letter: Char) -> Char? {

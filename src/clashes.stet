@@ -1,7 +1,7 @@
 // Two sources that can be spelled alike, with what a proof needs to see that they are.
 
 import ./alphabet { Alphabet }
-import ./meaning { collide }
+import ./definitions/meaning { collide }
 
 // Some letters. Only proofs keep the spelling that was chosen for each.
 pub data Source {

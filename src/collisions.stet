@@ -7,7 +7,7 @@
 
 import ./alphabet { Alphabet }
 import ./contexts { Context, first_case, spelling_between, written_after }
-import ./meaning { AnyText, collide, is_one_to_one }
+import ./definitions/meaning { AnyText, collide, is_one_to_one }
 import ./pieces { Piece, Pieces }
 
 part proofs/collisions

@@ -2,8 +2,8 @@
 
 import ./alphabet { Alphabet }
 import ./capitals { Case, calls_for_all_caps, case_of, is_neighbor }
+import ./definitions/rules { neighbors_in }
 import ./pieces { Piece }
-import ./rules { is_in_word_of_capitals, neighbors_in }
 
 part proofs/contexts
 

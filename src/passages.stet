@@ -2,11 +2,11 @@
 
 import unicode
 import ./capitals
-import ./foreign { Foreign }
-import ./passage_rules {
+import ./definitions/passage_rules {
   are_passages, describe_all, ends_in_foreign, is_passage, is_stretch, stretch_start,
 }
-import ./rules { characters_of, is_combining, neighbors_in }
+import ./definitions/rules { characters_of, is_combining, neighbors_in }
+import ./foreign { Foreign }
 
 // `position` counts the source's characters from 0. A passage is attached if it has a letter on
 // either side, apostrophes and combining marks aside, as a mistyped letter in a word does.

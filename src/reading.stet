@@ -4,8 +4,9 @@
 // with "0" and not with "01". So the reader first works backward to find where a reading can go on.
 
 import ./codebook { Codebook }
-import ./meaning { can_start, first_size, is_readable, reads_up_to, source_of }
+import ./definitions/meaning { can_start, first_size, is_readable, reads_up_to, source_of }
 import ./problems { Unreadable }
+import ./proofs/readable
 
 // Where there's a choice, this takes the longest spelling that leaves the rest readable.
 pub fn read_back(book: Codebook, text: [Char]) -> List<Char> fails Unreadable {
@@ -81,7 +82,7 @@ pub fn readable_prefixes(book: Codebook, text: [Char]) -> List<Bool> {
       0 < size <= end and is_reached[end - size] and book.has_spelling(text, end - size, size)
     })
 
-    proof meaning.readable_by_its_end(book, text[..end])
+    proof readable.readable_by_its_end(book, text[..end])
     is_reached.push(ends_here)
   }
 

@@ -7,9 +7,10 @@
 
 import ./clashes { Clash, Source }
 import ./codebook { Codebook }
-import ./meaning { AnyText, can_start, first_size, has_one_start, is_readable, is_unambiguous }
+import ./definitions/meaning {
+  AnyText, can_start, first_size, has_one_start, is_readable, is_unambiguous, reads_each,
+}
 import ./pieces { Piece, Pieces }
-import ./round_trip { reads_each }
 
 part proofs/sardinas_patterson
 

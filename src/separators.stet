@@ -5,9 +5,8 @@
 // spelling into shorter ones, and the reader rules that out by taking the longest.
 
 import ./codebook { Codebook }
-import ./meaning { end_from, is_crossed, separated }
+import ./definitions/meaning { end_from, is_crossed, joined, separated, stretch_of }
 import ./reading
-import ./round_trip { joined, stretch_of }
 
 pub fn join(book: Codebook, spellings: [[Char]], separator: Char?) -> List<Char> {
   proved require every spelling in spellings { spelling.size > 0 }

@@ -4,8 +4,9 @@
 import unicode
 import ./alphabet { Alphabet }
 import ./capitals
-import ./rules { is_capital_of }
-import ./sign_rules { are_signs_of, is_sign_in, sign_neighbors_in, recased, recased_at }
+import ./definitions/rules { is_capital_of }
+import ./definitions/sign_rules { are_signs_of, is_sign_in, recased, recased_at, sign_neighbors_in }
+import ./proofs/sign_cases
 
 pub type Signs {
   pub readonly small_letters: Set<Char> = Set(),
@@ -67,7 +68,7 @@ pub fn Signs.recase(self, letters: [Char]) -> List<Char> {
       output[done] == recased_at(self, letters, done, letters[done])
     }
 
-    proof sign_rules.sign_neighbors_around(self, letters, at)
+    proof sign_cases.sign_neighbors_around(self, letters, at)
     if @has(letter) {
       follows_capital = neighbors.get(passed - 1) is some(previous) and unicode.is_upper(previous)
       precedes_small = neighbors.get(passed) is some(next) and unicode.is_lower(next)

@@ -1,8 +1,8 @@
 // Which parts of a source are its passages, for claims to use. None of this runs.
 
 import unicode
-import ./foreign { Foreign }
-import ./passages { Passage, Span }
+import ../foreign { Foreign }
+import ../passages { Passage, Span }
 import ./rules { characters_of, is_combining, neighbors_in }
 
 pub spec fn is_passage(foreign: Foreign, letters: [Char], start: Int, end: Int) -> Bool {

@@ -1,6 +1,37 @@
 // Why reading a stretch and a passage at a time gets as far as any reading does.
 
-part of bracket_meaning
+import ../codebook { Codebook }
+import ../definitions/bracket_meaning {
+  Cut, cut_of, enclosed, is_restorable, original_of, restores_up_to,
+}
+import ../definitions/meaning { is_readable, reads_up_to, source_of }
+import ../foreign { Foreign }
+import ./readable
+
+// The text's first opening bracket is at `size`, or else that's its end.
+spec fn begins_with_stretch(foreign: Foreign, text: [Char], size: Int) -> Bool {
+  0 <= size <= text.size
+    and not text[..size].has(foreign.opening)
+    and (size == text.size or text[size] == foreign.opening)
+}
+
+// A closing bracket is at `closing`, and what's between that and `opening` may be in a passage.
+pub spec fn closes_at(foreign: Foreign, text: [Char], opening: Int, closing: Int) -> Bool {
+  0 <= opening < closing < text.size
+    and text[closing] == foreign.closing
+    and every at in opening + 1..closing {
+      text[at] != foreign.closing and foreign.can_copy(text[at])
+    }
+}
+
+// A reading gets to any later position just if one that begins here does.
+pub spec fn resumes_at(book: Codebook, foreign: Foreign, text: [Char], at: Int) -> Bool {
+  0 <= at <= text.size
+    and is_restorable(book, foreign, text) == is_restorable(book, foreign, text[at..])
+    and every end in at..=text.size {
+      is_restorable(book, foreign, text[..end]) == is_restorable(book, foreign, text[at..end])
+    }
+}
 
 pub proof fn cuts_at_brackets(foreign: Foreign, stretch: [Char], passage: [Char], rest: [Char]) {
   require not stretch.has(foreign.opening), not passage.has(foreign.closing)
@@ -51,9 +82,9 @@ pub proof fn restorable_is_known(book: Codebook, foreign: Foreign, text: [Char])
   }
 
   if cut_of(foreign, text) is some(cut) {
-    round_trip.readable_is_known(book, cut.stretch)
+    readable.readable_is_known(book, cut.stretch)
     restorable_is_known(book, foreign, cut.rest)
   } else {
-    round_trip.readable_is_known(book, text)
+    readable.readable_is_known(book, text)
   }
 }

@@ -1,11 +1,13 @@
-// What stored text with brackets means, for claims to use. None of this runs.
+// What's stored for a source that has passages, and how it's read. None of this runs.
 
-import ./codebook { Codebook }
-import ./foreign { Foreign }
-import ./meaning { is_readable, reads_up_to, source_of }
-import ./round_trip
-
-part proofs/bracket_meaning
+import ../alphabet { Alphabet }
+import ../codebook { Codebook }
+import ../foreign { Foreign }
+import ../passages { Span }
+import ../signs { Signs }
+import ./meaning { is_readable, source_of, stretch_of }
+import ./passage_rules { stretch_end, stretch_start }
+import ./sign_rules { lowered }
 
 // A text, cut at its first opening bracket and at the next closing one.
 pub spec data Cut { stretch: List<Char>, passage: List<Char>, rest: List<Char> }
@@ -58,27 +60,51 @@ pub spec fn restores_up_to(book: Codebook, foreign: Foreign, text: [Char], posit
     and every end in position + 1..=text.size { not is_restorable(book, foreign, text[..end]) }
 }
 
-// The text's first opening bracket is at `size`, or else that's its end.
-pub spec fn begins_with_stretch(foreign: Foreign, text: [Char], size: Int) -> Bool {
-  0 <= size <= text.size
-    and not text[..size].has(foreign.opening)
-    and (size == text.size or text[size] == foreign.opening)
+pub spec fn between<T: Exact>(items: [T], start: Int, end: Int) -> [T] {
+  if 0 <= start <= end <= items.size { items[start..end] } else { [] }
 }
 
-// A closing bracket is at `closing`, and what's between that and `opening` may be in a passage.
-pub spec fn closes_at(foreign: Foreign, text: [Char], opening: Int, closing: Int) -> Bool {
-  0 <= opening < closing < text.size
-    and text[closing] == foreign.closing
-    and every at in opening + 1..closing {
-      text[at] != foreign.closing and foreign.can_copy(text[at])
-    }
+// What's stored from stretch `i` on. Each letter is spelled as the whole source calls for, and each
+// stretch is separated as if it stood alone.
+pub spec fn stored_from(
+  alphabet: Alphabet,
+  book: Codebook,
+  separator: Char?,
+  foreign: Foreign,
+  letters: [Char],
+  spans: [Span],
+  i: Int,
+) -> [Char] {
+  decreases spans.size - i
+
+  spellings =
+    between(alphabet.written_each(letters), stretch_start(spans, i), stretch_end(letters, spans, i))
+  stretch = stretch_of(book, spellings, separator)
+  span = spans.get(i) else return stretch
+  rest = stored_from(alphabet, book, separator, foreign, letters, spans, i + 1)
+  enclosed(foreign, stretch, between(letters, span.start, span.end), rest)
 }
 
-// A reading gets to any later position just if one that begins here does.
-pub spec fn resumes_at(book: Codebook, foreign: Foreign, text: [Char], at: Int) -> Bool {
-  0 <= at <= text.size
-    and is_restorable(book, foreign, text) == is_restorable(book, foreign, text[at..])
-    and every end in at..=text.size {
-      is_restorable(book, foreign, text[..end]) == is_restorable(book, foreign, text[at..end])
-    }
+// What each pair of brackets in a stored text holds.
+pub spec fn bracketed(foreign: Foreign, text: [Char]) -> [[Char]] {
+  decreases text.size
+
+  cut = cut_of(foreign, text) else return []
+  [cut.passage] + bracketed(foreign, cut.rest)
+}
+
+pub spec fn texts_at(letters: [Char], spans: [Span]) -> [[Char]] {
+  spans.map(span => between(letters, span.start, span.end))
+}
+
+// The text is read as these letters, but for the cases of their signs.
+pub spec fn restores_like(
+  book: Codebook,
+  foreign: Foreign,
+  signs: Signs,
+  text: [Char],
+  letters: [Char],
+) -> Bool {
+  is_restorable(book, foreign, text)
+    and lowered(signs, original_of(book, foreign, text)) == lowered(signs, letters)
 }

@@ -125,17 +125,6 @@ pub spec fn replaced(
     .flat_map(spelling => spelling)
 }
 
-pub proof fn two_spellings_are_repeated(
-  rows: [(Char, Str)],
-  keep: Str,
-  letter: Char,
-  a: [Char],
-  b: [Char],
-) {
-  require lists(rows, keep, letter, a), lists(rows, keep, letter, b), a != b
-  claim is_repeated(rows, keep, letter)
-}
-
 // The two tables list the same replacements, in any order and however often.
 pub spec fn have_same_rows(
   rows: [(Char, Str)],
@@ -148,29 +137,4 @@ pub spec fn have_same_rows(
     and every letter: Char {
       characters_of(keep).has(letter) == characters_of(other_keep).has(letter)
     }
-}
-
-pub proof fn order_is_ignored(
-  rows: [(Char, Str)],
-  keep: Str,
-  others: [(Char, Str)],
-  other_keep: Str,
-) {
-  require have_same_rows(rows, keep, others, other_keep)
-  require every letter: Char { not is_repeated(rows, keep, letter) }
-  claim every letter: Char {
-    listed(rows, keep, letter) == listed(others, other_keep, letter)
-  }
-
-  claim every letter: Char {
-    usual(rows, keep, letter) == usual(others, other_keep, letter)
-  }
-
-  claim every letter: Char {
-    in_all_caps(rows, keep, letter) == in_all_caps(others, other_keep, letter)
-  }
-
-  prove every letter: Char {
-    replacement_in(rows, letter) == replacement_in(others, letter)
-  }
 }

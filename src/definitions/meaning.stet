@@ -1,7 +1,9 @@
 // What converted text means, for claims to use. None of this runs.
 
-import ./alphabet { Alphabet }
-import ./codebook { Codebook }
+import ../alphabet { Alphabet }
+import ../codebook { Codebook }
+import ../signs { Signs }
+import ./sign_rules { lowered_letter }
 
 // The text is some of the book's spellings, one after another.
 pub spec fn is_readable(book: Codebook, text: [Char]) -> Bool {
@@ -115,56 +117,36 @@ pub spec fn separated(
   if is_crossed(book, plain, at) { [separator] + rest } else { rest }
 }
 
-proof fn readable_join(book: Codebook, a: [Char], b: [Char]) {
-  require is_readable(book, a), is_readable(book, b)
-  decreases a.size
-  claim is_readable(book, a + b)
-
-  size = first_size(book, a)
-  if size > 0 {
-    readable_join(book, a[size..], b)
-    prove (a + b)[..size] == a[..size] and (a + b)[size..] == a[size..] + b
-  }
+// Each spelling is read as the letter in the same place.
+pub spec fn reads_each(book: Codebook, spellings: [[Char]], letters: [Char]) -> Bool {
+  spellings.size == letters.size
+    and every i in 0..letters.size { book.reads(spellings[i], letters[i]) }
 }
 
-pub proof fn readable_push(book: Codebook, text: [Char], spelling: [Char]) {
-  require is_readable(book, text), book.readings.has(spelling)
-  claim is_readable(book, text + spelling)
-
-  readable_join(book, text, spelling)
+// Every spelling of every letter is read as that letter, or as its sign if it's a sign's capital.
+pub spec fn reads_all_lowered(book: Codebook, alphabet: Alphabet, signs: Signs) -> Bool {
+  (every letter, spelling in alphabet.spellings {
+    book.reads(spelling, lowered_letter(signs, letter))
+  })
+    and every letter, spelling in alphabet.all_caps {
+      book.reads(spelling, lowered_letter(signs, letter))
+    }
 }
 
-// Some reading of the text ends with a spelling of this size.
-pub spec fn can_end(book: Codebook, text: [Char], size: Int) -> Bool {
-  1 <= size <= text.size
-    and book.readings.has(text[text.size - size..])
-    and is_readable(book, text[..text.size - size])
+pub spec fn joined(spellings: [[Char]]) -> [Char] { spellings.flat_map(spelling => spelling) }
+
+pub spec fn reads_as(book: Codebook, text: [Char], letters: [Char]) -> Bool {
+  is_readable(book, text) and source_of(book, text) == letters
 }
 
-// The size of the last spelling in some reading of the text.
-spec fn last_size(book: Codebook, text: [Char]) -> Int {
-  decreases text.size
-
-  size = first_size(book, text)
-  if size == 0 or size == text.size { size } else { last_size(book, text[size..]) }
+// The spellings one after another, with the separator, if there is one, wherever they run together.
+pub spec fn stretch_of(book: Codebook, spellings: [[Char]], separator: Char?) -> [Char] {
+  chosen = separator else return joined(spellings)
+  separated(book, joined(spellings), 0, spellings, chosen)
 }
 
-proof fn readable_can_end(book: Codebook, text: [Char]) {
-  require is_readable(book, text), text.size > 0
-  decreases text.size
-  claim can_end(book, text, last_size(book, text))
-
-  size = first_size(book, text)
-  if size < text.size { readable_can_end(book, text[size..]) }
+pub spec fn can_read_back(book: Codebook, separator: Char?) -> Bool {
+  if separator is some(chosen) { book.has_separator(chosen) } else { is_unambiguous(book) }
 }
 
-pub proof fn readable_by_its_end(book: Codebook, text: [Char]) {
-  require text.size > 0
-  claim is_readable(book, text) == any size in book.sizes { can_end(book, text, size) }
-
-  if is_readable(book, text) {
-    readable_can_end(book, text)
-  } else if book.sizes.first_where(size => can_end(book, text, size)) is some(size) {
-    readable_push(book, text[..text.size - size], text[text.size - size..])
-  }
-}
+pub spec fn stripped(text: [Char], separator: Char) -> [Char] { text.filter(c => c != separator) }

@@ -1,45 +1,12 @@
-// Why converted text reads back as its original. None of this runs.
+// Why converted text reads back as its original.
 
-import ./alphabet { Alphabet }
-import ./codebook { Codebook }
-import ./meaning {
-  AnyText, can_start, collide, first_size, is_crossed, is_one_to_one, is_readable, is_unambiguous,
-  separated, source_of,
+import ../alphabet { Alphabet }
+import ../codebook { Codebook }
+import ../definitions/meaning {
+  AnyText, can_read_back, can_start, collide, first_size, is_crossed, is_one_to_one, is_readable,
+  is_unambiguous, joined, reads_as, reads_each, separated, source_of, stretch_of, stripped,
 }
-import ./sign_rules { lowered_letter }
-import ./signs { Signs }
-
-// Each spelling is read as the letter in the same place.
-pub spec fn reads_each(book: Codebook, spellings: [[Char]], letters: [Char]) -> Bool {
-  spellings.size == letters.size
-    and every i in 0..letters.size { book.reads(spellings[i], letters[i]) }
-}
-
-// Every spelling of every letter is read as that letter, or as its sign if it's a sign's capital.
-pub spec fn reads_all_lowered(book: Codebook, alphabet: Alphabet, signs: Signs) -> Bool {
-  (every letter, spelling in alphabet.spellings {
-    book.reads(spelling, lowered_letter(signs, letter))
-  })
-    and every letter, spelling in alphabet.all_caps {
-      book.reads(spelling, lowered_letter(signs, letter))
-    }
-}
-
-pub spec fn joined(spellings: [[Char]]) -> [Char] { spellings.flat_map(spelling => spelling) }
-
-pub spec fn reads_as(book: Codebook, text: [Char], letters: [Char]) -> Bool {
-  is_readable(book, text) and source_of(book, text) == letters
-}
-
-// The spellings one after another, with the separator, if there is one, wherever they run together.
-pub spec fn stretch_of(book: Codebook, spellings: [[Char]], separator: Char?) -> [Char] {
-  chosen = separator else return joined(spellings)
-  separated(book, joined(spellings), 0, spellings, chosen)
-}
-
-pub spec fn can_read_back(book: Codebook, separator: Char?) -> Bool {
-  if separator is some(chosen) { book.has_separator(chosen) } else { is_unambiguous(book) }
-}
+import ./readable
 
 pub proof fn stretch_reads_back(
   book: Codebook,
@@ -114,16 +81,6 @@ proof fn reads_first(book: Codebook, spelling: [Char], rest: [Char]) {
   claim source_of(book, spelling + rest) == book.reading_of(spelling) + source_of(book, rest)
 }
 
-pub proof fn readable_is_known(book: Codebook, text: [Char]) {
-  decreases text.size
-  claim if is_readable(book, text) {
-    every character in text { book.has_character(character) }
-  }
-
-  size = first_size(book, text)
-  if size > 0 { readable_is_known(book, text[size..]) }
-}
-
 proof fn separated_reads_back(
   book: Codebook,
   plain: [Char],
@@ -146,7 +103,7 @@ proof fn separated_reads_back(
     rest = separated(book, plain, next, spellings[1..], separator)
     prove book.reads(first, letters[0])
     prove joined(spellings) == first + joined(spellings[1..])
-    meaning.readable_push(book, plain[..at], first)
+    readable.readable_push(book, plain[..at], first)
     separated_reads_back(book, plain, next, spellings[1..], letters[1..], separator)
 
     stripped_keeps(first, rest, separator)
@@ -156,8 +113,6 @@ proof fn separated_reads_back(
     separator_is_skipped(book, first + rest, separator)
   }
 }
-
-pub spec fn stripped(text: [Char], separator: Char) -> [Char] { text.filter(c => c != separator) }
 
 proof fn stripped_keeps(spelling: [Char], rest: [Char], separator: Char) {
   require not spelling.has(separator)
