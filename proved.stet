@@ -5,7 +5,6 @@ import unicode
 import ./src/alphabet { Alphabet, only_one_order }
 import ./src/definitions/bracket_meaning { bracketed, original_of }
 import ./src/definitions/meaning { source_of }
-import ./src/definitions/passage_rules { passage_with }
 import ./src/definitions/rules {
   characters_of, have_same_rows, is_in_word_of_capitals, is_passed_over, is_repeated, neighbors_in,
   replaced, usual,
@@ -53,7 +52,7 @@ pub fn brackets_hold_the_passages(converter: Reversible, text: Str) -> ProofOnly
       any passage in listed { includes(passage, at) }
     }
   } by {
-    spec i = passage_with(foreign, letters, spans, at, 0)
+    spec i = passages.passage_with(foreign, letters, spans, at, 0)
     prove includes(listed[i], at)
   }
 

@@ -10,6 +10,8 @@ import ./pieces { Piece, Pieces }
 import ./problems { RepeatedLetter }
 import ./proofs/listed_rows
 
+part definitions/alphabet, proofs/alphabet
+
 // The order of the letters decides which clash is found first, and so which pair is shown.
 // It mustn't depend on the order of the rows.
 pub type Alphabet {
@@ -20,21 +22,6 @@ pub type Alphabet {
   claim every capital, spelling in @all_caps {
     @spellings.get(capital) is some(other) and other != spelling and other.size == spelling.size
   }
-
-// The alphabet covers just the letters that the rows do, and spells each as they say.
-pub spec fn Alphabet.has_usual_spellings(self, rows: [(Char, Str)], keep: Str) -> Bool {
-  every letter: Char { @spellings.get(letter) == usual(rows, keep, letter) }
-}
-
-pub spec fn Alphabet.has_all_caps_spellings(self, rows: [(Char, Str)], keep: Str) -> Bool {
-  every letter: Char { @all_caps.get(letter) == in_all_caps(rows, keep, letter) }
-}
-
-// The alphabet covers just the letters that have a row or are kept, and has no all caps.
-pub spec fn Alphabet.is_as_listed(self, rows: [(Char, Str)], keep: Str) -> Bool {
-  @all_caps.is_empty()
-    and every letter: Char { @spellings.get(letter) == listed(rows, keep, letter) }
-}
 
 // Makes an alphabet that derives no capitals.
 pub fn Alphabet.as_listed(rows: [(Char, Str)], keep: Str) -> Alphabet fails RepeatedLetter {
@@ -104,24 +91,6 @@ fn in_order(spellings: Map<Char, List<Char>>) -> Map<Char, List<Char>> {
 // Small letters come first, so that an ambiguity is shown in those where it can be.
 fn rank(letter: Char) -> (Bool, Bool, Char) {
   (unicode.is_upper(letter), not unicode.is_lower(letter), letter)
-}
-
-pub spec fn is_in_order(spellings: Map<Char, List<Char>>) -> Bool {
-  opaque
-
-  spellings.entry_list().strictly_sorted((a, b) => rank(a.key) < rank(b.key))
-}
-
-pub proof fn only_one_order(a: Map<Char, List<Char>>, b: Map<Char, List<Char>>) {
-  require is_in_order(a), is_in_order(b), every letter: Char { a.get(letter) == b.get(letter) }
-  claim identical(a, b)
-
-  maps_go_by_entries()
-  same_members_sorted(a.entry_list(), b.entry_list(), (x, y) => rank(x.key) < rank(y.key))
-}
-
-spec fn has_small_row(rows: [(Char, Str)], capital: Char) -> Bool {
-  any row in rows { is_capital_of(capital, row.0) }
 }
 
 // Returns the spelling of each letter that has a row or is kept.
@@ -213,13 +182,6 @@ pub fn Alphabet.covers(self, letter: Char) -> Bool { @spellings.has(letter) }
 
 pub fn Alphabet.covers_all(self, letters: [Char]) -> Bool { letters.all(letter => @covers(letter)) }
 
-// These are all of the alphabet's pieces, and no others.
-pub spec fn Alphabet.has_pieces(self, pieces: Pieces) -> Bool {
-  every piece: Piece {
-    pieces.all.has(piece) == @spells(piece.letter, piece.spelling)
-  }
-}
-
 pub fn Alphabet.pieces(self) -> Pieces {
   claim @has_pieces(result)
 
@@ -232,42 +194,6 @@ fn pieces_in(spellings: Map<Char, List<Char>>) -> List<Piece> {
   }
 
   spellings.map((letter, spelling) => Piece { letter, spelling })
-}
-
-// This is one of the letter's spellings, whatever is beside it.
-pub spec fn Alphabet.spells(self, letter: Char, spelling: [Char]) -> Bool {
-  @spellings.get(letter) == spelling or @all_caps.get(letter) == spelling
-}
-
-// No spelling is empty, or shared by two letters.
-pub spec fn Alphabet.has_distinct_spellings(self) -> Bool {
-  (every letter, spelling in @spellings { @is_own(letter, spelling) })
-    and every letter, spelling in @all_caps { @is_own(letter, spelling) }
-}
-
-pub spec fn Alphabet.is_own(self, letter: Char, spelling: [Char]) -> Bool {
-  spelling.size > 0 and every other: Char { other == letter or not @spells(other, spelling) }
-}
-
-// Some spelling has this character in it.
-pub spec fn Alphabet.has_character(self, character: Char) -> Bool {
-  (any _, spelling in @spellings { spelling.has(character) })
-    or any _, spelling in @all_caps { spelling.has(character) }
-}
-
-// How the letter at this position is spelled, given those beside it.
-pub spec fn Alphabet.written_at(self, letters: [Char], at: Int) -> [Char] {
-  letter = letters.get(at) else return []
-  if @all_caps.has(letter) and is_in_word_of_capitals(letters, at) { return @all_caps[letter] }
-  if @spellings.has(letter) { @spellings[letter] } else { [] }
-}
-
-pub spec fn Alphabet.written_each(self, letters: [Char]) -> [[Char]] {
-  range_list(0, letters.size).map(at => @written_at(letters, at))
-}
-
-pub spec fn Alphabet.written(self, letters: [Char]) -> [Char] {
-  @written_each(letters).flat_map(spelling => spelling)
 }
 
 pub fn Alphabet.spell_each(self, letters: [Char]) -> List<[Char]> {
@@ -309,13 +235,4 @@ inline fn Alphabet.spelling_at(self, letters: [Char], at: Size) -> [Char] {
   }
 
   @spellings[letters[at]]
-}
-
-pub proof fn Alphabet.writes_by_the_rows(self, rows: [(Char, Str)], keep: Str, letters: [Char]) {
-  require @has_usual_spellings(rows, keep)
-  require @has_all_caps_spellings(rows, keep) or @all_caps.is_empty()
-  claim @written(letters) == replaced(rows, keep, not @all_caps.is_empty(), letters)
-
-  prove @written_each(letters) == range_list(0, letters.size)
-    .map(at => replacement_at(rows, keep, not @all_caps.is_empty(), letters, at))
 }

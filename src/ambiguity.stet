@@ -9,6 +9,8 @@ import ./problems { Ambiguity }
 import ./proofs/round_trip
 import ./sardinas_patterson
 
+part definitions/ambiguity
+
 pub fn find_clash(alphabet: Alphabet) -> Clash? {
   claim if result is some(clash) { clash.is_possible(alphabet) }
   claim if result is none { is_one_to_one(alphabet) }
@@ -17,22 +19,6 @@ pub fn find_clash(alphabet: Alphabet) -> Clash? {
   clash = sardinas_patterson.find_clash(book)
   proof if clash is none { round_trip.unambiguous_is_one_to_one(alphabet, book) }
   clash
-}
-
-// If the search finds a clash, some two sources really convert alike.
-pub spec fn has_no_false_alarm(alphabet: Alphabet) -> Bool {
-  alphabet.all_caps.is_empty()
-    or (if find_clash(alphabet) returns some(_) { not is_one_to_one(alphabet) })
-}
-
-// The alphabet is the given one, less its all caps if that has clashes and every one is false.
-pub spec fn is_settled(alphabet: Alphabet, given: Alphabet) -> Bool {
-  identical(alphabet.spellings, given.spellings)
-    and if has_no_false_alarm(given) {
-      identical(alphabet.all_caps, given.all_caps)
-    } else {
-      alphabet.all_caps.is_empty()
-    }
 }
 
 // A clash may use "ZH" where the letters around it call for "Zh", or the other way round. If every

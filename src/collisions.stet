@@ -9,6 +9,7 @@ import ./alphabet { Alphabet }
 import ./contexts { Context, first_case, spelling_between, written_after }
 import ./definitions/meaning { AnyText, collide, is_one_to_one }
 import ./pieces { Piece, Pieces }
+import ./proofs/endings { endings_of }
 
 part proofs/collisions
 

@@ -4,6 +4,8 @@ import ./alphabet { Alphabet }
 import ./codebook { Codebook }
 import ./problems { Conflict }
 
+part definitions/foreign
+
 pub type Foreign {
   characters: Set<Char>,
   // The characters that the table replaces with themselves, which a passage may also hold.
@@ -39,17 +41,6 @@ pub fn Foreign.can_copy(self, character: Char) -> Bool { @has(character) or @is_
 // A stored text may have these characters, though no replacement does.
 pub fn Foreign.is_foreign_or_bracket(self, character: Char) -> Bool {
   character == @opening or character == @closing or @has(character)
-}
-
-pub spec fn Foreign.goes_with(self, alphabet: Alphabet) -> Bool {
-  (every c: Char { @is_plain(c) == (alphabet.spellings.get(c) == [c]) })
-    and every c: Char { not (@has(c) and alphabet.covers(c)) }
-}
-
-// Neither a stretch nor a passage can have a bracket in it.
-pub spec fn Foreign.has_clear_brackets(self, book: Codebook) -> Bool {
-  not (book.has_character(@opening) or @can_copy(@opening))
-    and not (book.has_character(@closing) or @can_copy(@closing))
 }
 
 // Fails unless the brackets and the separator can be told from everything else in a stored text.

@@ -8,6 +8,8 @@ import ./definitions/passage_rules {
 import ./definitions/rules { characters_of, is_combining, neighbors_in }
 import ./foreign { Foreign }
 
+part proofs/passages
+
 // `position` counts the source's characters from 0. A passage is attached if it has a letter on
 // either side, apostrophes and combining marks aside, as a mistyped letter in a word does.
 pub data Passage { position: Size, text: Text, is_attached: Bool }
@@ -82,13 +84,4 @@ pub fn list(foreign: Foreign, letters: [Char]) -> List<Passage> {
 
 fn is_letter_at(characters: [Char], at: Int) -> Bool {
   characters.get(at) is some(c) and unicode.is_letter(c)
-}
-
-proof fn neighbors_around(letters: [Char], from: Int, to: Int) {
-  require 0 <= from <= to <= letters.size
-  claim neighbors_in(letters[..to]).size
-    == neighbors_in(letters[..from]).size + letters[from..to].count(capitals.is_neighbor)
-  claim neighbors_in(letters) == neighbors_in(letters[..to]) + neighbors_in(letters[to..])
-
-  prove letters[..to] == letters[..from] + letters[from..to]
 }

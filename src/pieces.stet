@@ -1,6 +1,8 @@
 // Letters and their spellings, sorted to find those that could match a text without trying them
 // all. They may come from an Alphabet or a Codebook, and two letters may share a spelling.
 
+part definitions/pieces
+
 // A letter with one of its spellings.
 pub data Piece { letter: Char, spelling: List<Char> }
 
@@ -17,11 +19,6 @@ pub fn Pieces.new(take all: List<Piece>) -> Pieces {
   for piece in all { sizes.push_unique(piece.spelling.size) }
   all.sort_by(piece => piece.spelling[..])
   Pieces { all, sizes }
-}
-
-// The text begins with the piece's spelling, or the spelling with the text.
-pub spec fn Piece.matches(self, text: [Char]) -> Bool {
-  @spelling.is_prefix_of(text) or text.is_prefix_of(@spelling)
 }
 
 pub fn Pieces.matching(self, text: [Char]) -> List<Piece> {

@@ -1,5 +1,7 @@
 // The ways in which a table or a text can be refused.
 
+part definitions/problems
+
 // The table gives this letter two different replacements.
 pub data RepeatedLetter { letter: Char }
 
@@ -91,13 +93,6 @@ pub Unreadable is Shown {
       "no replacement in the table matches the text at {@position}"
     }
   }
-}
-
-// The report has the characters that aren't known where they stand, each once and in order.
-pub spec fn Missing.is_exact(self, text: [Char], is_known: pure fn(Int, Char) -> Bool) -> Bool {
-  @characters.map(missing => Int(missing.position))
-      == range_list(0, text.size).filter(at => not is_known(at, text[at]))
-    and every missing in @characters { text.get(missing.position) == missing.character }
 }
 
 pub fn check_known(

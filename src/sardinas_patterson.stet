@@ -8,9 +8,11 @@
 import ./clashes { Clash, Source }
 import ./codebook { Codebook }
 import ./definitions/meaning {
-  AnyText, can_start, first_size, has_one_start, is_readable, is_unambiguous, reads_each,
+  AnyText, can_start, first_size, has_one_start, is_read_both_ways, is_readable, is_unambiguous,
+  reads_each,
 }
 import ./pieces { Piece, Pieces }
+import ./proofs/endings { endings_of }
 
 part proofs/sardinas_patterson
 
@@ -23,15 +25,6 @@ type Suffixes = Map<List<Char>, Sources>
 // Sorting the spellings costs about as much as trying them all on this many suffixes. Most searches
 // end sooner, so they're only sorted once a search has got that far.
 const suffixes_before_sorting = 200
-
-// The sources differ, and the book reads one text as either of them.
-pub spec fn is_read_both_ways(book: Codebook, clash: Clash) -> Bool {
-  Clash { first, second } = clash
-  first.letters != second.letters
-    and reads_each(book, first.spellings, first.letters)
-    and reads_each(book, second.spellings, second.letters)
-    and first.output() == second.output()
-}
 
 // The search is breadth first, so the two sources have as few letters between them as any pair.
 pub fn find_clash(book: Codebook) -> Clash? {

@@ -1,6 +1,7 @@
 // What converted text means, for claims to use. None of this runs.
 
 import ../alphabet { Alphabet }
+import ../clashes { Clash }
 import ../codebook { Codebook }
 import ../signs { Signs }
 import ./sign_rules { lowered_letter }
@@ -150,3 +151,12 @@ pub spec fn can_read_back(book: Codebook, separator: Char?) -> Bool {
 }
 
 pub spec fn stripped(text: [Char], separator: Char) -> [Char] { text.filter(c => c != separator) }
+
+// The sources differ, and the book reads one text as either of them.
+pub spec fn is_read_both_ways(book: Codebook, clash: Clash) -> Bool {
+  Clash { first, second } = clash
+  first.letters != second.letters
+    and reads_each(book, first.spellings, first.letters)
+    and reads_each(book, second.spellings, second.letters)
+    and first.output() == second.output()
+}

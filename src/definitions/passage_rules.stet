@@ -50,26 +50,6 @@ pub spec fn are_passages(foreign: Foreign, letters: [Char], spans: [Span]) -> Bo
     }
 }
 
-// Which passage has this foreign character, given that none before `first` does.
-pub spec fn passage_with(
-  foreign: Foreign,
-  letters: [Char],
-  spans: [Span],
-  at: Int,
-  first: Int,
-) -> Int {
-  decreases spans.size - first
-  claim if are_passages(foreign, letters, spans)
-      and 0 <= first <= spans.size
-      and stretch_start(spans, first) <= at < letters.size
-      and foreign.has(letters[at]) {
-    0 <= result < spans.size and spans[result].start <= at < spans[result].end
-  }
-
-  span = spans.get(first) else return first
-  if at < span.end { first } else { passage_with(foreign, letters, spans, at, first + 1) }
-}
-
 // Apostrophes and marks aside, the character just before the span or just after it is a letter.
 pub spec fn is_attached(letters: [Char], span: Span) -> Bool {
   span.start <= span.end <= letters.size

@@ -207,10 +207,6 @@ proof fn flags_are_listed(flags: Flags) {
     and pairs([false, true], [false, true]).has(flags.1)
 }
 
-spec fn endings_of(spelling: [Char]) -> [[Char]] {
-  range_list(0, spelling.size + 1).map(from => spelling[from..])
-}
-
 spec fn all_endings(pieces: Pieces) -> [[Char]] {
   endings_of([]) + pieces.all.flat_map(piece => endings_of(piece.spelling))
 }

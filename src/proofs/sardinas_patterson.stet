@@ -24,10 +24,6 @@ spec fn is_ending(book: Codebook, suffix: [Char]) -> Bool {
   }
 }
 
-spec fn endings_of(spelling: [Char]) -> [[Char]] {
-  range_list(0, spelling.size + 1).map(from => spelling[from..])
-}
-
 spec fn all_endings(book: Codebook) -> [[Char]] {
   book.readings.entry_list().flat_map(entry => endings_of(entry.key))
 }

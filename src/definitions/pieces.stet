@@ -1,0 +1,8 @@
+// When a piece matches a text.
+
+part of pieces
+
+// The text begins with the piece's spelling, or the spelling with the text.
+pub spec fn Piece.matches(self, text: [Char]) -> Bool {
+  @spelling.is_prefix_of(text) or text.is_prefix_of(@spelling)
+}
