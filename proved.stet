@@ -246,14 +246,12 @@ pub fn in_any_order(
   second = Table(others, other_keep, all_caps, derive_capitals)
 
   // The tables begin as the same alphabet, and so keep or drop their all caps alike.
-  given = Alphabet(rows, keep)
-  other_given = Alphabet(others, other_keep)
+  given = Alphabet(rows, keep, :with_all_caps)
+  other_given = Alphabet(others, other_keep, :with_all_caps)
   proof listed_rows.order_is_ignored(rows, keep, others, other_keep)
   proof only_one_order(given.spellings, other_given.spellings)
   proof only_one_order(given.all_caps, other_given.all_caps)
-  proof if not derive_capitals {
-    only_one_order(first.alphabet.spellings, second.alphabet.spellings)
-  }
-
+  proof only_one_order(first.alphabet.spellings, second.alphabet.spellings)
+  proof maps_go_by_entries()
   proof_only(identical(first, second))
 }

@@ -6,10 +6,9 @@ pub module
 must not panic
 must terminate
 
-import ./src/alphabet { Alphabet, is_in_order }
+import ./src/alphabet { Alphabet, Kind, is_in_order, kind_for }
 import ./src/ambiguity
 import ./src/brackets
-import ./src/clashes { has_false_clash }
 import ./src/codebook { Codebook }
 import ./src/definitions/bracket_meaning {
   bracketed, is_restorable, original_of, restores_like, restores_up_to, stored_from, texts_at,
@@ -77,41 +76,25 @@ pub fn Table.new(
 ) -> Table fails RepeatedLetter {
   claim fails == any letter: Char { is_repeated(rows, keep, letter) }
   claim if fails repeated { is_repeated(rows, keep, repeated.letter) }
-  claim if succeeds and not derive_capitals {
-    result.alphabet.is_as_listed(rows, keep) and is_in_order(result.alphabet.spellings)
-  }
+  claim if succeeds { is_in_order(result.alphabet.spellings) }
 
-  claim if succeeds and derive_capitals { result.alphabet.has_usual_spellings(rows, keep) }
-  claim if succeeds and derive_capitals and all_caps {
-    result.alphabet.has_all_caps_spellings(rows, keep)
-      or (not result.has_all_caps() and has_false_clash(Alphabet(rows, keep)))
-  }
+  // With no derived capitals, each letter has just the spelling that's listed for it.
+  claim if succeeds and not derive_capitals { result.alphabet.is_of_kind(rows, keep, :as_listed) }
 
-  // A table in which two texts really collide never loses its all caps unasked.
-  claim if succeeds and derive_capitals and all_caps and not is_one_to_one(Alphabet(rows, keep)) {
-    result.alphabet.has_all_caps_spellings(rows, keep)
-  }
-
-  claim if succeeds and derive_capitals and all_caps {
-    ambiguity.is_settled(result.alphabet, Alphabet(rows, keep))
-  }
-
+  // With no all caps, the rows give capitals too, and each capital has one spelling.
   claim if succeeds and derive_capitals and not all_caps {
-    not result.has_all_caps()
-      and identical(result.alphabet.spellings, Alphabet(rows, keep).spellings)
+    result.alphabet.is_of_kind(rows, keep, :without_all_caps)
   }
 
-  if not derive_capitals { return Table { alphabet: Alphabet.as_listed(rows, keep) } }
-
-  var alphabet = Alphabet.new(rows, keep)
-  spec given = alphabet
-  if all_caps { ambiguity.rule_out_false_alarm(edit alphabet) } else { alphabet.drop_all_caps() }
-
-  // This step shortens the search for the proof.
-  prove if identical(alphabet.all_caps, given.all_caps) {
-    alphabet.has_all_caps_spellings(rows, keep)
+  // Otherwise the table has all of its all-caps spellings, or none if its clashes are all false.
+  claim if succeeds and derive_capitals and all_caps {
+    kind: Kind = if result.has_all_caps() { :with_all_caps } else { :without_all_caps }
+    result.alphabet.is_of_kind(rows, keep, kind)
+      and ambiguity.is_settled(result.alphabet, Alphabet(rows, keep, :with_all_caps))
   }
 
+  var alphabet = Alphabet(rows, keep, kind_for(derive_capitals, all_caps))
+  ambiguity.rule_out_false_alarm(edit alphabet)
   Table { alphabet }
 }
 

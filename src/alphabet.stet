@@ -23,32 +23,36 @@ pub type Alphabet {
     @spellings.get(capital) is some(other) and other != spelling and other.size == spelling.size
   }
 
-// Makes an alphabet that derives no capitals.
-pub fn Alphabet.as_listed(rows: [(Char, Str)], keep: Str) -> Alphabet fails RepeatedLetter {
-  claim fails == any letter: Char { is_repeated(rows, keep, letter) }
-  claim if fails repeated { is_repeated(rows, keep, repeated.letter) }
-  claim if succeeds {
-    result.is_as_listed(rows, keep) and is_in_order(result.spellings)
-  }
+// The three kinds of alphabet, by what the row ж → zh gives Ж: nothing, "Zh", or "Zh" and "ZH".
+pub type Kind = as_listed | without_all_caps | with_all_caps
 
-  Alphabet { spellings: in_order(listed_spellings(rows, keep)) }
+pub table kind_for(derive_capitals: Bool, all_caps: Bool) -> Kind {
+  false | _     => :as_listed
+  true  | false => :without_all_caps
+  true  | true  => :with_all_caps
 }
 
-pub fn Alphabet.new(rows: [(Char, Str)], keep: Str) -> Alphabet fails RepeatedLetter {
+pub fn Alphabet.new(rows: [(Char, Str)], keep: Str, kind: Kind) -> Alphabet fails RepeatedLetter {
   claim fails == any letter: Char { is_repeated(rows, keep, letter) }
   claim if fails repeated { is_repeated(rows, keep, repeated.letter) }
-  claim if succeeds {
-    result.has_usual_spellings(rows, keep) and result.has_all_caps_spellings(rows, keep)
-  }
-
+  claim if succeeds { result.is_of_kind(rows, keep, kind) }
   claim if succeeds {
     is_in_order(result.spellings) and is_in_order(result.all_caps)
   }
 
   var alphabet = Alphabet { spellings: listed_spellings(rows, keep) }
+  if kind is not :as_listed { alphabet.derive_capitals(rows, keep, kind) }
+  Alphabet { spellings: in_order(alphabet.spellings), all_caps: in_order(alphabet.all_caps) }
+}
+
+fn Alphabet.derive_capitals(edit self, rows: [(Char, Str)], keep: Str, kind: Kind) {
+  proved require kind is not :as_listed and @is_of_kind(rows, keep, :as_listed)
+  proved require every letter: Char { not is_repeated(rows, keep, letter) }
+  claim @is_of_kind(rows, keep, kind)
+
   for done, (letter, replacement) in rows {
     invariant every other: Char {
-      alphabet.spellings.get(other)
+      @spellings.get(other)
         == if has_small_row(rows[..done], other) {
           usual(rows, keep, other)
         } else {
@@ -56,9 +60,13 @@ pub fn Alphabet.new(rows: [(Char, Str)], keep: Str) -> Alphabet fails RepeatedLe
         }
     }
 
-    invariant every other: Char {
-      alphabet.all_caps.get(other)
-        == if has_small_row(rows[..done], other) { in_all_caps(rows, keep, other) } else { none }
+    invariant if kind is :with_all_caps {
+      every other: Char {
+        @all_caps.get(other)
+          == if has_small_row(rows[..done], other) { in_all_caps(rows, keep, other) } else { none }
+      }
+    } else {
+      @all_caps.is_empty()
     }
 
     prove replacement_in(rows, letter) == characters_of(replacement)
@@ -71,14 +79,24 @@ pub fn Alphabet.new(rows: [(Char, Str)], keep: Str) -> Alphabet fails RepeatedLe
       if is_capital_of(other, letter) { small_spelling(rows, other) == characters_of(replacement) }
     }
 
-    alphabet.add_capital(Piece { letter, spelling: replacement.char_list() })
+    @add_capital(Piece { letter, spelling: replacement.char_list() }, kind)
   }
 
   prove every other: Char {
     has_small_row(rows, other) or small_spelling(rows, other) is none
   }
+}
 
-  Alphabet { spellings: in_order(alphabet.spellings), all_caps: in_order(alphabet.all_caps) }
+// Adds the capital of a small letter, unless a row of its own spells it some other way.
+fn Alphabet.add_capital(edit self, small: Piece, kind: Kind) {
+  capital = capitals.capital_of(small.letter) else return
+  capitalized = capitals.capitalized(small.spelling) else return
+  if @spellings.get_or_insert(capital, capitalized) != capitalized { return }
+
+  if kind is :with_all_caps {
+    all_caps = small.spelling.map(unicode.upper_char)
+    if all_caps != capitalized { @all_caps[capital] = all_caps }
+  }
 }
 
 fn in_order(spellings: Map<Char, List<Char>>) -> Map<Char, List<Char>> {
@@ -141,16 +159,6 @@ fn listed_pieces(rows: [(Char, Str)], keep: Str) -> List<Piece> {
   given = rows.map(((letter, replacement)) => Piece { letter, spelling: replacement.char_list() })
   kept = keep.char_list().map(letter => Piece { letter, spelling: [letter] })
   given + kept
-}
-
-// Adds the capital of a small letter, unless a row of its own spells it some other way.
-fn Alphabet.add_capital(edit self, small: Piece) {
-  capital = capitals.capital_of(small.letter) else return
-  capitalized = capitals.capitalized(small.spelling) else return
-  if @spellings.get_or_insert(capital, capitalized) != capitalized { return }
-
-  all_caps = small.spelling.map(unicode.upper_char)
-  if all_caps != capitalized { @all_caps[capital] = all_caps }
 }
 
 // Spells every capital the same way from now on, whatever is beside it.

@@ -26,8 +26,6 @@ pub fn find_clash(alphabet: Alphabet) -> Clash? {
 // table does without all-caps spellings. Each letter is left with one, and any clash is real.
 pub fn rule_out_false_alarm(edit alphabet: Alphabet) {
   claim has_no_false_alarm(alphabet)
-  claim identical(alphabet.all_caps, old alphabet.all_caps)
-    or (alphabet.all_caps.is_empty() and has_false_clash(old alphabet))
   claim is_settled(alphabet, old alphabet)
 
   if alphabet.all_caps.is_empty() { return }

@@ -7,7 +7,7 @@ type Choices = List<Choice> where it.size <= 6
 test "a source can end just if each of its pieces is spelled as it's really written" (
   choices: Choices,
 ) {
-  alphabet = Alphabet([('ш', "sh"), ('а', "a")], "'.")
+  alphabet = Alphabet([('ш', "sh"), ('а', "a")], "'.", :with_all_caps)
   all = alphabet.pieces().all
   chosen = choices.map(choice => all[choice])
 

@@ -2,7 +2,7 @@ import /src/alphabet { Alphabet }
 import ./samples { Code, replacements_of, rows_of, texts_of }
 
 test "the pieces that match a text are those that trying them all finds" (code: Code) {
-  alphabet = Alphabet(rows_of("xyz12", replacements_of(code)), "")
+  alphabet = Alphabet(rows_of("xyz12", replacements_of(code)), "", :with_all_caps)
   pieces = alphabet.pieces()
   expect pieces.all.size == alphabet.spellings.size + alphabet.all_caps.size
 

@@ -11,10 +11,17 @@ pub spec fn Alphabet.has_all_caps_spellings(self, rows: [(Char, Str)], keep: Str
   every letter: Char { @all_caps.get(letter) == in_all_caps(rows, keep, letter) }
 }
 
-// The alphabet covers just the letters that have a row or are kept, and has no all caps.
-pub spec fn Alphabet.is_as_listed(self, rows: [(Char, Str)], keep: Str) -> Bool {
-  @all_caps.is_empty()
-    and every letter: Char { @spellings.get(letter) == listed(rows, keep, letter) }
+// The alphabet covers just the letters that have a row or are kept, and spells each as listed.
+pub spec fn Alphabet.has_listed_spellings(self, rows: [(Char, Str)], keep: Str) -> Bool {
+  every letter: Char { @spellings.get(letter) == listed(rows, keep, letter) }
+}
+
+pub spec fn Alphabet.is_of_kind(self, rows: [(Char, Str)], keep: Str, kind: Kind) -> Bool {
+  match kind {
+    :as_listed => @has_listed_spellings(rows, keep) and @all_caps.is_empty()
+    :without_all_caps => @has_usual_spellings(rows, keep) and @all_caps.is_empty()
+    :with_all_caps => @has_usual_spellings(rows, keep) and @has_all_caps_spellings(rows, keep)
+  }
 }
 
 pub spec fn is_in_order(spellings: Map<Char, List<Char>>) -> Bool {
