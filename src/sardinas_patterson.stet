@@ -11,7 +11,7 @@ import ./definitions/meaning {
   AnyText, can_start, first_size, has_one_start, is_read_both_ways, is_readable, is_unambiguous,
   reads_each,
 }
-import ./pieces { Piece, Pieces }
+import ./matcher { Matcher, are_matches }
 import ./proofs/endings { endings_of }
 
 part proofs/sardinas_patterson
@@ -22,20 +22,16 @@ type Sources { ahead: Source, behind: Source }
 // The dangling suffixes in the order that they were found, each with the first sources to leave it.
 type Suffixes = Map<List<Char>, Sources>
 
-// Sorting the spellings costs about as much as trying them all on this many suffixes. Most searches
-// end sooner, so they're only sorted once a search has got that far.
-const suffixes_before_sorting = 200
-
 // The search is breadth first, so the two sources have as few letters between them as any pair.
 pub fn find_clash(book: Codebook) -> Clash? {
   proved require book.is_of_letters()
   claim if result is none { is_unambiguous(book) }
   claim if result is some(clash) { is_read_both_ways(book, clash) }
 
-  var found = first_suffixes(book), next: Size = 0, sorted: Pieces? = none
+  var found = first_suffixes(book), next: Size = 0, matcher = Matcher(book)
   while next < found.size {
     invariant every i in 0..next { is_followed(book, found, found.key_at(i)) }
-    invariant are_dangling(book, found)
+    invariant are_dangling(book, found) and matcher.is_for(book)
     decreases all_endings(book).size - next
 
     proof only_so_many(book, found)
@@ -45,8 +41,7 @@ pub fn find_clash(book: Codebook) -> Clash? {
       return Clash { first: sources.ahead, second: sources.behind.then(last, suffix) }
     }
 
-    if next == suffixes_before_sorting { sorted = sorted_spellings(book) }
-    follow(edit found, book, sorted, suffix, sources)
+    follow(edit found, book, suffix, sources, matcher.matches(suffix))
     next += 1
   }
 
@@ -98,8 +93,9 @@ fn start(edit found: Suffixes, book: Codebook, spelling: [Char], source: [Char])
 }
 
 // Adds what's left dangling after each spelling that the reading that's behind could take next.
-fn follow(edit found: Suffixes, book: Codebook, sorted: Pieces?, suffix: [Char], sources: Sources) {
-  proved require if sorted is some(pieces) { has_spellings_of(pieces, book) }
+// `matches` has the positions of those spellings in the book.
+fn follow(edit found: Suffixes, book: Codebook, suffix: [Char], sources: Sources, matches: [Int]) {
+  proved require are_matches(book, suffix, matches)
   proved require book.is_of_letters() and leaves(book, sources, suffix) and is_ending(book, suffix)
   proved require are_dangling(book, found)
   claim are_dangling(book, found)
@@ -107,66 +103,28 @@ fn follow(edit found: Suffixes, book: Codebook, sorted: Pieces?, suffix: [Char],
   claim every spelling, _ in book.readings { has_leftover(found, suffix, spelling) }
 
   Sources { ahead, behind } = sources
-  positions = matching_positions(book, sorted, suffix)
-  for tried, at in positions {
+  for tried, at in matches {
     invariant are_dangling(book, found)
-    invariant every done in positions[..tried] {
+    invariant every done in matches[..tried] {
       has_leftover(found, suffix, book.readings.key_at(done))
     }
 
     spelling = book.readings.key_at(at)
-    source = book.readings.value_at(at)
-    if extends(suffix, spelling) {
-      next = Sources { ahead, behind: behind.then(source, spelling) }
+    moved = behind.then(book.readings.value_at(at), spelling)
+    if spelling.size < suffix.size {
+      next = Sources { ahead, behind: moved }
       prove leaves(book, next, suffix[spelling.size..])
       add(edit found, suffix[spelling.size..], next)
-    } else if extends(spelling, suffix) {
-      next = Sources { ahead: behind.then(source, spelling), behind: ahead }
+    } else {
+      next = Sources { ahead: moved, behind: ahead }
       prove leaves(book, next, spelling[suffix.size..])
       add(edit found, spelling[suffix.size..], next)
     }
   }
 }
 
-fn sorted_spellings(book: Codebook) -> Pieces {
-  proved require book.is_of_letters()
-  claim has_spellings_of(result, book)
-
-  Pieces(book.readings.map((spelling, reading) => Piece { letter: reading[0], spelling }))
-}
-
-// Returns where the book has each spelling that begins with the suffix, or that the suffix begins
-// with. They're in the book's order, since that decides which of several clashes is found.
-fn matching_positions(book: Codebook, sorted: Pieces?, suffix: [Char]) -> List<Int> {
-  proved require if sorted is some(pieces) { has_spellings_of(pieces, book) }
-  claim every at in result { 0 <= at < book.readings.size }
-  claim every at in 0..book.readings.size {
-    if extends(suffix, book.readings.key_at(at)) or extends(book.readings.key_at(at), suffix) {
-      result.has(at)
-    }
-  }
-
-  if sorted is some(pieces) {
-    return pieces.matching(suffix)
-      .filter_map(piece => book.readings.position(piece.spelling))
-      .sorted()
-  }
-
-  var positions = List<Int>()
-  for at in 0..book.readings.size {
-    spelling = book.readings.key_at(at)
-    if extends(suffix, spelling) or extends(spelling, suffix) { positions.push(at) }
-  }
-
-  positions
-}
-
 fn add(edit found: Suffixes, suffix: [Char], take sources: Sources) {
   claim only_grew(old found, found) and found.has(suffix)
 
   if not found.has(suffix) { found[suffix] = sources }
-}
-
-fn extends(longer: [Char], shorter: [Char]) -> Bool {
-  shorter.size < longer.size and longer[..shorter.size] == shorter
 }

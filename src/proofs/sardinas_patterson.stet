@@ -59,12 +59,6 @@ spec fn only_grew(before: Suffixes, after: Suffixes) -> Bool {
     and every suffix, _ in before { after.has(suffix) }
 }
 
-spec fn has_spellings_of(pieces: Pieces, book: Codebook) -> Bool {
-  every spelling, _ in book.readings {
-    any piece in pieces.all { piece.spelling == spelling }
-  }
-}
-
 spec fn is_started(book: Codebook, found: Suffixes, spelling: [Char]) -> Bool {
   every size in 1..spelling.size {
     if book.readings.has(spelling[..size]) { found.has(spelling[size..]) }
