@@ -111,7 +111,7 @@ pub fn Table.convert_one_way(self, text: Str) -> Text fails Missing {
   claim if succeeds { result.char_list() == @alphabet.written(text.char_list()) }
 
   letters = text.char_list()
-  problems.check_known(letters, (_, letter) => @alphabet.covers(letter))
+  problems.check_known(letters, letter => @alphabet.covers(letter))
   Text.from_chars(@alphabet.spell(letters))
 }
 
@@ -303,6 +303,7 @@ fn Reversible.can_convert(self, letter: Char) -> Bool {
   @alphabet.covers(letter) or (@foreign is some(foreign) and foreign.has(letter))
 }
 
+// A sign can only be stored in the case that `restore` would give it.
 fn Reversible.check_source(self, letters: [Char]) fails Missing {
   claim succeeds == @accepts_all(letters)
   claim if fails missing {
@@ -311,22 +312,21 @@ fn Reversible.check_source(self, letters: [Char]) fails Missing {
 
   claim if fails missing { @gives_true_reasons(missing, letters) }
 
-  if @signs.is_empty() {
-    proof filter_same(
-      range_list(0, letters.size),
-      at => not @can_convert(letters[at]),
-      at => not @accepts_at(letters, at),
-    )
-    problems.check_known(letters, (_, letter) => @can_convert(letter))
-  } else {
-    // A sign can only be stored in the case that `restore` would give it.
-    restored = @signs.recase(letters)
-    problems.check_known(
-      letters,
-      (at, letter) => @can_convert(letter) and restored.get(at) == letter,
-      @signs.small_letters,
-    )
+  misplaced = @signs.misplaced(letters)
+  var characters = List<MissingCharacter>()
+  for position, character in letters {
+    invariant characters.map(found => Int(found.position))
+      == range_list(0, position).filter(at => not @accepts_at(letters, at))
+
+    if misplaced.get(position) == true {
+      is_small_sign = @signs.small_letters.has(character)
+      characters.push(MissingCharacter { character, position, is_small_sign })
+    } else if not @can_convert(character) {
+      characters.push(MissingCharacter { character, position })
+    }
   }
+
+  if not characters.is_empty() { fail Missing { characters } }
 }
 
 // Converts a text so that `restore` can give it back, with the separator, if there is one, between
@@ -456,13 +456,13 @@ pub fn Reversible.restore(self, text: Str) -> Text fails Missing | Unreadable {
     readable.readable_is_known(@book, characters)
   }
 
-  problems.check_known(characters, (_, character) => @can_read(character))
+  problems.check_known(characters, character => @can_read(character))
   letters = match @foreign {
     some(foreign) => brackets.read_back(@book, foreign, characters)
     none => reading.read_back(@book, characters)
   }
 
-  if @signs.is_empty() { Text.from_chars(letters) } else { Text.from_chars(@signs.recase(letters)) }
+  Text.from_chars(@signs.recase(letters))
 }
 
 fn Reversible.can_read(self, character: Char) -> Bool {

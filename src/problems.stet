@@ -63,6 +63,7 @@ pub data Missing { characters: List<MissingCharacter> }
 
 pub Missing is Shown {
   fn text(self) -> Text {
+    // Most reports have no small signs, and needn't be copied into the two lists below.
     if not @characters.any(missing => missing.is_small_sign) { return list_as_missing(@characters) }
 
     signs = @characters.filter(missing => missing.is_small_sign)
@@ -95,23 +96,20 @@ pub Unreadable is Shown {
   }
 }
 
-pub fn check_known(
-  text: [Char],
-  is_known: pure fn(Int, Char) -> Bool,
-  small_signs: Set<Char> = Set(),
-) fails Missing {
-  claim succeeds == every at in 0..text.size { is_known(at, text[at]) }
-  claim if fails missing { missing.is_exact(text, is_known) }
+// Fails with every character that isn't known, wherever it stands.
+pub fn check_known(text: [Char], is_known: pure fn(Char) -> Bool) fails Missing {
+  claim succeeds == every character in text { is_known(character) }
   claim if fails missing {
-    every found in missing.characters { found.is_small_sign == small_signs.has(found.character) }
+    missing.is_exact(text, (_, character) => is_known(character))
+  }
+
+  claim if fails missing {
+    every found in missing.characters { not found.is_small_sign }
   }
 
   var characters = List<MissingCharacter>()
   for position, character in text {
-    if not is_known(position, character) {
-      is_small_sign = small_signs.has(character)
-      characters.push(MissingCharacter { character, position, is_small_sign })
-    }
+    if not is_known(character) { characters.push(MissingCharacter { character, position }) }
   }
 
   if not characters.is_empty() { fail Missing { characters } }

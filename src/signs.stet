@@ -5,7 +5,9 @@ import unicode
 import ./alphabet { Alphabet }
 import ./capitals
 import ./definitions/rules { is_capital_of }
-import ./definitions/sign_rules { are_signs_of, is_sign_in, recased, recased_at, sign_neighbors_in }
+import ./definitions/sign_rules {
+  are_signs_of, is_misplaced, is_sign_in, recased, sign_neighbors_in,
+}
 import ./proofs/sign_cases
 
 pub type Signs {
@@ -54,33 +56,51 @@ pub fn Signs.has(self, letter: Char) -> Bool {
 // A sign looks past what a capital does, and past other signs and their capitals too.
 fn Signs.is_sign_neighbor(self, c: Char) -> Bool { capitals.is_neighbor(c) and not @has(c) }
 
-// Makes each sign a capital if it's among capitals, and small if it isn't.
-pub fn Signs.recase(self, letters: [Char]) -> List<Char> {
-  claim result == recased(self, letters)
+// For each letter, returns whether it's a small sign among capitals, or a sign's capital anywhere
+// else. With no signs the list is left empty, which saves most converters these passes.
+pub fn Signs.misplaced(self, letters: [Char]) -> List<Bool> {
+  claim result.size <= letters.size
+  claim every at in 0..letters.size { (result.get(at) == true) == is_misplaced(self, letters, at) }
+
+  if @is_empty() { return [] }
 
   // Looking outward from each sign could cross the same long run of signs again and again.
   neighbors = letters.filter(c => @is_sign_neighbor(c))
   prove neighbors == sign_neighbors_in(self, letters)
-  var output = List<Char>(), passed: Size = 0
+  var misplaced = List.filled(letters.size, false), passed: Size = 0
   for at, letter in letters {
     invariant passed == sign_neighbors_in(self, letters[..at]).size
-    invariant output.size == at and every done in 0..at {
-      output[done] == recased_at(self, letters, done, letters[done])
-    }
+    invariant misplaced.size == letters.size
+      and every i in 0..letters.size { misplaced[i] == (i < at and is_misplaced(self, letters, i)) }
 
     proof sign_cases.sign_neighbors_around(self, letters, at)
     if @has(letter) {
       follows_capital = neighbors.get(passed - 1) is some(previous) and unicode.is_upper(previous)
       precedes_small = neighbors.get(passed) is some(next) and unicode.is_lower(next)
-      sign = if @capital_letters.has(letter) { unicode.lower_char(letter) } else { letter }
-      output.push(
-        if follows_capital and not precedes_small { unicode.upper_char(sign) } else { sign }
-      )
-    } else {
-      output.push(letter)
-      if capitals.is_neighbor(letter) { passed += 1 }
+      misplaced[at] = (follows_capital and not precedes_small) != @capital_letters.has(letter)
+    } else if capitals.is_neighbor(letter) {
+      passed += 1
     }
   }
 
-  output
+  misplaced
+}
+
+// Makes each sign a capital if it's among capitals, and small if it isn't.
+pub fn Signs.recase(self, take letters: List<Char>) -> List<Char> {
+  claim result == recased(self, old letters)
+
+  for at, is_wrong in @misplaced(letters) {
+    invariant letters.size == (old letters).size and every i in 0..letters.size {
+      letters[i] == if i < at { recased(self, old letters)[i] } else { (old letters)[i] }
+    }
+
+    if is_wrong { letters[at] = @in_other_case(letters[at]) }
+  }
+
+  letters
+}
+
+fn Signs.in_other_case(self, sign: Char) -> Char {
+  if @capital_letters.has(sign) { unicode.lower_char(sign) } else { unicode.upper_char(sign) }
 }
