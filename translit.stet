@@ -8,31 +8,19 @@ must terminate
 
 import ./src/alphabet { Alphabet, Kind, is_in_order, kind_for }
 import ./src/ambiguity
-import ./src/brackets
 import ./src/codebook { Codebook }
-import ./src/definitions/bracket_meaning {
-  bracketed, is_restorable, original_of, restores_like, restores_up_to, stored_from, texts_at,
-}
-import ./src/definitions/meaning {
-  can_read_back, is_one_to_one, is_readable, reads_all_lowered, reads_as, reads_each, reads_up_to,
-  separated, source_of, stripped,
-}
+import ./src/definitions/meaning { can_read_back, is_one_to_one, reads_all_lowered }
 import ./src/definitions/passage_rules { describe_all }
-import ./src/definitions/rules { characters_of, is_repeated }
-import ./src/definitions/sign_rules {
-  are_signs_of, is_among_capitals, is_misplaced, lowered, lowered_letter, recased,
-}
+import ./src/definitions/rules { is_repeated }
+import ./src/definitions/sign_rules { are_signs_of, lowered_letter, recased }
 import ./src/foreign { Foreign }
 import ./src/passages
 import ./src/problems
-import ./src/proofs/bracket_reading
-import ./src/proofs/bracket_round_trip
-import ./src/proofs/readable
 import ./src/proofs/round_trip
-import ./src/reading
 import ./src/sardinas_patterson
-import ./src/separators
 import ./src/signs { Signs }
+
+part src/converter, src/definitions/converter, src/proofs/converter
 
 pub type RepeatedLetter = problems.RepeatedLetter
 pub type Ambiguity = problems.Ambiguity
@@ -52,7 +40,7 @@ pub type Table { internal readonly alphabet: Alphabet }
 pub type Reversible {
   internal readonly alphabet: Alphabet,
   internal readonly book: Codebook,
-  separator: Char?,
+  internal readonly separator: Char?,
   internal readonly foreign: Foreign? = none,
   // The alphabet spells these signs' capitals too, and the book reads them as the small signs.
   internal readonly signs: Signs = Signs.empty(),
@@ -97,9 +85,6 @@ pub fn Table.new(
   ambiguity.rule_out_false_alarm(edit alphabet)
   Table { alphabet }
 }
-
-// Some capital is spelled differently in a word of capitals, as "ZH" in place of "Zh".
-internal spec fn Table.has_all_caps(self) -> Bool { not @alphabet.all_caps.is_empty() }
 
 // Replaces each letter, whether or not the result could be read back.
 pub fn Table.convert_one_way(self, text: Str) -> Text fails Missing {
@@ -168,17 +153,6 @@ pub fn Table.reversible(self, separator: Char? = none) -> Reversible
 
   proof if separator is none { round_trip.unambiguous_is_one_to_one(@alphabet, book) }
   Reversible { alphabet: @alphabet, book, separator }
-}
-
-// The character is listed, and the table doesn't cover it.
-spec fn Reversible.is_foreign_in(self, listed: Str, character: Char) -> Bool {
-  characters_of(listed).has(character) and not @alphabet.covers(character)
-}
-
-spec fn Reversible.can_be_bracket(self, listed: Str, character: Char) -> Bool {
-  @separator != character
-    and not @is_foreign_in(listed, character)
-    and not @alphabet.has_character(character)
 }
 
 // Returns a converter that also copies passages of these characters, between the two brackets. A
@@ -266,142 +240,30 @@ pub fn Reversible.with_sign_capitals(self) -> Reversible {
   Reversible { ..self, alphabet, foreign, signs }
 }
 
-// The table covers the letter, or it's foreign.
-internal spec fn Reversible.accepts(self, letter: Char) -> Bool {
-  @alphabet.covers(letter) or (@foreign is some(foreign) and foreign.has(letter))
-}
-
-// The letter is accepted, and if it's a sign or a sign's capital, its case is right for its place.
-internal spec fn Reversible.accepts_at(self, letters: [Char], at: Int) -> Bool {
-  0 <= at < letters.size and @accepts(letters[at]) and not is_misplaced(@signs, letters, at)
-}
-
-internal spec fn Reversible.accepts_all(self, letters: [Char]) -> Bool {
-  claim if @signs.is_empty() {
-    result == every letter in letters { @accepts(letter) }
-  }
-
-  every at in 0..letters.size { @accepts_at(letters, at) }
-}
-
-// What's called a small sign is one, among capitals. Any other character is neither covered nor
-// foreign, or else it's a sign's capital, which the table itself doesn't cover.
-spec fn Reversible.gives_true_reasons(self, missing: Missing, letters: [Char]) -> Bool {
-  every found in missing.characters {
-    if found.is_small_sign {
-      @signs.small_letters.has(found.character)
-        and is_among_capitals(@signs, letters, found.position)
-    } else {
-      not @accepts(found.character) or @signs.capital_letters.has(found.character)
-    }
-  }
-}
-
-fn Reversible.can_convert(self, letter: Char) -> Bool {
-  claim result == @accepts(letter)
-
-  @alphabet.covers(letter) or (@foreign is some(foreign) and foreign.has(letter))
-}
-
-// A sign can only be stored in the case that `restore` would give it.
-fn Reversible.check_source(self, letters: [Char]) fails Missing {
-  claim succeeds == @accepts_all(letters)
-  claim if fails missing {
-    missing.is_exact(letters, (at, _) => @accepts_at(letters, at))
-  }
-
-  claim if fails missing { @gives_true_reasons(missing, letters) }
-
-  misplaced = @signs.misplaced(letters)
-  var characters = List<MissingCharacter>()
-  for position, character in letters {
-    invariant characters.map(found => Int(found.position))
-      == range_list(0, position).filter(at => not @accepts_at(letters, at))
-
-    if misplaced.get(position) == true {
-      is_small_sign = @signs.small_letters.has(character)
-      characters.push(MissingCharacter { character, position, is_small_sign })
-    } else if not @can_convert(character) {
-      characters.push(MissingCharacter { character, position })
-    }
-  }
-
-  if not characters.is_empty() { fail Missing { characters } }
-}
-
 // Converts a text so that `restore` can give it back, with the separator, if there is one, between
 // letters that would run together, and each foreign passage between brackets.
 pub fn Reversible.convert(self, text: Str) -> Text fails Missing {
-  spec plain = @alphabet.written(text.char_list())
+  spec source = text.char_list()
 
-  claim succeeds == @accepts_all(text.char_list())
-  claim if fails missing {
-    missing.is_exact(text.char_list(), (at, _) => @accepts_at(text.char_list(), at))
-  }
-
-  claim if fails missing { @gives_true_reasons(missing, text.char_list()) }
-
-  claim if succeeds and @foreign is none {
-    reads_as(@book, result.char_list(), lowered(@signs, text.char_list()))
-  }
-
-  // Separators go just where letters run together, and the rest is what `convert_one_way` writes.
-  claim if succeeds and @foreign is none {
-    if @separator is some(separator) {
-      result.char_list()
-          == separated(@book, plain, 0, @alphabet.written_each(text.char_list()), separator)
-        and stripped(result.char_list(), separator) == plain
-    } else {
-      result.char_list() == plain
-    }
-  }
-
-  claim if succeeds and @foreign is some(foreign) {
-    source = text.char_list()
-    output = result.char_list()
-    spans = passages.find(foreign, source)
-    output == stored_from(@alphabet, @book, @separator, foreign, source, spans, 0)
-      and restores_like(@book, foreign, @signs, output, source)
-      and bracketed(foreign, output) == texts_at(source, spans)
-  }
+  claim succeeds == @accepts_all(source)
+  claim if fails missing { @is_true_report(missing, source) }
+  claim if succeeds { result.char_list() == @stored(source) }
+  claim if succeeds { @restores_like(result.char_list(), source) }
 
   letters = text.char_list()
   @check_source(letters)
-  if @foreign is some(foreign) {
-    output = brackets.write(@alphabet, @book, @separator, foreign, letters)
-    spec spans = passages.find(foreign, letters)
-    proof bracket_round_trip.stored_reads_back(
-      @alphabet,
-      @signs,
-      @book,
-      @separator,
-      foreign,
-      letters,
-      spans,
-      0,
-    )
-    return Text.from_chars(output)
-  }
-
-  spellings = @alphabet.spell_each(letters)
-  prove reads_each(@book, spellings, lowered(@signs, letters))
-  proof round_trip.stretch_reads_back(@book, spellings, lowered(@signs, letters), @separator)
-  Text.from_chars(separators.join(@book, spellings, @separator))
+  Text.from_chars(@write(letters))
 }
 
 // Lists, in order, the passages that `convert` would put between brackets, or fails as it would.
 pub fn Reversible.passages(self, text: Str) -> List<Passage> fails Missing {
-  claim succeeds == @accepts_all(text.char_list())
-  claim if fails missing {
-    missing.is_exact(text.char_list(), (at, _) => @accepts_at(text.char_list(), at))
-  }
+  spec source = text.char_list()
 
-  claim if fails missing { @gives_true_reasons(missing, text.char_list()) }
-
+  claim succeeds == @accepts_all(source)
+  claim if fails missing { @is_true_report(missing, source) }
   claim if succeeds {
     match @foreign {
-      some(foreign) =>
-        describe_all(result, text.char_list(), passages.find(foreign, text.char_list()))
+      some(foreign) => describe_all(result, source, passages.find(foreign, source))
       none => result.is_empty()
     }
   }
@@ -411,63 +273,21 @@ pub fn Reversible.passages(self, text: Str) -> List<Passage> fails Missing {
   if @foreign is some(foreign) { passages.list(foreign, letters) } else { [] }
 }
 
-// The character is the separator, part of some letter's replacement, a bracket or foreign.
-spec fn Reversible.knows(self, character: Char) -> Bool {
-  @separator == character
-    or @alphabet.has_character(character)
-    or (@foreign is some(foreign)
-      and (character == foreign.opening or character == foreign.closing or foreign.has(character)))
-}
-
 // Converts a text back to its original. That's only sure for a text that's exactly as `convert`
 // wrote it. One that was normalized, joined from pieces or written one way may be misread.
 pub fn Reversible.restore(self, text: Str) -> Text fails Missing | Unreadable {
-  claim (fails Missing) == any character in text.char_list() { not @knows(character) }
+  spec stored = text.char_list()
+
+  claim succeeds == @is_restorable(stored)
+  claim if succeeds { result.char_list() == recased(@signs, @original_of(stored)) }
+  claim (fails Missing) == any character in stored { not @knows(character) }
   claim if fails Missing(missing) {
-    missing.is_exact(text.char_list(), (_, character) => @knows(character))
+    missing.is_exact(stored, (_, character) => @knows(character))
   }
 
-  claim if @foreign is none {
-    succeeds == is_readable(@book, text.char_list())
-      and (if succeeds {
-        result.char_list() == recased(@signs, source_of(@book, text.char_list()))
-      })
-      and if fails Unreadable(unreadable) {
-        reads_up_to(@book, text.char_list(), unreadable.position) and not unreadable.is_passage
-      }
-  }
-
-  claim if @foreign is some(foreign) {
-    succeeds == is_restorable(@book, foreign, text.char_list())
-      and (if succeeds {
-        result.char_list() == recased(@signs, original_of(@book, foreign, text.char_list()))
-      })
-      and if fails Unreadable(unreadable) {
-        restores_up_to(@book, foreign, text.char_list(), unreadable.position)
-          and unreadable.is_passage
-            == (text.char_list().get(unreadable.position) == foreign.opening)
-      }
-  }
+  claim if fails Unreadable(unreadable) { @stops_at(stored, unreadable) }
 
   characters = text.char_list()
-  proof if @foreign is some(foreign) {
-    bracket_reading.restorable_is_known(@book, foreign, characters)
-  } else {
-    readable.readable_is_known(@book, characters)
-  }
-
-  problems.check_known(characters, character => @can_read(character))
-  letters = match @foreign {
-    some(foreign) => brackets.read_back(@book, foreign, characters)
-    none => reading.read_back(@book, characters)
-  }
-
-  Text.from_chars(@signs.recase(letters))
-}
-
-fn Reversible.can_read(self, character: Char) -> Bool {
-  claim result == @knows(character)
-
-  @book.has_character(character)
-    or (@foreign is some(foreign) and foreign.is_foreign_or_bracket(character))
+  @check_stored(characters)
+  Text.from_chars(@signs.recase(@read_back(characters)))
 }

@@ -1,0 +1,73 @@
+// The steps that a converter's public calls are made of.
+
+part of translit
+
+import ./brackets
+import ./reading
+import ./separators
+
+fn Reversible.can_convert(self, letter: Char) -> Bool {
+  claim result == @accepts(letter)
+
+  @alphabet.covers(letter) or (@foreign is some(foreign) and foreign.has(letter))
+}
+
+// A sign can only be stored in the case that `restore` would give it.
+fn Reversible.check_source(self, letters: [Char]) fails Missing {
+  claim succeeds == @accepts_all(letters)
+  claim if fails missing { @is_true_report(missing, letters) }
+
+  misplaced = @signs.misplaced(letters)
+  var characters = List<MissingCharacter>()
+  for position, character in letters {
+    invariant characters.map(found => Int(found.position))
+      == range_list(0, position).filter(at => not @accepts_at(letters, at))
+
+    if misplaced.get(position) == true {
+      is_small_sign = @signs.small_letters.has(character)
+      characters.push(MissingCharacter { character, position, is_small_sign })
+    } else if not @can_convert(character) {
+      characters.push(MissingCharacter { character, position })
+    }
+  }
+
+  if not characters.is_empty() { fail Missing { characters } }
+}
+
+fn Reversible.write(self, letters: [Char]) -> List<Char> {
+  proved require @accepts_all(letters)
+  claim result == @stored(letters) and @restores_like(result, letters)
+
+  proof @stored_reads_back(letters)
+  match @foreign {
+    some(foreign) => brackets.write(@alphabet, @book, @separator, foreign, letters)
+    none => separators.join(@book, @alphabet.spell_each(letters), @separator)
+  }
+}
+
+fn Reversible.can_read(self, character: Char) -> Bool {
+  claim result == @knows(character)
+
+  @book.has_character(character)
+    or (@foreign is some(foreign) and foreign.is_foreign_or_bracket(character))
+}
+
+fn Reversible.check_stored(self, text: [Char]) fails Missing {
+  claim succeeds == every character in text { @knows(character) }
+  claim if fails missing { missing.is_exact(text, (_, character) => @knows(character)) }
+  claim if fails { not @is_restorable(text) }
+
+  proof @restorable_is_known(text)
+  problems.check_known(text, character => @can_read(character))
+}
+
+fn Reversible.read_back(self, text: [Char]) -> List<Char> fails Unreadable {
+  claim succeeds == @is_restorable(text)
+  claim if succeeds { result == @original_of(text) }
+  claim if fails unreadable { @stops_at(text, unreadable) }
+
+  match @foreign {
+    some(foreign) => brackets.read_back(@book, foreign, text)
+    none => reading.read_back(@book, text)
+  }
+}
