@@ -47,7 +47,9 @@ pub type Reversible {
 }
   claim reads_all_lowered(@book, @alphabet, @signs) and @book.reads_only(@alphabet, @separator)
   claim can_read_back(@book, @separator)
-  claim every sign in @signs.small_letters { @alphabet.covers(sign) }
+  claim every sign: Char {
+    if @signs.has(sign) { @alphabet.covers(sign) }
+  }
   claim if @foreign is some(foreign) {
     foreign.goes_with(@alphabet) and foreign.has_clear_brackets(@book)
   }

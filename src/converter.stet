@@ -17,21 +17,13 @@ fn Reversible.check_source(self, letters: [Char]) fails Missing {
   claim succeeds == @accepts_all(letters)
   claim if fails missing { @is_true_report(missing, letters) }
 
-  misplaced = @signs.misplaced(letters)
-  var characters = List<MissingCharacter>()
-  for position, character in letters {
-    invariant characters.map(found => Int(found.position))
-      == range_list(0, position).filter(at => not @accepts_at(letters, at))
-
-    if misplaced.get(position) == true {
-      is_small_sign = @signs.small_letters.has(character)
-      characters.push(MissingCharacter { character, position, is_small_sign })
-    } else if not @can_convert(character) {
-      characters.push(MissingCharacter { character, position })
-    }
-  }
-
-  if not characters.is_empty() { fail Missing { characters } }
+  var missing = problems.find_unknown(letters, letter => @can_convert(letter))
+  spec unknown = missing
+  misplaced = @signs.find_misplaced(letters)
+  spec signs = misplaced
+  problems.merge(edit missing, misplaced)
+  proof @merged_is_exact(letters, unknown, signs, missing)
+  if not missing.characters.is_empty() { fail missing }
 }
 
 fn Reversible.write(self, letters: [Char]) -> List<Char> {

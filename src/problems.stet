@@ -96,23 +96,39 @@ pub Unreadable is Shown {
   }
 }
 
-// Fails with every character that isn't known, wherever it stands.
-pub fn check_known(text: [Char], is_known: pure fn(Char) -> Bool) fails Missing {
-  claim succeeds == every character in text { is_known(character) }
-  claim if fails missing {
-    missing.is_exact(text, (_, character) => is_known(character))
-  }
-
-  claim if fails missing {
-    every found in missing.characters { not found.is_small_sign }
-  }
+// Lists every character that isn't known, wherever it stands.
+pub fn find_unknown(text: [Char], is_known: pure fn(Char) -> Bool) -> Missing {
+  claim result.characters.is_empty() == every character in text { is_known(character) }
+  claim result.is_exact(text, (_, character) => is_known(character))
+  claim every found in result.characters { not found.is_small_sign }
 
   var characters = List<MissingCharacter>()
   for position, character in text {
     if not is_known(character) { characters.push(MissingCharacter { character, position }) }
   }
 
-  if not characters.is_empty() { fail Missing { characters } }
+  Missing { characters }
+}
+
+pub fn check_known(text: [Char], is_known: pure fn(Char) -> Bool) fails Missing {
+  claim succeeds == every character in text { is_known(character) }
+  claim if fails missing {
+    missing.is_exact(text, (_, character) => is_known(character))
+  }
+
+  missing = find_unknown(text, is_known)
+  if not missing.characters.is_empty() { fail missing }
+}
+
+// Adds another report on the same text, keeping the characters in order.
+pub fn merge(edit missing: Missing, take other: Missing) {
+  proved require is_by_position(missing)
+  claim is_permutation(missing.characters, old missing.characters + (old other).characters)
+    and is_by_position(missing)
+
+  if other.characters.is_empty() { return }
+  missing.characters.append(other.characters)
+  missing.characters.sort_by(found => found.position)
 }
 
 // Includes the code point, since letters of different alphabets often look the same.

@@ -8,6 +8,7 @@ import ./definitions/rules { is_capital_of }
 import ./definitions/sign_rules {
   are_signs_of, is_misplaced, is_sign_in, recased, sign_neighbors_in,
 }
+import ./problems { Missing, MissingCharacter }
 import ./proofs/sign_cases
 
 pub type Signs {
@@ -56,51 +57,58 @@ pub fn Signs.has(self, letter: Char) -> Bool {
 // A sign looks past what a capital does, and past other signs and their capitals too.
 fn Signs.is_sign_neighbor(self, c: Char) -> Bool { capitals.is_neighbor(c) and not @has(c) }
 
-// For each letter, returns whether it's a small sign among capitals, or a sign's capital anywhere
-// else. With no signs the list is left empty, which saves most converters these passes.
-pub fn Signs.misplaced(self, letters: [Char]) -> List<Bool> {
-  claim result.size <= letters.size
-  claim every at in 0..letters.size { (result.get(at) == true) == is_misplaced(self, letters, at) }
+// Lists each small sign that's among capitals, and each sign's capital that isn't.
+pub fn Signs.find_misplaced(self, letters: [Char]) -> Missing {
+  claim result.is_exact(letters, (at, _) => not is_misplaced(self, letters, at))
+  claim every found in result.characters {
+    found.is_small_sign == @small_letters.has(found.character)
+  }
 
-  if @is_empty() { return [] }
+  // Most converters have no signs, and needn't pay for the passes below.
+  if @is_empty() { return Missing { characters: [] } }
 
   // Looking outward from each sign could cross the same long run of signs again and again.
   neighbors = letters.filter(c => @is_sign_neighbor(c))
   prove neighbors == sign_neighbors_in(self, letters)
-  var misplaced = List.filled(letters.size, false), passed: Size = 0
-  for at, letter in letters {
-    invariant passed == sign_neighbors_in(self, letters[..at]).size
-    invariant misplaced.size == letters.size
-      and every i in 0..letters.size { misplaced[i] == (i < at and is_misplaced(self, letters, i)) }
+  var characters = List<MissingCharacter>(), passed: Size = 0
+  for position, character in letters {
+    invariant passed == sign_neighbors_in(self, letters[..position]).size
+    invariant characters.map(found => Int(found.position))
+      == range_list(0, position).filter(at => is_misplaced(self, letters, at))
 
-    proof sign_cases.sign_neighbors_around(self, letters, at)
-    if @has(letter) {
+    proof sign_cases.sign_neighbors_around(self, letters, position)
+    if @has(character) {
       follows_capital = neighbors.get(passed - 1) is some(previous) and unicode.is_upper(previous)
       precedes_small = neighbors.get(passed) is some(next) and unicode.is_lower(next)
-      misplaced[at] = (follows_capital and not precedes_small) != @capital_letters.has(letter)
-    } else if capitals.is_neighbor(letter) {
+      is_small_sign = @small_letters.has(character)
+      if is_small_sign == (follows_capital and not precedes_small) {
+        characters.push(MissingCharacter { character, position, is_small_sign })
+      }
+    } else if capitals.is_neighbor(character) {
       passed += 1
     }
   }
 
-  misplaced
+  Missing { characters }
 }
 
 // Makes each sign a capital if it's among capitals, and small if it isn't.
 pub fn Signs.recase(self, take letters: List<Char>) -> List<Char> {
   claim result == recased(self, old letters)
 
-  for at, is_wrong in @misplaced(letters) {
-    invariant letters.size == (old letters).size and every i in 0..letters.size {
-      letters[i] == if i < at { recased(self, old letters)[i] } else { (old letters)[i] }
+  misplaced = @find_misplaced(letters).characters
+  for done, sign in misplaced {
+    invariant letters.size == (old letters).size and every at in 0..letters.size {
+      is_done = any found in misplaced[..done] { found.position == at }
+      letters[at] == if is_done { recased(self, old letters)[at] } else { (old letters)[at] }
     }
 
-    if is_wrong { letters[at] = @in_other_case(letters[at]) }
+    letters[sign.position] = if sign.is_small_sign {
+      unicode.upper_char(sign.character)
+    } else {
+      unicode.lower_char(sign.character)
+    }
   }
 
   letters
-}
-
-fn Signs.in_other_case(self, sign: Char) -> Char {
-  if @capital_letters.has(sign) { unicode.lower_char(sign) } else { unicode.upper_char(sign) }
 }

@@ -8,3 +8,7 @@ pub spec fn Missing.is_exact(self, text: [Char], is_known: pure fn(Int, Char) ->
       == range_list(0, text.size).filter(at => not is_known(at, text[at]))
     and every missing in @characters { text.get(missing.position) == missing.character }
 }
+
+pub spec fn is_by_position(missing: Missing) -> Bool {
+  missing.characters.sorted((a, b) => a.position < b.position)
+}

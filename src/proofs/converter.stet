@@ -55,3 +55,29 @@ proof fn Reversible.restorable_is_known(self, text: [Char]) {
     readable.readable_is_known(@book, text)
   }
 }
+
+proof fn Reversible.merged_is_exact(
+  self,
+  letters: [Char],
+  unknown: Missing,
+  misplaced: Missing,
+  merged: Missing,
+) {
+  require unknown.is_exact(letters, (_, letter) => @accepts(letter))
+  require misplaced.is_exact(letters, (at, _) => not is_misplaced(@signs, letters, at))
+  require is_permutation(merged.characters, unknown.characters + misplaced.characters)
+  require problems.is_by_position(merged)
+  claim merged.is_exact(letters, (at, _) => @accepts_at(letters, at))
+
+  all = range_list(0, letters.size)
+  unknown_positions = all.filter(at => letters.get(at) is some(letter) and not @accepts(letter))
+  misplaced_positions = all.filter(at => is_misplaced(@signs, letters, at))
+  expected = all.filter(at => not @accepts_at(letters, at))
+  positions = merged.characters.map(found => Int(found.position))
+  prove unknown.characters.map(found => Int(found.position)) == unknown_positions
+  prove is_permutation(positions, unknown_positions + misplaced_positions)
+
+  // No sign is unknown, so no position is in both reports.
+  prove is_permutation(unknown_positions + misplaced_positions, expected)
+  permutation_sorted(positions, expected, (a, b) => a < b)
+}
