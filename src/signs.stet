@@ -77,15 +77,15 @@ pub fn Signs.find_misplaced(self, letters: [Char]) -> Missing {
       == range_list(0, position).filter(at => is_misplaced(self, letters, at))
 
     proof sign_cases.sign_neighbors_around(self, letters, position)
-    if @has(character) {
+    if neighbors.get(passed) == character {
+      passed += 1
+    } else if @has(character) {
       follows_capital = neighbors.get(passed - 1) is some(previous) and unicode.is_upper(previous)
       precedes_small = neighbors.get(passed) is some(next) and unicode.is_lower(next)
       is_small_sign = @small_letters.has(character)
       if is_small_sign == (follows_capital and not precedes_small) {
         characters.push(MissingCharacter { character, position, is_small_sign })
       }
-    } else if capitals.is_neighbor(character) {
-      passed += 1
     }
   }
 
