@@ -41,6 +41,7 @@ fn end_of_passage(foreign: Foreign, letters: [Char], start: Size) -> Size {
 
   var end = start + 1, at = start + 1
   while at < letters.size and foreign.can_copy(letters[at]) {
+    // The passage so far ends at a foreign character, or at the last of the marks on one.
     invariant start < end <= at <= letters.size and ends_in_foreign(foreign, letters, start, end)
     invariant end == at or not is_combining(letters[end])
 

@@ -31,7 +31,6 @@ pub fn find_clash(book: Codebook) -> Clash? {
   var found = first_suffixes(book), next: Size = 0, matcher = Matcher(book)
   while next < found.size {
     invariant every i in 0..next { is_followed(book, found, found.key_at(i)) }
-    invariant are_dangling(book, found) and matcher.is_for(book)
     decreases all_endings(book).size - next
 
     proof only_so_many(book, found)

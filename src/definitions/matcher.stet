@@ -12,8 +12,6 @@ pub spec fn are_matches(book: Codebook, suffix: [Char], positions: [Int]) -> Boo
     }
 }
 
-pub spec fn Matcher.is_for(self, book: Codebook) -> Bool { identical(@book, book) }
-
 spec fn has_spellings_of(pieces: Pieces, book: Codebook) -> Bool {
   every spelling, _ in book.readings {
     any piece in pieces.all { piece.spelling == spelling }

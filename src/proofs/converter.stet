@@ -3,7 +3,7 @@
 part of translit
 
 import ../definitions/bracket_meaning { bracketed, texts_at }
-import ../definitions/meaning { reads_as, reads_each, stripped }
+import ../definitions/meaning { reads_as, stripped }
 import ./bracket_reading
 import ./bracket_round_trip
 import ./readable
@@ -38,7 +38,6 @@ internal proof fn Reversible.stored_reads_back(self, letters: [Char]) {
     )
   } else {
     spellings = @alphabet.written_each(letters)
-    prove reads_each(@book, spellings, lowered(@signs, letters))
     round_trip.stretch_reads_back(@book, spellings, lowered(@signs, letters), @separator)
     sign_cases.lowered_stays(@signs, letters)
   }
