@@ -20,9 +20,8 @@ fn Reversible.check_source(self, letters: [Char]) fails Missing {
   var missing = problems.find_unknown(letters, letter => @can_convert(letter))
   spec unknown = missing
   misplaced = @signs.find_misplaced(letters)
-  spec signs = misplaced
   problems.merge(edit missing, misplaced)
-  proof @merged_is_exact(letters, unknown, signs, missing)
+  proof @merged_is_exact(letters, unknown, misplaced, missing)
   if not missing.characters.is_empty() { fail missing }
 }
 

@@ -20,7 +20,7 @@ pub fn Matcher.new(book: Codebook) -> Matcher { Matcher { book } }
 
 // Returns where the book has each spelling that matches. They're in the book's order, since that
 // decides which of several clashes is found.
-pub fn Matcher.matches(edit self, suffix: [Char]) -> List<Int> {
+pub fn Matcher.find_matches(edit self, suffix: [Char]) -> List<Int> {
   proved require @book.is_of_letters()
   claim are_matches(@book, suffix, result) and identical(@book, old @book)
 

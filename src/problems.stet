@@ -116,18 +116,23 @@ pub fn check_known(text: [Char], is_known: pure fn(Char) -> Bool) fails Missing 
     missing.is_exact(text, (_, character) => is_known(character))
   }
 
+  claim if fails missing {
+    every found in missing.characters { not found.is_small_sign }
+  }
+
   missing = find_unknown(text, is_known)
   if not missing.characters.is_empty() { fail missing }
 }
 
 // Adds another report on the same text, keeping the characters in order.
-pub fn merge(edit missing: Missing, take other: Missing) {
+pub fn merge(edit missing: Missing, other: Missing) {
   proved require is_by_position(missing)
-  claim is_permutation(missing.characters, old missing.characters + (old other).characters)
+  claim is_permutation(missing.characters, old missing.characters + other.characters)
     and is_by_position(missing)
 
+  // Usually there is nothing to add, and so no need to sort.
   if other.characters.is_empty() { return }
-  missing.characters.append(other.characters)
+  missing.characters.extend(other.characters)
   missing.characters.sort_by(found => found.position)
 }
 

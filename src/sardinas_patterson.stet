@@ -40,7 +40,7 @@ pub fn find_clash(book: Codebook) -> Clash? {
       return Clash { first: sources.ahead, second: sources.behind.then(last, suffix) }
     }
 
-    follow(edit found, book, suffix, sources, matcher.matches(suffix))
+    follow(edit found, book, suffix, sources, matcher.find_matches(suffix))
     next += 1
   }
 

@@ -77,6 +77,8 @@ pub fn Signs.find_misplaced(self, letters: [Char]) -> Missing {
       == range_list(0, position).filter(at => is_misplaced(self, letters, at))
 
     proof sign_cases.sign_neighbors_around(self, letters, position)
+
+    // A character that equals the next neighbor is that neighbor, which saves testing it again.
     if neighbors.get(passed) == character {
       passed += 1
     } else if @has(character) {

@@ -13,6 +13,6 @@ test "a matcher gives the book's matches in order, both before and after it sort
     expected = List
       .filled_by(replacements.size, at => at)
       .filter(at => replacements[at].starts_with(text) or text.starts_with(replacements[at]))
-    expect matcher.matches(text.char_list()) == expected
+    expect matcher.find_matches(text.char_list()) == expected
   }
 }
