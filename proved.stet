@@ -4,16 +4,15 @@
 import unicode
 import ./src/alphabet { Alphabet, only_one_order }
 import ./src/definitions/bracket_meaning { bracketed }
-import ./src/definitions/meaning { reads_as, separated, source_of, stripped }
+import ./src/definitions/meaning { source_of }
 import ./src/definitions/rules {
   characters_of, have_same_rows, is_in_word_of_capitals, is_passed_over, is_repeated, neighbors_in,
   replaced, usual,
 }
-import ./src/definitions/sign_rules { is_among_capitals, is_sign_capital_in, is_sign_in, lowered }
+import ./src/definitions/sign_rules { is_among_capitals, is_sign_capital_in, is_sign_in }
 import ./src/passages
 import ./src/proofs/bracket_round_trip
 import ./src/proofs/listed_rows
-import ./src/proofs/sign_cases
 import ./translit { Passage, Reversible, Table }
 
 // Whatever a converter writes, it restores without failing, and the result is the original.
@@ -23,36 +22,8 @@ pub fn there_and_back(converter: Reversible, text: Str) -> Text? {
 
   output = converter.convert(text) catch _ { return none }
   restored = converter.restore(output)
-  spec reading = converter.original_of(output.char_list())
-  proof sign_cases.cases_come_back(converter.signs, text.char_list(), reading)
   proof utf8_back(restored, text)
   restored
-}
-
-// Without passages, separators go just where letters run together, and the rest is what
-// `convert_one_way` writes.
-pub fn adds_only_separators(converter: Reversible, text: Str) -> Text {
-  spec plain = converter.alphabet.written(text.char_list())
-  spec spellings = converter.alphabet.written_each(text.char_list())
-
-  proved require converter.foreign is none
-  claim succeeds == converter.accepts_all(text.char_list())
-  claim if succeeds {
-    reads_as(converter.book, result.char_list(), lowered(converter.signs, text.char_list()))
-  }
-
-  claim if succeeds {
-    if converter.separator is some(separator) {
-      result.char_list() == separated(converter.book, plain, 0, spellings, separator)
-        and stripped(result.char_list(), separator) == plain
-    } else {
-      result.char_list() == plain
-    }
-  }
-
-  output = converter.convert(text)
-  proof converter.stored_reads_back(text.char_list())
-  output
 }
 
 // The brackets of a stored text hold exactly the passages that are listed. Each of those is a piece
@@ -68,7 +39,6 @@ pub fn brackets_hold_the_passages(converter: Reversible, text: Str) -> ProofOnly
   foreign = converter.foreign else return proof_only(listed.is_empty())
 
   spec spans = passages.find(foreign, letters)
-  proof converter.stored_reads_back(letters)
   prove every at in 0..letters.size {
     if foreign.has(letters[at]) {
       any passage in listed { includes(passage, at) }

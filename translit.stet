@@ -40,7 +40,7 @@ pub type Table { internal readonly alphabet: Alphabet }
 pub type Reversible {
   internal readonly alphabet: Alphabet,
   internal readonly book: Codebook,
-  internal readonly separator: Char?,
+  separator: Char?,
   internal readonly foreign: Foreign? = none,
   // The alphabet spells these signs' capitals too, and the book reads them as the small signs.
   internal readonly signs: Signs = Signs.empty(),
@@ -250,7 +250,8 @@ pub fn Reversible.convert(self, text: Str) -> Text fails Missing {
   claim succeeds == @accepts_all(source)
   claim if fails missing { @is_true_report(missing, source) }
   claim if succeeds { result.char_list() == @stored(source) }
-  claim if succeeds { @restores_like(result.char_list(), source) }
+  claim if succeeds { @is_faithful(result.char_list(), source) }
+  claim if succeeds { @restores_as(result.char_list(), source) }
 
   letters = text.char_list()
   @check_source(letters)

@@ -27,7 +27,9 @@ fn Reversible.check_source(self, letters: [Char]) fails Missing {
 
 fn Reversible.write(self, letters: [Char]) -> List<Char> {
   proved require @accepts_all(letters)
-  claim result == @stored(letters) and @restores_like(result, letters)
+  claim result == @stored(letters)
+    and @restores_as(result, letters)
+    and @is_faithful(result, letters)
 
   proof @stored_reads_back(letters)
   match @foreign {

@@ -3,8 +3,8 @@
 
 part of translit
 
-import ./bracket_meaning { stored_from }
-import ./meaning { is_readable, reads_up_to, source_of, stretch_of }
+import ./bracket_meaning { bracketed, stored_from, texts_at }
+import ./meaning { is_readable, reads_as, reads_up_to, source_of, stretch_of, stripped }
 import ./rules { characters_of }
 import ./sign_rules { is_among_capitals, is_misplaced, lowered }
 
@@ -65,6 +65,17 @@ spec fn Reversible.stored(self, letters: [Char]) -> [Char] {
   stored_from(@alphabet, @book, @separator, foreign, letters, passages.find(foreign, letters), 0)
 }
 
+// The text's brackets hold exactly the source's passages. If the converter has no brackets, the
+// text is read letter for letter, and is what `convert_one_way` writes apart from its separators.
+spec fn Reversible.is_faithful(self, text: [Char], letters: [Char]) -> Bool {
+  if @foreign is some(foreign) {
+    return bracketed(foreign, text) == texts_at(letters, passages.find(foreign, letters))
+  }
+
+  unseparated = if @separator is some(separator) { stripped(text, separator) } else { text }
+  reads_as(@book, text, lowered(@signs, letters)) and unseparated == @alphabet.written(letters)
+}
+
 // The character is the separator, part of some letter's replacement, a bracket or foreign.
 spec fn Reversible.knows(self, character: Char) -> Bool {
   @separator == character
@@ -79,14 +90,13 @@ spec fn Reversible.is_restorable(self, text: [Char]) -> Bool {
 }
 
 // What a restorable text is read as, before its signs are given their cases.
-internal spec fn Reversible.original_of(self, text: [Char]) -> [Char] {
+spec fn Reversible.original_of(self, text: [Char]) -> [Char] {
   foreign = @foreign else return source_of(@book, text)
   bracket_meaning.original_of(@book, foreign, text)
 }
 
-// The text is read as these letters, but for the cases of their signs.
-spec fn Reversible.restores_like(self, text: [Char], letters: [Char]) -> Bool {
-  @is_restorable(text) and lowered(@signs, @original_of(text)) == lowered(@signs, letters)
+spec fn Reversible.restores_as(self, text: [Char], letters: [Char]) -> Bool {
+  @is_restorable(text) and recased(@signs, @original_of(text)) == letters
 }
 
 // The position is the furthest that any reading gets, and a passage is blamed just if it opens

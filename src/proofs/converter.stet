@@ -2,27 +2,17 @@
 
 part of translit
 
-import ../definitions/bracket_meaning { bracketed, texts_at }
-import ../definitions/meaning { reads_as, stripped }
 import ./bracket_reading
 import ./bracket_round_trip
 import ./readable
 import ./sign_cases
 
-internal proof fn Reversible.stored_reads_back(self, letters: [Char]) {
+proof fn Reversible.stored_reads_back(self, letters: [Char]) {
   spec text = @stored(letters)
 
-  require @accepts_all(letters)
+  require letters.size <= Size.max_items(), @accepts_all(letters)
 
-  claim @restores_like(text, letters)
-  claim if @foreign is some(foreign) {
-    bracketed(foreign, text) == texts_at(letters, passages.find(foreign, letters))
-  } else {
-    reads_as(@book, text, lowered(@signs, letters))
-      and if @separator is some(separator) {
-        stripped(text, separator) == @alphabet.written(letters)
-      }
-  }
+  claim @restores_as(text, letters) and @is_faithful(text, letters)
 
   if @foreign is some(foreign) {
     spans = passages.find(foreign, letters)
@@ -41,6 +31,8 @@ internal proof fn Reversible.stored_reads_back(self, letters: [Char]) {
     round_trip.stretch_reads_back(@book, spellings, lowered(@signs, letters), @separator)
     sign_cases.lowered_stays(@signs, letters)
   }
+
+  sign_cases.cases_come_back(@signs, letters, @original_of(text))
 }
 
 proof fn Reversible.restorable_is_known(self, text: [Char]) {
