@@ -241,7 +241,6 @@ pub fn in_any_order(
   given = Alphabet(rows, keep, :with_all_caps)
   other_given = Alphabet(others, other_keep, :with_all_caps)
   proof listed_rows.order_is_ignored(rows, keep, others, other_keep)
-  proof only_one_order(given.spellings, other_given.spellings)
   proof only_one_order(given.all_caps, other_given.all_caps)
   proof only_one_order(first.alphabet.spellings, second.alphabet.spellings)
   proof maps_go_by_entries()

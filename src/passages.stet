@@ -43,7 +43,6 @@ fn end_of_passage(foreign: Foreign, letters: [Char], start: Size) -> Size {
   while at < letters.size and foreign.can_copy(letters[at]) {
     // The passage so far ends at a foreign character, or at the last of the marks on one.
     invariant start < end <= at <= letters.size and ends_in_foreign(foreign, letters, start, end)
-    invariant end == at or not is_combining(letters[end])
 
     // A plain mark is only taken in if what it's on is.
     if foreign.has(letters[at]) or (at == end and capitals.is_mark(letters[at])) { end = at + 1 }
